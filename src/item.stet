@@ -1,0 +1,31 @@
+// One item of a bill of quantities, and which rates it may be given.
+import ./money { Quantity, Rate, Step }
+
+pub type Label = Text where 1 <= it.size <= 100
+pub type Description = Text where it.size <= 10_000
+pub type Unit = Text where it.size <= 100
+
+// The part of an item that the client knows already. It's printed in their copy.
+pub data Work { ref: Label, description: Description, unit: Unit, quantity: Quantity }
+
+// `cost`, `floor` and `ceiling` are for one unit, as `rate` is. Items that have the same `link`
+// share one rate.
+pub data Item {
+  work: Work,
+  rate: Rate,
+  cost: Rate? = none,
+  floor: Rate? = none,
+  ceiling: Rate? = none,
+  step: Step = 0.01,
+  is_fixed: Bool = false,
+  link: Label? = none,
+}
+
+pub spec fn Item.allows(self, rate: Rate) -> Bool {
+  (if @is_fixed { rate == @rate })
+    and (if @floor is some(floor) { floor <= rate })
+    and (if @ceiling is some(ceiling) { rate <= ceiling })
+    and (rate == @rate or (rate >= 0 and rate.units % @step.units == 0))
+}
+
+pub spec fn are_linked(a: Item, b: Item) -> Bool { a.link is not none and a.link == b.link }

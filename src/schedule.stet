@@ -1,0 +1,30 @@
+// A bill as it's printed: its lines, the remainder and the bid. It holds nothing internal.
+import ./item { Item, Work }
+import ./money { Money, Rate }
+
+pub type Line { pub readonly work: Work, pub readonly rate: Rate, pub readonly amount: Money }
+  claim money.is_nearest_cent(@amount.units, @work.quantity, @rate)
+
+fn Line.new(take work: Work, rate: Rate) -> Line {
+  amount = money.from_cents(money.cents(work.quantity, rate))
+  Line { work, rate, amount }
+}
+
+pub type Schedule {
+  pub readonly lines: List<Line>,
+  pub readonly subtotal: Money,
+  pub readonly remainder: Money,
+  pub readonly bid: Money,
+}
+  claim @subtotal == @lines.sum(line => line.amount)
+  claim @subtotal + @remainder == @bid
+
+pub fn Schedule.new(items: [Item], rates: [Rate], bid: Money) -> Schedule {
+  require rates.size == items.size
+  claim result.bid == bid and result.lines.size == items.size
+  claim every i, line in result.lines { line.work == items[i].work and line.rate == rates[i] }
+
+  lines = List.filled_by(items.size, i => Line(items[i].work, rates[i]))
+  subtotal = lines.sum(line => line.amount)
+  Schedule { lines, subtotal, remainder: bid - subtotal, bid }
+}
