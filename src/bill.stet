@@ -1,0 +1,133 @@
+// A bill of quantities whose items are consistent with each other, gathered into groups.
+import json { Json }
+import ./group { Group, Terms }
+import ./item { are_linked, Item, Label }
+import ./money { max_total, Money, Rate }
+
+pub table FaultKind | reason: Str {
+  repeated_ref      | "has the same ref as an earlier item"
+  below_floor       | "has a rate below its floor"
+  above_ceiling     | "has a rate above its ceiling"
+  link_differs      | "has another rate or step than the items that it's linked to"
+  no_rounded_rate   | "has no multiple of its step between its floor and ceiling, or those of its links"
+  too_large         | "takes the bill's total price or cost past 9,999,999,999,999.99"
+}
+
+pub data Fault { ref: Label, kind: FaultKind }
+
+// Item `i` is in `groups[group_of[i]]`.
+pub type Bill {
+  pub readonly items: List<Item>,
+  pub readonly groups: List<Group>,
+  pub readonly group_of: List<Size>,
+}
+  claim is_grouping(@items, @group_of, @groups.size)
+  claim every i, item in @items {
+    every rate: Rate {
+      if @groups[@group_of[i]].allows(rate) { item.allows(rate) }
+    }
+  }
+
+spec fn is_grouping(items: [Item], group_of: [Size], group_count: Int) -> Bool {
+  group_of.size == items.size
+    and (every at in group_of { at < group_count })
+    and every i, a in items {
+      every j, b in items {
+        if are_linked(a, b) { group_of[i] == group_of[j] }
+      }
+    }
+}
+
+// Fails with a Fault that names an item to correct.
+pub fn Bill.new(take items: List<Item>) -> Bill {
+  claim if succeeds { result.items == old items }
+
+  check_refs(items)
+  check_size(items)
+  (all_terms, group_of) = gather(items)
+  var groups = List<Group>()
+  for at, terms in all_terms {
+    invariant groups.size == at
+    invariant every k in 0..at { groups[k].meets(all_terms[k]) }
+
+    group = Group.of(terms) else {
+      first = group_of.find(at) else panic("every group has an item")
+      fail Fault { ref: items[first].work.ref, kind: :no_rounded_rate }
+    }
+
+    groups.push(group)
+  }
+
+  Bill { items, groups, group_of }
+}
+
+fn check_refs(items: [Item]) {
+  var refs = Set<Text>()
+  for item in items {
+    if refs.has(item.work.ref) { fail Fault { ref: item.work.ref, kind: :repeated_ref } }
+    refs.add(item.work.ref)
+  }
+}
+
+// Credits count as positive here, so that no part of the bill can add up to more than the limit.
+fn check_size(items: [Item]) {
+  var price: i128 = 0, cost: i128 = 0
+  for item in items {
+    price += money.cents(item.work.quantity, item.rate).abs()
+    if item.cost is some(unit_cost) { cost += money.cents(item.work.quantity, unit_cost).abs() }
+    if max(price, cost) > max_total.units { fail Fault { ref: item.work.ref, kind: :too_large } }
+  }
+}
+
+// Returns each group's terms, and each item's group.
+fn gather(items: [Item]) -> (List<Terms>, List<Size>) {
+  claim if succeeds { is_grouping(items, result.1, result.0.size) }
+  claim if succeeds {
+    every i, item in items { result.0[result.1[i]].cover(item) }
+  }
+
+  var all_terms = List<Terms>(), group_of = List<Size>(), group_of_link = Map<Text, Size>()
+  for done, item in items {
+    invariant group_of.size == done
+    invariant every _, k in group_of_link { k < all_terms.size }
+    invariant every k in group_of { k < all_terms.size }
+    invariant every i in 0..done { all_terms[group_of[i]].cover(items[i]) }
+    invariant every i in 0..done {
+      if items[i].link is some(link) { group_of_link.get(link) == group_of[i] }
+    }
+
+    var at = all_terms.size
+    if item.link is some(link) { at = group_of_link.get_or_insert(link, at) }
+    if at == all_terms.size { all_terms.push(Terms { rate: item.rate, step: item.step }) }
+    if misfit(item, all_terms[at]) is some(kind) { fail Fault { ref: item.work.ref, kind } }
+    all_terms[at].add(item)
+    group_of.push(at)
+  }
+
+  (all_terms, group_of)
+}
+
+// Why the item can't join a group that has these terms.
+fn misfit(item: Item, terms: Terms) -> FaultKind? {
+  if item.floor is some(floor) and item.rate < floor { return :below_floor }
+  if item.ceiling is some(ceiling) and item.rate > ceiling { return :above_ceiling }
+  if item.rate != terms.rate or item.step != terms.step { return :link_differs }
+  none
+}
+
+// The total at the estimator's own rates.
+pub fn Bill.total(self) -> Money {
+  money.from_cents(@items.sum(item => money.cents(item.work.quantity, item.rate)))
+}
+
+pub data PermittedRange is Json { lowest: Money, highest: Money }
+
+// The totals with every rate as low as it may go, and with every rate as high.
+pub fn Bill.permitted_range(self) -> PermittedRange {
+  lowest = @groups.sum(group => group.cents_at(group.low))
+  highest = @groups.sum(group => group.cents_at(group.high))
+  PermittedRange {
+    lowest: money.from_cents(lowest),
+    highest: money.from_cents(min(highest, max_total.units)),
+  }
+}

@@ -1,0 +1,75 @@
+// A rate, with all of the items that share it. An item with no link is a group by itself.
+import ./item { Item }
+import ./money { max_rate, Quantity, Rate, Step }
+
+// What a group's items ask of its rate between them, which is the strictest of their limits.
+pub data Terms {
+  rate: Rate,
+  step: Step,
+  floor: Rate = -max_rate,
+  ceiling: Rate = max_rate,
+  is_fixed: Bool = false,
+  quantities: List<Quantity> = [],
+}
+
+pub fn Terms.add(edit self, item: Item) {
+  if item.floor is some(floor) { @floor = max(@floor, floor) }
+  if item.ceiling is some(ceiling) { @ceiling = min(@ceiling, ceiling) }
+  @is_fixed = @is_fixed or item.is_fixed
+  @quantities.push(item.work.quantity)
+}
+
+// A credit, a nil rate and a rate with no quantity add nothing to the bid, so they take no share of
+// a change in it.
+fn Terms.is_held(self) -> Bool {
+  @is_fixed or @rate <= 0 or @quantities.all(quantity => quantity == 0)
+}
+
+// These terms are at least as strict as the item's own.
+pub spec fn Terms.cover(self, item: Item) -> Bool {
+  @rate == item.rate
+    and @step == item.step
+    and (if item.is_fixed { @is_fixed })
+    and (if item.floor is some(floor) { floor <= @floor })
+    and (if item.ceiling is some(ceiling) { @ceiling <= ceiling })
+}
+
+// `rate` is the estimator's. It may become any multiple of `step` from `low` to `high`.
+pub type Group {
+  pub readonly rate: Rate,
+  pub readonly step: Step,
+  pub readonly low: Rate,
+  pub readonly high: Rate,
+  pub readonly quantities: List<Quantity>,
+}
+  claim @low <= @high and @low.units % @step.units == 0 and @high.units % @step.units == 0
+
+pub spec fn Group.allows(self, rate: Rate) -> Bool {
+  @low <= rate <= @high and rate.units % @step.units == 0
+}
+
+pub spec fn Group.meets(self, terms: Terms) -> Bool {
+  stays = @low == terms.rate and @high == terms.rate
+  moves_by_steps = not terms.is_fixed and @low >= 0 and @step == terms.step
+  terms.floor <= @low and @high <= terms.ceiling and (stays or moves_by_steps)
+}
+
+// Returns none if no multiple of the step lies between the floor and the ceiling.
+pub fn Group.of(terms: Terms) -> Group? {
+  require terms.floor <= terms.rate <= terms.ceiling
+  claim if result is some(group) { group.meets(terms) }
+
+  Terms { rate, step, quantities, .. } = terms
+  if terms.is_held() {
+    return Group { rate, step: 0.01, low: rate, high: rate, quantities }
+  }
+
+  low = step * max(terms.floor.units, 0).ceil_div(step.units)
+  high = step * (terms.ceiling.units / step.units)
+  if low <= high { Group { rate, step, low, high, quantities } } else { none }
+}
+
+// The sum of the group's line amounts at this rate.
+pub fn Group.cents_at(self, rate: Rate) -> i128 {
+  @quantities.sum(quantity => money.cents(quantity, rate))
+}
