@@ -1,0 +1,78 @@
+// Reads a bill of quantities from a CSV file.
+import csv
+import error
+import ./item { Description, Item, Label, Unit, Work }
+import ./money { Quantity, Rate, Step }
+
+pub const max_items = 50_000
+pub const max_bytes = 16 << 20
+
+// Far more than a bill has. It only stops a hostile header from filling memory.
+const max_columns = 1_000
+
+data Row {
+  ref: Label,
+  description: Description,
+  unit: Unit,
+  quantity: Quantity,
+  rate: Rate,
+  cost: Rate?,
+  floor: Rate?,
+  ceiling: Rate?,
+  step: Step?,
+  fixed: Bool?,
+  link: Label?,
+}
+
+Row is csv.Csv
+
+const row_options = csv.RecordOptions {
+  allow_missing: ["cost", "floor", "ceiling", "step", "fixed", "link"],
+  trim_cells: true,
+  decimal_mark: :point,
+}
+
+fn Row.into_item(take self) -> Item {
+  Row { ref, description, unit, quantity, rate, cost, floor, ceiling, step, fixed, link } =
+    take self
+  work = Work { ref, description, unit, quantity }
+  Item { work, rate, cost, floor, ceiling, step: step else 0.01, is_fixed: fixed == true, link }
+}
+
+// Fails with an error for the caller, which says where the file is wrong.
+pub fn read_items(file: [u8]) -> List<Item> {
+  text = file.utf8() else fail error.bad_request("save the bill as CSV in UTF-8", code: "not_utf8")
+  read_rows(text) catch failure {
+    fail match failure {
+      csv.ParseError(bad_csv) => bad_csv.error()
+      csv.RecordError(bad_cell) => bad_cell.error()
+      error.Error(refusal) => refusal
+    }
+  }
+}
+
+fn read_rows(text: Str) -> List<Item> {
+  var reader = csv.named_reader(text, ',', max_columns), items = List<Item>()
+  reader.rename_columns(name => name.trim().lower_ascii())
+  check_columns(reader.names)
+  while reader.next() {
+    if reader.row.all(cell => cell.is_blank()) { continue }
+    if items.size == max_items {
+      fail error.new(413, "a bill may have {max_items} items", code: "too_many_items")
+    }
+
+    items.push(reader.decode<Row>(row_options).into_item())
+  }
+
+  error.check(not items.is_empty(), "the bill has no items", code: "empty_bill")
+  items
+}
+
+// If a misspelled "floor" or "fixed" were skipped, rates would move that mustn't.
+fn check_columns(names: [Text]) {
+  known = csv.column_names<Row>()
+  if names.find_where(name => not known.has(name)) is some(at) {
+    refusal = error.bad_request("column {at + 1} has an unknown heading", code: "unknown_column")
+    fail error.with_field(refusal, names[at])
+  }
+}

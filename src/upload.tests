@@ -1,0 +1,47 @@
+import ./samples { priced }
+
+const header = "ref,description,unit,quantity,rate"
+
+fn refusal_of(file: [u8]) -> Text {
+  _ = read_items(file) catch refusal { return refusal.public_message() }
+  "accepted"
+}
+
+test "a spreadsheet's file is read, with its byte-order mark, spaces and empty rows" {
+  file = "\u{feff}Rate, Ref ,Description,Unit,Quantity\r\n8.4, A ,Work,m,12.5\r\n,,,,\r\n"
+  expect read_items(file) == [priced("A", 12.5, 8.40)]
+}
+
+test "the optional columns may be filled or blank" {
+  file =
+    "{header},cost,floor,ceiling,step,fixed,link\nA,Work,m,1,5,3,4,6,0.5,yes,x\nB,Work,m,1,5,,,,,,"
+  filled = Item {
+    ..priced("A", 1, 5),
+    cost: 3,
+    floor: 4,
+    ceiling: 6,
+    step: 0.5,
+    is_fixed: true,
+    link: "x",
+  }
+
+  expect read_items(file) == [filled, priced("B", 1, 5)]
+}
+
+test "a number is never rounded or guessed at" {
+  numbers = each("1.0001,5", "1,5.001", "-1,5", "1,", `"1,500",5`, "1,10000000000", "1000000000,1")
+  expect refusal_of("{header}\nA,Work,m,{numbers}").contains("line 2")
+}
+
+test "a file that can't be trusted is refused" {
+  expect refusal_of("{header},flor\nA,Work,m,1,5,4") == "flor: column 6 has an unknown heading"
+  expect refusal_of("{header},fixed\nA,Work,m,1,5,maybe").starts_with("fixed:")
+  expect refusal_of("ref,description,unit,quantity\nA,Work,m,1").starts_with("rate:")
+  expect refusal_of("{header}\nA,Work,m,1,500,5").contains("line 2")
+  expect refusal_of(each(header, "")) == "the bill has no items"
+  expect refusal_of([0xb3]) == "save the bill as CSV in UTF-8"
+}
+
+test "any file is read or refused" (rest: Text) {
+  _ = read_items("{header}\n{rest}") catch refusal { expect refusal.status == 400 }
+}
