@@ -4,7 +4,7 @@ import ./group { Group, Terms }
 import ./item { are_linked, Item, Label }
 import ./money { max_total, Money, Rate }
 
-pub table FaultKind | reason: Str {
+pub table FaultKind | reason: Literal {
   repeated_ref      | "has the same ref as an earlier item"
   below_floor       | "has a rate below its floor"
   above_ceiling     | "has a rate above its ceiling"
@@ -118,6 +118,13 @@ fn misfit(item: Item, terms: Terms) -> FaultKind? {
 // The total at the estimator's own rates.
 pub fn Bill.total(self) -> Money {
   money.from_cents(@items.sum(item => money.cents(item.work.quantity, item.rate)))
+}
+
+// Returns none unless every item has a cost, since a partial sum would overstate the margin.
+pub fn Bill.cost(self) -> Money? {
+  var cost: i128 = 0
+  for item in @items { cost += money.cents(item.work.quantity, try item.cost) }
+  money.from_cents(cost)
 }
 
 pub data PermittedRange is Json { lowest: Money, highest: Money }

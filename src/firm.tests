@@ -21,3 +21,26 @@ pub fn hire(name: Str, role: Str) -> TestClient {
   expect add_person(log_in("root"), name, role).status() == 201
   log_in(name)
 }
+
+// It comes to 27,150.00, costs 23,250.00, and may be bid at 24,175.00 to 31,000.00.
+pub const road_bill = """
+  ref,description,unit,quantity,rate,cost,floor,ceiling,step,fixed,link
+  A1,Site set-up,sum,1,5000,4200,4500,6000,,,
+  B1,"Excavate, north",m3,1200,8.50,7,7.25,10,,,dig
+  B2,"Excavate, south",m3,300,8.50,7,7.25,10,,,dig
+  C1,Concrete,m3,40,110,88.75,95,125,0.50,,
+  P1,Provisional sum,sum,1,5000,5000,,,,yes,
+  """
+
+// Returns the new tender's path.
+pub fn add_tender(by: TestClient, title: Str = "Ring road") -> Text {
+  id = by.post("/tenders", json.object().put("title", title).finish()).text_at("id")
+  "/tenders/{id}"
+}
+
+// Returns the path of a new tender that has `road_bill`.
+pub fn add_road(by: TestClient, title: Str = "Ring road") -> Text {
+  tender = add_tender(by, title)
+  expect by.put("{tender}/bill", road_bill, :text).status() == 200
+  tender
+}

@@ -10,12 +10,14 @@ import server/members
 import server/saved_state
 import ./access { Role }
 import ./accounts
+import ./bills
 import ./state { database }
 import ./tenders
 
 fn add_routes(edit router: http.Router<Text>) {
   accounts.add_routes(edit router)
   tenders.add_routes(edit router)
+  bills.add_routes(edit router)
   router.health("/healthz", () => true)
 }
 

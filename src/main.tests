@@ -1,6 +1,6 @@
 // These tests run the real server on a simulated network, disk and clock.
 import server/scenarios { anonymous }
-import ./firm { add_person, hire, log_in, try_login }
+import ./firm { add_person, add_road, add_tender, hire, log_in, road_bill, try_login }
 
 with scenarios
 
@@ -43,5 +43,47 @@ test "a tender needs a title, and an estimator or a director" {
     expect ed.post("/tenders", `{"title":" "}`).status() == 400
     expect anonymous().post("/tenders", `{"title":"Ring road"}`).status() == 401
     expect log_in("root").post("/tenders", `{"title":"Ring road"}`).status() == 403
+  })
+}
+
+test "tenders are listed newest first, until they're deleted" {
+  with_server(() => {
+    ed = hire("ed", "estimator")
+    (road, _) = (add_road(ed), add_tender(ed, "School"))
+    first = ed.get("/tenders?limit=1")
+    expect first.text_at("tenders.0.title") == "School"
+    expect ed.get("/tenders?from={first.text_at("next")}").text_at("tenders.0.title") == "Ring road"
+
+    expect ed.delete(road).status() == 204
+    expect ed.get(road).status() == 404 and ed.get("{road}/bill").status() == 404
+    expect ed.put("{road}/bill", road_bill, :text).status() == 404
+    expect ed.get("/tenders").int_at("tenders.size") == 1
+  })
+}
+
+test "an uploaded bill shows its total, its cost and its permitted range" {
+  with_server(() => {
+    ed = hire("ed", "estimator")
+    expect ed.get("{add_tender(ed)}/bill").text_at("error") == "no_bill"
+
+    shown = ed.get("{add_road(ed)}/bill")
+    expect shown.json_at("total") == "27150.00" and shown.json_at("cost") == "23250.00"
+    expect shown.json_at("permitted_range") == `{"lowest":24175.00,"highest":31000.00}`
+    expect shown.text_at("items.1.description") == "Excavate, north"
+    expect shown.json_at("items.1.amount") == "10200.00"
+  })
+}
+
+test "only a sound and different bill makes a new revision" {
+  with_server(() => {
+    ed = hire("ed", "estimator")
+    path = "{add_road(ed)}/bill"
+    refused = ed.put(path, road_bill.replace("40,110", "40,90"), :text)
+    expect refused.status() == 422 and refused.text_at("error") == "below_floor"
+    expect refused.text_at("message") == "C1: has a rate below its floor"
+    expect ed.put(path, road_bill, :text).int_at("revision") == 1
+
+    partly_costed = ed.put(path, road_bill.replace("88.75", ""), :text)
+    expect partly_costed.int_at("revision") == 2 and partly_costed.json_at("cost") == "null"
   })
 }

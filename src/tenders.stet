@@ -1,19 +1,56 @@
-// The routes for tenders.
+// The routes that add, list and delete tenders.
 import json { Json }
 import server/http { Created, Reply, Request, Response }
 import server/verbs { Verbs }
 import ./access { Pricer }
 import ./state { database, Tender, Title }
 
-pub fn add_routes(edit router: http.Router<Text>) { router.write("POST /tenders", create) }
+pub fn add_routes(edit router: http.Router<Text>) {
+  router.write("POST /tenders", create)
+  router.read("GET /tenders", list)
+  router.read("GET /tenders/:id", show)
+  router.write("DELETE /tenders/:id", delete)
+}
+
+data TenderView is Json { id: Text, title: Text, created_at: Moment, revision: Int }
+
+fn TenderView.of(id: Str, tender: Tender) -> TenderView {
+  Tender { title, created_at, revision } = tender
+  TenderView { id, title, created_at, revision }
+}
 
 data NewTender is Json { title: Title }
-data TenderSummary is Json { id: Text, title: Text, created_at: Moment }
 
 fn create(pricer: Pricer, request: Request, new: NewTender) -> Response {
   database.write(request, pricer.caller, (state, tx) => {
     id = tx.new_id()
-    state.tenders.insert(id, Tender { title: new.title, created_at: tx.now })
-    Created(TenderSummary { id, title: new.title, created_at: tx.now }).respond()
+    tender = Tender { title: new.title, created_at: tx.now }
+    state.tenders.insert(id, tender)
+    Created(TenderView.of(id, tender)).respond()
+  })
+}
+
+type PageSize = Int where 1 <= it <= 200
+data Paging is http.Query { from: Text = "", limit: PageSize = 50 }
+
+data TenderPage { tenders: List<TenderView>, next: Text? }
+TenderPage is Json { writes_null = true }
+
+fn list(_: Pricer, request: Request, paging: Paging) -> TenderPage {
+  database.read(request, state => {
+    newest_first = state.tenders.all().reversed()
+    page = newest_first.page(paging.from, paging.limit, (id, tender) => TenderView.of(id, tender))
+    TenderPage { tenders: page.items, next: page.next }
+  })
+}
+
+fn show(_: Pricer, request: Request, id: Str) -> TenderView {
+  database.read(request, state => TenderView.of(id, state.tender(id)))
+}
+
+fn delete(pricer: Pricer, request: Request, id: Str) -> Response {
+  database.write(request, pricer.caller, (state, _) => {
+    state.remove_tender(id)
+    http.empty(204)
   })
 }

@@ -1,0 +1,86 @@
+// The routes for a tender's bill of quantities. Their replies are internal, and show costs.
+import error
+import format { Flat }
+import json { Json }
+import server/http { Request, Response }
+import server/verbs { Verbs }
+import ./access { Pricer }
+import ./bill { Bill, PermittedRange }
+import ./item { Item, Work }
+import ./money { Money }
+import ./state { database }
+import ./upload
+
+pub fn add_routes(edit router: http.Router<Text>) {
+  router.read("GET /tenders/:id/bill", show)
+  router.with(http.Options { max_body: upload.max_bytes }, group => {
+    group.write("PUT /tenders/:id/bill", replace_bill)
+  })
+}
+
+// Fails with a 422 whose field is the ref of the item at fault.
+pub fn checked(take items: List<Item>) -> Bill {
+  Bill(items) catch fault {
+    refusal = error.new(422, "{fault.kind.reason}", code: "{fault.kind}")
+    fail error.with_field(refusal, fault.ref)
+  }
+}
+
+data BillSummary {
+  revision: Int,
+  item_count: Int,
+  total: Money,
+  cost: Money?,
+  permitted_range: PermittedRange,
+}
+
+BillSummary is Json { writes_null = true }
+
+fn BillSummary.of(bill: Bill, revision: Int) -> BillSummary {
+  BillSummary {
+    revision,
+    item_count: bill.items.size,
+    total: bill.total(),
+    cost: bill.cost(),
+    permitted_range: bill.permitted_range(),
+  }
+}
+
+// Its fields are named as the uploaded file's columns are.
+data ItemView {
+  work: Flat<Work>,
+  rate: Money,
+  amount: Money,
+  cost: Money?,
+  floor: Money?,
+  ceiling: Money?,
+  step: Money,
+  fixed: Bool,
+  link: Text?,
+}
+
+ItemView is Json { writes_null = true }
+
+fn ItemView.of(item: Item) -> ItemView {
+  Item { work, rate, cost, floor, ceiling, step, is_fixed: fixed, link } = item
+  amount = money.from_cents(money.cents(work.quantity, rate))
+  ItemView { work: Flat(work), rate, amount, cost, floor, ceiling, step, fixed, link }
+}
+
+data BillView is Json { summary: Flat<BillSummary>, items: List<ItemView> }
+
+fn show(_: Pricer, request: Request, id: Str) -> Response {
+  database.read(request, state => {
+    bill = checked(state.items(id))
+    summary = BillSummary.of(bill, state.tender(id).revision)
+    http.json_of(200, BillView { summary: Flat(summary), items: bill.items.map(ItemView.of) })
+  })
+}
+
+fn replace_bill(pricer: Pricer, request: Request, id: Str, file: http.Body) -> Response {
+  bill = request.compute(() => Frozen.of(checked(upload.read_items(file.bytes))))
+  database.write(request, pricer.caller, (state, _) => {
+    state.save_items(id, bill.items)
+    http.json_of(200, BillSummary.of(bill, state.tender(id).revision))
+  })
+}
