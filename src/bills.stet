@@ -7,14 +7,16 @@ import server/verbs { Verbs }
 import ./access { Pricer }
 import ./bill { Bill, PermittedRange }
 import ./item { Item, Work }
+import ./marks { Mark }
 import ./money { Money }
-import ./state { database }
+import ./state { database, State }
 import ./upload
 
 pub fn add_routes(edit router: http.Router<Text>) {
   router.read("GET /tenders/:id/bill", show)
   router.with(http.Options { max_body: upload.max_bytes }, group => {
     group.write("PUT /tenders/:id/bill", replace_bill)
+    group.write("PATCH /tenders/:id/bill", mark_items)
   })
 }
 
@@ -79,8 +81,23 @@ fn show(_: Pricer, request: Request, id: Str) -> Response {
 
 fn replace_bill(pricer: Pricer, request: Request, id: Str, file: http.Body) -> Response {
   bill = request.compute(() => Frozen.of(checked(upload.read_items(file.bytes))))
+  database.write(request, pricer.caller, (state, _) => save(edit state, id, bill))
+}
+
+data Marks is Json { items: List<Mark> }
+
+// The bill is read inside the change, so two estimators who mark it at once both get their way.
+fn mark_items(pricer: Pricer, request: Request, id: Str, given: Marks) -> Response {
   database.write(request, pricer.caller, (state, _) => {
-    state.save_items(id, bill.items)
-    http.json_of(200, BillSummary.of(bill, state.tender(id).revision))
+    items = marks.applied(state.items(id), given.items) catch marks.UnknownRef(unknown) {
+      fail error.with_field(error.new(422, "isn't in the bill", code: "unknown_ref"), unknown.ref)
+    }
+
+    save(edit state, id, checked(items))
   })
+}
+
+fn save(edit state: State, id: Str, bill: Bill) -> Response {
+  state.save_items(id, bill.items)
+  http.json_of(200, BillSummary.of(bill, state.tender(id).revision))
 }

@@ -1,4 +1,5 @@
 // These tests run the real server on a simulated network, disk and clock.
+import tasks
 import server/scenarios { anonymous }
 import ./firm { add_person, add_road, add_tender, hire, log_in, road_bill, try_login }
 
@@ -85,5 +86,33 @@ test "only a sound and different bill makes a new revision" {
 
     partly_costed = ed.put(path, road_bill.replace("88.75", ""), :text)
     expect partly_costed.int_at("revision") == 2 and partly_costed.json_at("cost") == "null"
+  })
+}
+
+test "marks change just what they name, and are saved together or not at all" {
+  with_server(() => {
+    ed = hire("ed", "estimator")
+    path = "{add_road(ed)}/bill"
+    marks = `{"items":[{"ref":"B2","fixed":true},{"ref":"A1","floor":null,"ceiling":5500}]}`
+    marked = ed.patch(path, marks)
+    expect marked.json_at("permitted_range") == `{"lowest":21550.00,"highest":28250.00}`
+
+    before = ed.get(path).body
+    unknown = ed.patch(path, `{"items":[{"ref":"P1","fixed":false},{"ref":"Z9","fixed":true}]}`)
+    expect unknown.status() == 422 and unknown.text_at("field") == "Z9"
+    unsound = ed.patch(path, `{"items":[{"ref":"P1","fixed":false},{"ref":"C1","ceiling":100}]}`)
+    expect unsound.text_at("error") == "above_ceiling"
+    expect ed.get(path).body == before
+  })
+}
+
+test "marks that are sent at the same time are all kept" {
+  with_server(() => {
+    ed = hire("ed", "estimator")
+    path = "{add_road(ed)}/bill"
+    marks = [`{"items":[{"ref":"A1","fixed":true}]}`, `{"items":[{"ref":"C1","fixed":true}]}`]
+    _ = simulate(only: [], () => tasks.map_index(2, i => ed.patch(path, marks[i]).status()))
+    shown = ed.get(path)
+    expect shown.json_at("items.0.fixed") == "true" and shown.json_at("items.3.fixed") == "true"
   })
 }
