@@ -73,3 +73,12 @@ pub fn Group.of(terms: Terms) -> Group? {
 pub fn Group.cents_at(self, rate: Rate) -> i128 {
   @quantities.sum(quantity => money.cents(quantity, rate))
 }
+
+// The allowed rate that's nearest to `numerator / denominator` cents.
+pub fn Group.nearest_rate(self, numerator: i128, denominator: i128 = 1) -> Rate {
+  require denominator >= 1
+  claim @allows(result)
+
+  steps = numerator.div_round(denominator * @step.units, :half_up) else never
+  money.from_cents((steps * @step.units).clamp(@low.units, @high.units))
+}

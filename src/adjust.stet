@@ -1,0 +1,29 @@
+// Adjusts a bill's rates to a new total.
+import ./bill { Bill, PermittedRange }
+import ./item { are_linked, Item }
+import ./money { Money, Rate }
+import ./spread
+
+pub data OutOfRange { range: PermittedRange }
+
+// Returns a rate for each item.
+pub fn to_target(bill: Bill, target: Money) -> List<Rate> {
+  claim succeeds == (bill.permitted_range().lowest <= target <= bill.permitted_range().highest)
+  claim if succeeds { keeps_rules(bill.items, result) }
+
+  range = bill.permitted_range()
+  if target < range.lowest or target > range.highest { fail OutOfRange { range } }
+
+  group_rates = spread.rates_for(bill.groups, target)
+  bill.group_of.map(at => group_rates[at])
+}
+
+pub spec fn keeps_rules(items: [Item], rates: [Rate]) -> Bool {
+  rates.size == items.size
+    and (every i, item in items { item.allows(rates[i]) })
+    and every i, a in items {
+      every j, b in items {
+        if are_linked(a, b) { rates[i] == rates[j] }
+      }
+    }
+}

@@ -1,0 +1,63 @@
+import ./samples { priced }
+import ./schedule { Schedule }
+
+fn rates_at(take items: List<Item>, target: Money) -> List<Rate> { to_target(Bill(items), target) }
+
+fn remainder_at(items: [Item], target: Money) -> Money {
+  Schedule(items, rates_at(items, target), target).remainder
+}
+
+test "a change is shared in proportion by the items that aren't fixed" {
+  items = [priced("A", 10, 20), priced("B", 2, 400), Item { ..priced("C", 1, 500), is_fixed: true }]
+  expect rates_at(items, 1400) == [18, 360, 500]
+  expect rates_at(items, 1550) == [21, 420, 500]
+}
+
+test "a rate that reaches its limit leaves its share to the others" {
+  items = [
+    Item { ..priced("A", 1, 100), floor: 98, ceiling: 104 },
+    priced("B", 1, 100),
+    priced("C", 1, 300),
+  ]
+  expect rates_at(items, 450) == [98, 88, 264]
+  expect rates_at(items, 552) == [104, 112, 336]
+}
+
+test "one item's floor holds up the items that it's linked to" {
+  items = [
+    Item { ..priced("A", 1, 100), link: "x" },
+    priced("B", 1, 100),
+    Item { ..priced("C", 1, 100), floor: 95, link: "x" },
+  ]
+  expect rates_at(items, 270) == [95, 80, 95]
+}
+
+test "the ends of the range are priced, and a cent beyond them is refused" {
+  items = [Item { ..priced("A", 10, 5), floor: 4, ceiling: 7 }]
+  expect rates_at(items, 40) == [4] and rates_at(items, 70) == [7]
+  expect rates_at(items, 39.99) fails OutOfRange { .. }
+  expect rates_at(items, 70.01) fails OutOfRange { .. }
+}
+
+test "only as many equal rates move as the target needs" {
+  items = List.filled_by(4, n => priced("A{n}", 100, 1))
+  expect rates_at(items, 402) == [1.01, 1.01, 1, 1]
+}
+
+test "rates are rounded to their steps, to the nearer side of the target" {
+  items = [Item { ..priced("A", 10, 5.20), step: 0.5 }]
+  expect rates_at(items, 52) == [5] and remainder_at(items, 52) == 2
+  expect rates_at(items, 54) == [5.5] and remainder_at(items, 54) == -1
+}
+
+test "the largest numbers don't overflow" {
+  items = [
+    priced("A", 999_999_999.999, 0.01),
+    priced("B", 0.001, money.max_rate),
+    priced("C", 999, -money.max_rate),
+  ]
+  range = Bill(items).permitted_range()
+  expect remainder_at(items, range.lowest) == 0
+  expect remainder_at(items, range.highest).abs() <= 5_000_000  // Half a step of A.
+  expect rates_at([priced("A", 1, 0.01)], money.max_rate) == [money.max_rate]
+}

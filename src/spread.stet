@@ -1,0 +1,87 @@
+// The search for rates whose amounts add up to a target, or come near it.
+import ./group { Group }
+import ./money { max_rate, Money, Rate }
+
+// Returns a rate for each group.
+pub fn rates_for(groups: [Group], target: Money) -> List<Rate> {
+  claim are_allowed(groups, result)
+
+  var search = Search(groups, target)
+  search.spread_over(List.filled_by(groups.size, at => at))
+  search.rates
+}
+
+pub spec fn are_allowed(groups: [Group], rates: [Rate]) -> Bool {
+  rates.size == groups.size and every at, group in groups { group.allows(rates[at]) }
+}
+
+// A factor is a fraction over `unit_factor`. That's more than the cents in any rate, so from one
+// factor to the next, no rate moves by more than a step.
+const unit_factor: i128 = i128(max_rate.units) + 1
+
+// This takes even a rate of one cent to its ceiling.
+const max_factor: i128 = unit_factor * max_rate.units
+
+fn scaled_rate(group: Group, factor: i128) -> Rate {
+  group.nearest_rate(factor * group.rate.units, unit_factor)
+}
+
+// `gap` is the target less the total at `rates`, in cents.
+type Search { groups: [Group], rates: List<Rate>, gap: i128 }
+  claim are_allowed(@groups, @rates)
+
+// Starts from the estimator's rates, rounded to their steps.
+fn Search.new(groups: [Group], target: Money) -> Search {
+  rates = groups.map(group => group.nearest_rate(group.rate.units))
+  var gap = i128(target.units)
+  for at, group in groups { gap -= group.cents_at(rates[at]) }
+  Search { groups, rates, gap }
+}
+
+// A new rate for the group at `at`, and how many cents that adds to the total.
+data Move { at: Int, rate: Rate, cents: i128 }
+
+fn Search.move_to(self, at: Int, rate: Rate) -> Move {
+  Move { at, rate, cents: @groups[at].cents_at(rate) - @groups[at].cents_at(@rates[at]) }
+}
+
+fn Search.make(edit self, move: Move) {
+  proved require @groups[move.at].allows(move.rate)
+
+  @rates[move.at] = move.rate
+  @gap -= move.cents
+}
+
+fn Search.is_narrowed_by(self, cents: i128) -> Bool { (@gap - cents).abs() < @gap.abs() }
+
+// Scales these groups' rates by one factor, so that those at a limit leave their share to the
+// others. It changes nothing unless that narrows the gap.
+fn Search.spread_over(edit self, members: [Int]) {
+  factor = @largest_factor_within_target(members)
+  var trial = copy self
+  for at in members {
+    trial.make(trial.move_to(at, scaled_rate(@groups[at], factor)))
+  }
+
+  // Equal rates all round up at the next factor, and the target may need only some of them to.
+  for at in members {
+    move = trial.move_to(at, scaled_rate(@groups[at], factor + 1))
+    if trial.is_narrowed_by(move.cents) { trial.make(move) }
+  }
+
+  if trial.gap.abs() < @gap.abs() { self = trial }
+}
+
+// Returns 0 if the total is over the target even at the members' floors. The total never falls as
+// the factor rises, so this can bisect.
+fn Search.largest_factor_within_target(self, members: [Int]) -> i128 {
+  share = @gap + members.sum(at => @groups[at].cents_at(@rates[at]))
+  var low: i128 = 0, high = max_factor
+  while low < high {
+    middle = (low + high + 1) / 2
+    total = members.sum(at => @groups[at].cents_at(scaled_rate(@groups[at], middle)))
+    if total <= share { low = middle } else { high = middle - 1 }
+  }
+
+  low
+}
