@@ -61,3 +61,20 @@ test "the largest numbers don't overflow" {
   expect remainder_at(items, range.highest).abs() <= 5_000_000  // Half a step of A.
   expect rates_at([priced("A", 1, 0.01)], money.max_rate) == [money.max_rate]
 }
+
+test "what a coarse rate leaves is shared in proportion by the finer ones" {
+  items = [priced("A", 100_000, 1), priced("B", 1, 10_000), priced("C", 1, 30_000)]
+  expect rates_at(items, 141_200) == [1.01, 10_050, 30_150]
+  expect rates_at(items, 140_600) == [1, 10_150, 30_450]
+}
+
+test "one rate goes up and another down if that's nearer" {
+  items = [priced("A", 70, 10), priced("B", 69, 10)]
+  expect rates_at(items, 1390.01) == [10.01, 9.99]
+  expect rates_at(items, 1390.05) == [10.01, 9.99] and remainder_at(items, 1390.05) == 0.04
+}
+
+test "a difference that no rate can take is left as the remainder" {
+  items = [priced("A", 1000, 10), Item { ..priced("B", 1, 50), is_fixed: true }]
+  expect rates_at(items, 10_053) == [10, 50] and remainder_at(items, 10_053) == 3
+}

@@ -82,3 +82,8 @@ pub fn Group.nearest_rate(self, numerator: i128, denominator: i128 = 1) -> Rate 
   steps = numerator.div_round(denominator * @step.units, :half_up) else never
   money.from_cents((steps * @step.units).clamp(@low.units, @high.units))
 }
+
+// The most cents that one step of the rate can be worth, however its lines round.
+pub fn Group.largest_step_value(self) -> i128 {
+  @quantities.sum(quantity => (i128(quantity.units) * @step.units).div_round(1000, :up) else never)
+}

@@ -1,4 +1,5 @@
-// The search for rates whose amounts add up to a target, or come near it.
+// The search for rates whose amounts add up to a target, or come near it. Finding the nearest
+// total is a knapsack problem, so this settles for one that no single step of a rate can improve.
 import ./group { Group }
 import ./money { max_rate, Money, Rate }
 
@@ -7,7 +8,10 @@ pub fn rates_for(groups: [Group], target: Money) -> List<Rate> {
   claim are_allowed(groups, result)
 
   var search = Search(groups, target)
-  search.spread_over(List.filled_by(groups.size, at => at))
+  search.spread_over(search.positions())
+  search.work_down()
+  search.trade_steps()
+  search.work_down()
   search.rates
 }
 
@@ -29,6 +33,7 @@ fn scaled_rate(group: Group, factor: i128) -> Rate {
 // `gap` is the target less the total at `rates`, in cents.
 type Search { groups: [Group], rates: List<Rate>, gap: i128 }
   claim are_allowed(@groups, @rates)
+  claim every method { identical(@groups, old @groups) }
 
 // Starts from the estimator's rates, rounded to their steps.
 fn Search.new(groups: [Group], target: Money) -> Search {
@@ -38,15 +43,21 @@ fn Search.new(groups: [Group], target: Money) -> Search {
   Search { groups, rates, gap }
 }
 
+fn Search.positions(self) -> List<Int> { List.filled_by(@groups.size, at => at) }
+
 // A new rate for the group at `at`, and how many cents that adds to the total.
 data Move { at: Int, rate: Rate, cents: i128 }
+
+spec fn Move.suits(self, groups: [Group]) -> Bool {
+  0 <= @at < groups.size and groups[@at].allows(@rate)
+}
 
 fn Search.move_to(self, at: Int, rate: Rate) -> Move {
   Move { at, rate, cents: @groups[at].cents_at(rate) - @groups[at].cents_at(@rates[at]) }
 }
 
 fn Search.make(edit self, move: Move) {
-  proved require @groups[move.at].allows(move.rate)
+  proved require move.suits(@groups)
 
   @rates[move.at] = move.rate
   @gap -= move.cents
@@ -84,4 +95,60 @@ fn Search.largest_factor_within_target(self, members: [Int]) -> i128 {
   }
 
   low
+}
+
+// Closes what rounding left of the gap, until no single step of any rate would narrow it.
+fn Search.work_down(edit self) {
+  while @gap != 0 {
+    before = @gap
+
+    // This halves the gap, unless these groups all reach their limits, so there are few rounds.
+    @spread_over(@positions().filter(at => @groups[at].largest_step_value() <= @gap.abs()))
+    if @gap != before { continue }
+
+    best = @single_steps(@gap.sign()).min_by(move => (@gap - move.cents).abs()) else return
+    if not @is_narrowed_by(best.cents) { return }
+    @make(best)
+  }
+}
+
+// Where every step is too coarse, two may differ by just enough. This finds the best rate to raise
+// by a step and the best other one to lower. It's done only once, since repeating it could drive
+// two rates far apart for the sake of a few cents.
+fn Search.trade_steps(edit self) {
+  if @gap == 0 { return }
+
+  cuts = @single_steps(-1).sorted_by(move => move.cents)
+  var best: (Move, Move)? = none, best_gap = @gap.abs()
+  for rise in @single_steps(1) {
+    invariant if best is some((up, down)) { up.suits(@groups) and down.suits(@groups) }
+
+    wanted = @gap - rise.cents
+    middle = cuts.partition_point(cut => cut.cents < wanted)
+
+    // Two on each side, since the nearest may be a cut of the same rate.
+    for cut in cuts[max(middle - 2, 0)..min(middle + 2, cuts.size)] {
+      invariant if best is some((up, down)) { up.suits(@groups) and down.suits(@groups) }
+
+      gap = (wanted - cut.cents).abs()
+      if cut.at != rise.at and gap < best_gap { (best, best_gap) = ((rise, cut), gap) }
+    }
+  }
+
+  (rise, cut) = best else return
+  @make(rise)
+  @make(cut)
+}
+
+// Every move of one step up, if `direction` is 1, or down, if it's -1.
+fn Search.single_steps(self, direction: i128) -> List<Move> {
+  claim every move in result { move.suits(@groups) }
+
+  var moves = List<Move>()
+  for at, group in @groups {
+    rate = group.nearest_rate(@rates[at].units + direction * group.step.units)
+    if rate != @rates[at] { moves.push(@move_to(at, rate)) }
+  }
+
+  moves
 }
