@@ -1,0 +1,126 @@
+// Compares adjustment with a plain model, which tries every rate a cent at a time. The model is
+// written from README.md's words, and has to stay independent of the code.
+import ./adjust
+import ./bill { Bill }
+import ./item { Item }
+import ./money { Measure, Money }
+import ./samples { priced }
+
+type Small = Int where 0 <= it <= 30
+type Link = alone | first | second
+
+table Scale | thousandths: Int {
+  whole     | 1000
+  tiny      | 7
+  uneven    | 375
+  large     | 41_500
+}
+
+// The makings of an item. Its limits are distances from its rate, so that they always fit it.
+data Sketch {
+  count: Small,
+  scale: Scale,
+  rate: Small,
+  below: Small,
+  above: Small,
+  is_coarse: Bool,
+  is_fixed: Bool,
+  link: Link,
+}
+
+fn items_of(sketches: [Sketch]) -> List<Item> {
+  List.filled_by(sketches.size, at => {
+    own = sketches[at]
+    leader =
+      sketches.first_where(other => own.link is not :alone and other.link == own.link) else own
+    rate = Money.units(27 - leader.rate)
+    Item {
+      ..priced("A{at}", Measure.units(own.count * own.scale.thousandths), rate),
+      floor: rate - Money.units(own.below),
+      ceiling: rate + Money.units(own.above),
+      step: if leader.is_coarse { 0.05 } else { 0.01 },
+      is_fixed: own.is_fixed,
+      link: if own.link is :alone { none } else { own.link.name },
+    }
+  })
+}
+
+// The items that have to share a rate with the one at `at`, including itself.
+fn partners(items: [Item], at: Int) -> List<Item> {
+  if items[at].link is none {
+    [items[at]]
+  } else {
+    items.filter(item => item.link == items[at].link)
+  }
+}
+
+// The rates that these partners may have, in cents and in rising order.
+fn choices(shared: [Item]) -> List<Int> {
+  rate = shared[0].rate
+  if rate <= 0 or shared.any(item => item.is_fixed) or shared.all(item => item.work.quantity == 0) {
+    return [rate.units]
+  }
+
+  List.filled_by(100, cents => cents).filter(cents => shared.all(item => {
+    (item.floor is some(floor) and floor.units <= cents)
+      and (item.ceiling is some(ceiling) and cents <= ceiling.units)
+      and cents % item.step.units == 0
+  }))
+}
+
+fn amount(item: Item, cents: Int) -> Int {
+  cents.sign() * ((item.work.quantity.units * cents.abs() + 500) / 1000)
+}
+
+fn check_target(items: [Item], target: Int) {
+  rates = adjust.to_target(Bill(items), Money.units(target)).map(rate => rate.units)
+  var remainder = target
+  for at, item in items { remainder -= amount(item, rates[at]) }
+
+  for at, rate in rates {
+    shared = partners(items, at)
+    expect choices(shared).has(rate)
+    for other_at, other in items {
+      if shared.has(other) { expect rates[other_at] == rate }
+    }
+
+    // No single step of a rate would leave a smaller remainder.
+    for next in choices(shared).filter(next => (next - rate).abs() == items[at].step.units) {
+      change = shared.sum(item => amount(item, next) - amount(item, rate))
+      expect (remainder - change).abs() >= remainder.abs()
+    }
+  }
+}
+
+test "the range, the rates and the remainder agree with the model" (
+  sketches: List<Sketch>,
+  part: u8,
+) {
+  items = items_of(sketches.first_items(8))
+  var lowest = 0, highest = 0
+  for at, item in items {
+    rates = choices(partners(items, at))
+    if rates.is_empty() {
+      expect Bill(items) fails bill.Fault { kind: :no_rounded_rate, .. }
+      return
+    }
+
+    lowest += amount(item, rates[0])
+    highest += amount(item, rates[rates.size - 1])
+  }
+
+  for target in [lowest - 1, highest + 1] {
+    expect adjust.to_target(Bill(items), Money.units(target)) fails adjust.OutOfRange { .. }
+  }
+
+  span = highest - lowest
+  for target in [lowest, lowest + span / 2, lowest + span * part / 255, highest] {
+    check_target(items, target)
+  }
+}
+
+test "a bill whose rates are round isn't changed by its own total" (sketches: List<Sketch>) {
+  items = items_of(sketches.map(sketch => Sketch { ..sketch, is_coarse: false }))
+  total = Money.units(items.sum(item => amount(item, item.rate.units)))
+  expect adjust.to_target(Bill(items), total) == items.map(item => item.rate)
+}
