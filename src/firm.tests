@@ -44,3 +44,12 @@ pub fn add_road(by: TestClient, title: Str = "Ring road") -> Text {
   expect by.put("{tender}/bill", road_bill, :text).status() == 200
   tender
 }
+
+pub fn try_target(by: TestClient, tender: Str, target: Str) -> Reply {
+  by.post("{tender}/dry-runs", `{"target":` + target + "}")
+}
+
+// Returns the new dry run's path.
+pub fn add_dry_run(by: TestClient, tender: Str, target: Str) -> Text {
+  "{tender}/dry-runs/{try_target(by, tender, target).text_at("id")}"
+}

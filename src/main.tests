@@ -1,7 +1,9 @@
 // These tests run the real server on a simulated network, disk and clock.
 import tasks
 import server/scenarios { anonymous }
-import ./firm { add_person, add_road, add_tender, hire, log_in, road_bill, try_login }
+import ./firm {
+  add_dry_run, try_target, add_person, add_road, add_tender, hire, log_in, road_bill, try_login,
+}
 
 with scenarios
 
@@ -114,5 +116,55 @@ test "marks that are sent at the same time are all kept" {
     _ = simulate(only: [], () => tasks.map_index(2, i => ed.patch(path, marks[i]).status()))
     shown = ed.get(path)
     expect shown.json_at("items.0.fixed") == "true" and shown.json_at("items.3.fixed") == "true"
+  })
+}
+
+const fix_concrete = `{"items":[{"ref":"C1","fixed":true}]}`
+
+test "a dry run prices the target, and leaves the bill as it was" {
+  with_server(() => {
+    ed = hire("ed", "estimator")
+    road = add_road(ed)
+    before = ed.get("{road}/bill").body
+    run = ed.get(add_dry_run(ed, road, "26000"))
+    rates = List.filled_by(5, at => run.json_at("lines.{at}.rate"))
+    expect rates == ["4730.00", "8.06", "8.06", "104.50", "5000.00"]
+    expect run.json_at("lines.1.old_rate") == "8.50" and run.json_at("lines.1.amount") == "9672.00"
+    expect run.json_at("subtotal") == "26000.00" and run.json_at("remainder") == "0.00"
+    expect run.json_at("margin") == "2750.00" and run.text_at("made.by") == "ed"
+    expect ed.get("{road}/bill").body == before
+  })
+}
+
+test "a target outside the range is refused with the range, and isn't saved" {
+  with_server(() => {
+    ed = hire("ed", "estimator")
+    road = add_road(ed)
+    for target in ["24174.99", "31000.01", "-1", "90000000000000000"] {
+      refused = try_target(ed, road, target)
+      expect refused.status() == 422 and refused.text_at("error") == "out_of_range"
+      expect refused.text_at("message") == "the target must be from 24175.00 to 31000.00"
+    }
+
+    expect try_target(ed, road, "26000.001").status() == 400
+    expect ed.get("{road}/dry-runs").int_at("dry_runs.size") == 0
+  })
+}
+
+test "a dry run that races with a mark either respects it or is stale" {
+  with_server(() => {
+    ed = hire("ed", "estimator")
+    road = add_road(ed)
+    replies = simulate(only: [], () => tasks.map_index(2, i => {
+      if i == 0 { try_target(ed, road, "26000") } else { ed.patch("{road}/bill", fix_concrete) }
+    }))
+
+    made = replies[0]
+    run = if made.status() == 201 { ed.get("{road}/dry-runs/{made.text_at("id")}") } else { made }
+    if run.status() == 200 {
+      expect run.json_at("lines.3.rate") == "110.00"
+    } else {
+      expect run.text_at("error") == "stale_dry_run"
+    }
   })
 }

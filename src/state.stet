@@ -3,16 +3,37 @@ import error
 import server/saved_state { Tx }
 import server/store
 import ./item { Item }
+import ./money { Money, Rate }
+import ./schedule { Schedule }
 
 pub type Title = Text where not it.is_blank() and it.size <= 200, "must have 1 to 200 bytes"
+
+// Who did something, and when. The name is copied, so that it outlasts their account.
+pub data Signature { by: Text, at: Moment }
+
+pub fn Signature.of(tx: Tx) -> Signature {
+  member = tx.members.get(tx.user_id) else panic("only a signed-in member signs anything")
+  Signature { by: member.name, at: tx.now }
+}
 
 // `revision` counts the changes to its bill, and is 0 until one is uploaded.
 pub data Tender { title: Title, created_at: Moment, revision: Int = 0 }
 
-// A bill has its tender's id. It's large, so it's kept apart from the row that lists read.
+// A target, and the rate that it gave each item in one revision of the bill.
+pub data DryRun {
+  revision: Int,
+  target: Money,
+  rates: List<Rate>,
+  remainder: Money,
+  margin: Money?,
+  made: Signature,
+}
+
+// A bill has its tender's id, and a dry run's key is its tender's id and then its own.
 pub type State {
   pub tenders: store.Table<Text, Tender> = store.Table(),
   pub bills: store.Table<Text, List<Item>> = store.Table(),
+  pub dry_runs: store.Table<(Text, Text), DryRun> = store.Table(),
 }
 
 pub State is store.Tables
@@ -34,10 +55,36 @@ pub fn State.save_items(edit self, id: Str, take items: List<Item>) {
   @bills.put(id, items)
 }
 
+pub fn State.dry_run(self, id: Str, run_id: Str) -> DryRun {
+  error.found(@dry_runs.get((id, run_id)))
+}
+
+pub fn DryRun.is_stale(self, tender: Tender) -> Bool { @revision != tender.revision }
+
+fn DryRun.check_current(self, tender: Tender) {
+  if @is_stale(tender) {
+    fail error.conflict("the bill has changed, so make a new dry run", code: "stale_dry_run")
+  }
+}
+
+// Fails if the bill changed while the dry run was being worked out.
+pub fn State.add_dry_run(edit self, id: Str, run_id: Str, take run: DryRun) {
+  run.check_current(@tender(id))
+  @dry_runs.insert((id, run_id), run)
+}
+
+// A dry run's priced lines. Earlier revisions of a bill aren't kept, so a stale one has none.
+pub fn State.schedule(self, id: Str, run_id: Str) -> Schedule {
+  run = @dry_run(id, run_id)
+  run.check_current(@tender(id))
+  Schedule(@items(id), run.rates, run.target)
+}
+
 pub fn State.remove_tender(edit self, id: Str) {
   _ = @tender(id)
   @tenders.remove(id)
   @bills.remove(id)
+  _ = @dry_runs.remove_range(:under(id))
 }
 
 pub State is saved_state.Stored {

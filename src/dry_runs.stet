@@ -1,0 +1,105 @@
+// The routes that try a target on a tender's bill. Their replies are internal, and show margins.
+import error
+import format { Flat }
+import json { Json }
+import server/http { Created, Reply, Request, Response }
+import server/verbs { Verbs }
+import ./access { Pricer }
+import ./adjust
+import ./bill { Bill, PermittedRange }
+import ./bills
+import ./item { Work }
+import ./money { Money, Rate }
+import ./schedule { Schedule }
+import ./state { database, DryRun, Signature, Tender }
+
+pub fn add_routes(edit router: http.Router<Text>) {
+  router.write("POST /tenders/:id/dry-runs", create)
+  router.read("GET /tenders/:id/dry-runs", list)
+  router.read("GET /tenders/:id/dry-runs/:run_id", show)
+}
+
+type Status = current | stale
+
+data RunSummary {
+  id: Text,
+  status: Status,
+  revision: Int,
+  target: Money,
+  subtotal: Money,
+  remainder: Money,
+  margin: Money?,
+  made: Signature,
+}
+
+RunSummary is Json { writes_null = true }
+
+fn RunSummary.of(id: Str, run: DryRun, tender: Tender) -> RunSummary {
+  DryRun { revision, target, remainder, margin, made, .. } = run
+  status: Status = if run.is_stale(tender) { :stale } else { :current }
+  RunSummary { id, status, revision, target, subtotal: target - remainder, remainder, margin, made }
+}
+
+data Outcome { rates: List<Rate>, remainder: Money, margin: Money? }
+
+fn try_target(bill: Bill, target: Money) -> Outcome {
+  rates = adjust.to_target(bill, target) catch refused {
+    PermittedRange { lowest, highest } = refused.range
+    fail error.new(422, "the target must be from {lowest} to {highest}", code: "out_of_range")
+  }
+
+  remainder = Schedule(bill.items, rates, target).remainder
+  Outcome { rates, remainder, margin: bill.cost().map(cost => target - cost) }
+}
+
+data NewRun is Json { target: Money }
+
+// The search runs before the change, so that it doesn't hold up other people's writes.
+fn create(pricer: Pricer, request: Request, id: Str, new: NewRun) -> Response {
+  (revision, outcome) = database.read(request, state => {
+    (state.tender(id).revision, try_target(bills.checked(state.items(id)), new.target))
+  })
+
+  database.write(request, pricer.caller, (state, tx) => {
+    Outcome { rates, remainder, margin } = outcome
+    run = DryRun { revision, target: new.target, rates, remainder, margin, made: Signature.of(tx) }
+    run_id = tx.new_id()
+    state.add_dry_run(id, run_id, run)
+    Created(RunSummary.of(run_id, run, state.tender(id))).respond()
+  })
+}
+
+data RunList is Json { dry_runs: List<RunSummary> }
+
+fn list(_: Pricer, request: Request, id: Str) -> RunList {
+  database.read(request, state => {
+    tender = state.tender(id)
+    var dry_runs = List<RunSummary>()
+    for row in state.dry_runs.all().under(id).reversed() {
+      dry_runs.push(RunSummary.of(row.key().1, row.value(), tender))
+    }
+
+    RunList { dry_runs }
+  })
+}
+
+data LineView { work: Flat<Work>, old_rate: Money, rate: Money, amount: Money }
+data RunView is Json { summary: Flat<RunSummary>, lines: List<LineView> }
+
+fn show(_: Pricer, request: Request, id: Str, run_id: Str) -> Response {
+  database.read(request, state => {
+    summary = RunSummary.of(run_id, state.dry_run(id, run_id), state.tender(id))
+    (schedule, items) = (state.schedule(id, run_id), state.items(id))
+    lines = List.filled_by(items.size, at => {
+      line = schedule.lines[at]
+      LineView {
+        work: Flat(line.work),
+        old_rate: items[at].rate,
+        rate: line.rate,
+        amount: line.amount,
+      }
+    })
+
+    http.json_of(200, RunView { summary: Flat(summary), lines })
+  })
+}
