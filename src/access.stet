@@ -31,3 +31,18 @@ pub Pricer is verbs.Caller<Text> {
     Pricer { caller: by }
   }
 }
+
+// A director, who may commit the firm to a price.
+pub check Director { pub readonly caller: SignedIn<Text> }
+
+pub Director is verbs.Caller<Text> {
+  checks = Role.all.filter(role => not role.may_accept).map(role => role.name)
+
+  fn admit(take by: SignedIn<Text>, _given: (), edit _tx: verbs.NoDatabase) -> Director {
+    if not role_of(by.role).may_accept {
+      fail error.forbidden("only a director may do this", code: "wrong_role")
+    }
+
+    Director { caller: by }
+  }
+}

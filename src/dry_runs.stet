@@ -19,7 +19,7 @@ pub fn add_routes(edit router: http.Router<Text>) {
   router.read("GET /tenders/:id/dry-runs/:run_id", show)
 }
 
-type Status = current | stale
+type Status = current | stale | accepted
 
 data RunSummary {
   id: Text,
@@ -36,7 +36,14 @@ RunSummary is Json { writes_null = true }
 
 fn RunSummary.of(id: Str, run: DryRun, tender: Tender) -> RunSummary {
   DryRun { revision, target, remainder, margin, made, .. } = run
-  status: Status = if run.is_stale(tender) { :stale } else { :current }
+  status: Status = if tender.has_accepted(id) {
+    :accepted
+  } else if run.is_stale(tender) {
+    :stale
+  } else {
+    :current
+  }
+
   RunSummary { id, status, revision, target, subtotal: target - remainder, remainder, margin, made }
 }
 

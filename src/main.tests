@@ -168,3 +168,66 @@ test "a dry run that races with a mark either respects it or is stale" {
     }
   })
 }
+
+test "only a director accepts a dry run or reopens a tender" {
+  with_server(() => {
+    (ed, dora) = (hire("ed", "estimator"), hire("dora", "director"))
+    road = add_road(ed)
+    run = add_dry_run(ed, road, "26000")
+    for other in [ed, log_in("root")] {
+      expect other.post("{run}/accept", "").status() == 403
+      expect other.post("{road}/reopen", "").status() == 403
+    }
+
+    for _ in 0..2 {
+      expect dora.post("{run}/accept", "").text_at("accepted.signed.by") == "dora"
+    }
+
+    expect ed.get(run).text_at("status") == "accepted"
+  })
+}
+
+test "an accepted tender is locked until it's reopened" {
+  with_server(() => {
+    dora = hire("dora", "director")
+    road = add_road(dora)
+    expect dora.post("{add_dry_run(dora, road, "26000")}/accept", "").status() == 200
+    second = add_dry_run(dora, road, "25000")
+    refusals = [
+      dora.patch("{road}/bill", fix_concrete),
+      dora.put("{road}/bill", road_bill.replace("1200", "1300"), :text),
+      dora.post("{second}/accept", ""),
+      dora.delete(road),
+    ]
+
+    expect refusals.all(reply => reply.text_at("error") == "tender_accepted")
+    expect dora.post("{road}/reopen", "").json_at("accepted") == "null"
+    expect dora.post("{second}/accept", "").status() == 200
+  })
+}
+
+test "a dry run can't be accepted once the bill has changed" {
+  with_server(() => {
+    dora = hire("dora", "director")
+    road = add_road(dora)
+    run = add_dry_run(dora, road, "26000")
+    expect dora.patch("{road}/bill", fix_concrete).status() == 200
+    expect dora.post("{run}/accept", "").text_at("error") == "stale_dry_run"
+    expect dora.get("{road}/dry-runs").text_at("dry_runs.0.status") == "stale"
+  })
+}
+
+test "of two acceptances and a mark that race, exactly one succeeds" {
+  with_server(() => {
+    (ed, dora, dan) = (hire("ed", "estimator"), hire("dora", "director"), hire("dan", "director"))
+    road = add_road(ed)
+    (first, second) = (add_dry_run(ed, road, "26000"), add_dry_run(ed, road, "25000"))
+    statuses = simulate(only: [], () => tasks.map_index(3, i => match i {
+      0 => dora.post("{first}/accept", "").status()
+      1 => dan.post("{second}/accept", "").status()
+      else => ed.patch("{road}/bill", fix_concrete).status()
+    }))
+
+    expect statuses.sorted() == [200, 409, 409]
+  })
+}

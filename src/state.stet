@@ -16,8 +16,15 @@ pub fn Signature.of(tx: Tx) -> Signature {
   Signature { by: member.name, at: tx.now }
 }
 
+pub data Acceptance { dry_run: Text, signed: Signature }
+
 // `revision` counts the changes to its bill, and is 0 until one is uploaded.
-pub data Tender { title: Title, created_at: Moment, revision: Int = 0 }
+pub data Tender {
+  title: Title,
+  created_at: Moment,
+  revision: Int = 0,
+  accepted: Acceptance? = none,
+}
 
 // A target, and the rate that it gave each item in one revision of the bill.
 pub data DryRun {
@@ -42,6 +49,15 @@ pub const database = saved_state.Database<State>.new()
 
 pub fn State.tender(self, id: Str) -> Tender { error.found(@tenders.get(id)) }
 
+fn State.open_tender(self, id: Str) -> Tender {
+  tender = @tender(id)
+  if tender.accepted is not none {
+    fail error.conflict("a director has to reopen the tender first", code: "tender_accepted")
+  }
+
+  tender
+}
+
 pub fn State.items(self, id: Str) -> List<Item> {
   if not @tenders.has(id) { fail error.not_found() }
   @bills.get(id) else fail error.conflict("upload the tender's bill first", code: "no_bill")
@@ -49,7 +65,7 @@ pub fn State.items(self, id: Str) -> List<Item> {
 
 // Saving the same items again doesn't make a new revision.
 pub fn State.save_items(edit self, id: Str, take items: List<Item>) {
-  tender = @tender(id)
+  tender = @open_tender(id)
   if @bills.get(id) == items { return }
   @tenders.put(id, Tender { ..tender, revision: tender.revision + 1 })
   @bills.put(id, items)
@@ -80,8 +96,24 @@ pub fn State.schedule(self, id: Str, run_id: Str) -> Schedule {
   Schedule(@items(id), run.rates, run.target)
 }
 
+pub fn Tender.has_accepted(self, run_id: Str) -> Bool {
+  @accepted is some(accepted) and accepted.dry_run == run_id
+}
+
+// Accepting the same dry run again changes nothing.
+pub fn State.accept(edit self, id: Str, run_id: Str, take signed: Signature) {
+  if @tender(id).has_accepted(run_id) { return }
+  tender = @open_tender(id)
+  @dry_run(id, run_id).check_current(tender)
+  @tenders.put(id, Tender { ..tender, accepted: Acceptance { dry_run: run_id, signed } })
+}
+
+pub fn State.reopen(edit self, id: Str) {
+  @tenders.put(id, Tender { ..@tender(id), accepted: none })
+}
+
 pub fn State.remove_tender(edit self, id: Str) {
-  _ = @tender(id)
+  _ = @open_tender(id)
   @tenders.remove(id)
   @bills.remove(id)
   _ = @dry_runs.remove_range(:under(id))

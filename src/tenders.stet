@@ -1,22 +1,25 @@
-// The routes that add, list and delete tenders.
+// The routes that add, list, accept and delete tenders.
 import json { Json }
 import server/http { Created, Reply, Request, Response }
 import server/verbs { Verbs }
-import ./access { Pricer }
-import ./state { database, Tender, Title }
+import ./access { Director, Pricer }
+import ./state { Acceptance, database, Signature, Tender, Title }
 
 pub fn add_routes(edit router: http.Router<Text>) {
   router.write("POST /tenders", create)
   router.read("GET /tenders", list)
   router.read("GET /tenders/:id", show)
   router.write("DELETE /tenders/:id", delete)
+  router.write("POST /tenders/:id/dry-runs/:run_id/accept", accept)
+  router.write("POST /tenders/:id/reopen", reopen)
 }
 
-data TenderView is Json { id: Text, title: Text, created_at: Moment, revision: Int }
+data TenderView { id: Text, title: Text, created_at: Moment, revision: Int, accepted: Acceptance? }
+TenderView is Json { writes_null = true }
 
 fn TenderView.of(id: Str, tender: Tender) -> TenderView {
-  Tender { title, created_at, revision } = tender
-  TenderView { id, title, created_at, revision }
+  Tender { title, created_at, revision, accepted } = tender
+  TenderView { id, title, created_at, revision, accepted }
 }
 
 data NewTender is Json { title: Title }
@@ -52,5 +55,19 @@ fn delete(pricer: Pricer, request: Request, id: Str) -> Response {
   database.write(request, pricer.caller, (state, _) => {
     state.remove_tender(id)
     http.empty(204)
+  })
+}
+
+fn accept(director: Director, request: Request, id: Str, run_id: Str) -> Response {
+  database.write(request, director.caller, (state, tx) => {
+    state.accept(id, run_id, Signature.of(tx))
+    http.json_of(200, TenderView.of(id, state.tender(id)))
+  })
+}
+
+fn reopen(director: Director, request: Request, id: Str) -> Response {
+  database.write(request, director.caller, (state, _) => {
+    state.reopen(id)
+    http.json_of(200, TenderView.of(id, state.tender(id)))
   })
 }
