@@ -11,6 +11,7 @@ import server/saved_state
 import ./access { Role }
 import ./accounts
 import ./bills
+import ./client_copy
 import ./dry_runs
 import ./state { database }
 import ./tenders
@@ -20,6 +21,7 @@ fn add_routes(edit router: http.Router<Text>) {
   tenders.add_routes(edit router)
   bills.add_routes(edit router)
   dry_runs.add_routes(edit router)
+  client_copy.add_routes(edit router)
   router.health("/healthz", () => true)
 }
 

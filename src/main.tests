@@ -231,3 +231,32 @@ test "of two acceptances and a mark that race, exactly one succeeds" {
     expect statuses.sorted() == [200, 409, 409]
   })
 }
+
+test "the client copy has the accepted prices, and nothing else" {
+  with_server(() => {
+    (ed, dora) = (hire("ed", "estimator"), hire("dora", "director"))
+    road = add_road(ed)
+    run = add_dry_run(ed, road, "26000")
+    expect dora.get("{road}/client-copy").text_at("error") == "not_accepted"
+    expect dora.post("{run}/accept", "").status() == 200
+    _ = add_dry_run(ed, road, "25000")
+
+    expect ed.get("{road}/client-copy").status() == 403
+    sheet = dora.get("{road}/client-copy").body
+    expect sheet.starts_with("\u{feff}")  // Excel needs this to read the file as UTF-8.
+    expect sheet.lines() == [
+      "ref,description,unit,quantity,rate,amount",
+      "A1,Site set-up,sum,1.000,4730.00,4730.00",
+      `B1,"Excavate, north",m3,1200.000,8.06,9672.00`,
+      `B2,"Excavate, south",m3,300.000,8.06,2418.00`,
+      "C1,Concrete,m3,40.000,104.50,4180.00",
+      "P1,Provisional sum,sum,1.000,5000.00,5000.00",
+      ",Sum of the items,,,,26000.00",
+      ",Rounding remainder,,,,0.00",
+      ",Bid total,,,,26000.00",
+    ]
+
+    expect dora.post("{road}/reopen", "").status() == 200
+    expect dora.get("{road}/client-copy").text_at("error") == "not_accepted"
+  })
+}

@@ -108,6 +108,12 @@ pub fn State.accept(edit self, id: Str, run_id: Str, take signed: Signature) {
   @tenders.put(id, Tender { ..tender, accepted: Acceptance { dry_run: run_id, signed } })
 }
 
+pub fn State.accepted_schedule(self, id: Str) -> Schedule {
+  accepted = @tender(id).accepted
+    else fail error.conflict("a director has to accept a dry run first", code: "not_accepted")
+  @schedule(id, accepted.dry_run)
+}
+
 pub fn State.reopen(edit self, id: Str) {
   @tenders.put(id, Tender { ..@tender(id), accepted: none })
 }
