@@ -2,6 +2,7 @@
 import error
 import server/saved_state { Tx }
 import server/store
+import ./access
 import ./item { Item }
 import ./money { Money, Rate }
 import ./schedule { Schedule }
@@ -128,5 +129,41 @@ pub fn State.remove_tender(edit self, id: Str) {
 pub State is saved_state.Stored {
   keeps_members = true
 
-  fn rules(_before: State, _after: State, edit _tx: Tx) {}
+  fn rules(before: State, after: State, edit tx: Tx) {
+    // A new table won't compile until it's listed here.
+    State { tenders, bills, dry_runs } = after
+
+    by_director = tenders.all_changes(before.tenders, (_, was, now) => {
+      was?.accepted == now?.accepted or access.role_of(tx.role).may_accept
+    })
+
+    tx.guard_rule("only a director changes what's accepted", by_director)
+
+    counted = bills.all_changes(
+      before.bills,
+      (id, _, _) => match (before.tenders.get(id), tenders.get(id)) {
+        (some(was), some(now)) => now.revision > was.revision
+        else => true
+      },
+    )
+    kept_counted = tx.keeps_rule("a changed bill gets a new revision", counted)
+    proved require kept_counted
+
+    locked = bills.all_changes(before.bills, (id, _, _) => before.tenders.get(id)?.accepted is none)
+    kept_locked = tx.keeps_rule("an accepted tender's bill doesn't change", locked)
+    proved require kept_locked
+
+    final =
+      dry_runs.all_changes(before.dry_runs, ((id, _), was, _) => was is none or not tenders.has(id))
+    kept_final = tx.keeps_rule("a dry run stays as it is while its tender exists", final)
+    proved require kept_final
+
+    current = tenders.all_changes(before.tenders, (id, _, now) => {
+      accepted = now?.accepted else return true
+      dry_runs.get((id, accepted.dry_run))?.revision == now?.revision
+    })
+
+    kept_current = tx.keeps_rule("an accepted dry run is of the current bill", current)
+    proved require kept_current
+  }
 }

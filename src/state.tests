@@ -1,0 +1,77 @@
+// These tests break each rule on purpose. The routes never do, so nothing else would notice if one
+// were weakened.
+import ./access { Role }
+import ./samples { priced }
+
+const signed = Signature { by: "dora", at: Moment.epoch() }
+
+// Two tenders with a dry run each, which is accepted in the one called "agreed".
+fn two_tenders() -> State {
+  var state = State {}
+  for id in ["open", "agreed"] {
+    state.tenders.insert(id, Tender { title: "Ring road", created_at: Moment.epoch() })
+    state.save_items(id, [priced("A", 1, 5)])
+    run = DryRun { revision: 1, target: 4, rates: [4], remainder: 0, margin: none, made: signed }
+    state.add_dry_run(id, "run", run)
+  }
+
+  state.accept("agreed", "run", signed)
+  state
+}
+
+fn broken_by(role: Role, make_edit: fn(edit State) fails error.Error) -> Text? {
+  before = two_tenders()
+  var after = copy before, tx = saved_state.fake_tx("someone", Moment.epoch(), role.rank)
+  make_edit(edit after)
+  saved_state.run_rules(before, after, edit tx)
+  tx.broken_rule.map(rule => rule.operator_message())
+}
+
+test "only a director changes what's accepted" {
+  rule = "only a director changes what's accepted"
+  other = each(Role.estimator, Role.admin)
+  expect broken_by(:director, state => state.accept("open", "run", signed)) is none
+  expect broken_by(other, state => state.accept("open", "run", signed)) == rule
+  expect broken_by(other, state => state.reopen("agreed")) == rule
+  expect broken_by(other, state => state.tenders.remove("agreed")) == rule
+}
+
+test "a changed bill gets a new revision" {
+  broken = broken_by(:director, state => state.bills.put("open", [priced("A", 2, 5)]))
+  expect broken == "a changed bill gets a new revision"
+}
+
+test "an accepted tender's bill doesn't change" {
+  broken = broken_by(:director, state => {
+    state.tenders.remove("agreed")
+    state.bills.remove("agreed")
+  })
+
+  expect broken == "an accepted tender's bill doesn't change"
+}
+
+test "a dry run stays as it is while its tender exists" {
+  rule = "a dry run stays as it is while its tender exists"
+  expect broken_by(:director, state => state.dry_runs.remove(("agreed", "run"))) == rule
+  expect broken_by(:director, state => {
+    _ = state.dry_runs.update(("agreed", "run"), run => { run.target = 3 })
+  }) == rule
+}
+
+test "an accepted dry run is of the current bill" {
+  broken = broken_by(:director, state => {
+    state.save_items("open", [priced("A", 2, 5)])
+    _ = state.tenders.update("open", tender => {
+      tender.accepted = Acceptance { dry_run: "run", signed }
+    })
+  })
+
+  expect broken == "an accepted dry run is of the current bill"
+}
+
+test "a deleted tender takes its own bill and dry runs with it" {
+  var state = two_tenders()
+  state.remove_tender("open")
+  expect state.bills.all().keys() == ["agreed"]
+  expect state.dry_runs.all().keys() == [("agreed", "run")]
+}
