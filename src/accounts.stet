@@ -58,16 +58,20 @@ fn list_people(_: Staff<Text>) -> People {
 }
 
 // An admin can't remove another admin, so admins come only from the server's settings.
-type GrantedRole = Role where it is not :admin, "must be estimator or director"
+table GrantedRole | as_role: Role {
+  estimator       | :estimator
+  director        | :director
+}
 
 data NewPerson is Json { name: Text, password: Text, role: GrantedRole }
 
 fn add_person(admin: Staff<Text>, request: Request, new: NewPerson) -> Response {
+  role = new.role.as_role
   hash = members.hash_password(new.password, database)
   database.write(request, admin, (_, tx) => {
     member = members.add_account(edit tx, new.name, hash, database)
-    members.set_role(edit tx, member.id, new.role.rank, members.as_staff(admin), database)
-    Created(Person { id: member.id, name: member.name, role: new.role }).respond()
+    members.set_role(edit tx, member.id, role.rank, members.as_staff(admin), database)
+    Created(Person { id: member.id, name: member.name, role }).respond()
   })
 }
 

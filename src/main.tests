@@ -1,5 +1,7 @@
 // These tests run the real server on a simulated network, disk and clock.
 import tasks
+import server/access_test { Customer }
+import server/request_search
 import server/scenarios { anonymous }
 import ./firm {
   add_dry_run, try_target, add_person, add_road, add_tender, hire, log_in, road_bill, try_login,
@@ -259,4 +261,53 @@ test "the client copy has the accepted prices, and nothing else" {
     expect dora.post("{road}/reopen", "").status() == 200
     expect dora.get("{road}/client-copy").text_at("error") == "not_accepted"
   })
+}
+
+test "whatever fails, an acknowledged acceptance is kept and a retried dry run is saved once" {
+  with_server(() => {
+    dora = hire("dora", "director")
+    road = add_road(dora)
+    run = add_dry_run(dora, road, "26000")
+    retrying = dora.with_header("idempotency-key", "second-run")
+    acceptance = simulate(() => {
+      _ = try_target(retrying, road, "25000")
+      dora.post("{run}/accept", "")
+    })
+
+    if acceptance.end is not :status(200) { expect dora.post("{run}/accept", "").status() == 200 }
+    expect dora.get("{road}/client-copy").contains("Bid total,,,,26000.00")
+    expect try_target(retrying, road, "25000").status() == 201
+    expect dora.get("{road}/dry-runs").int_at("dry_runs.size") == 2
+  })
+}
+
+// Sends each kind of request once, for the next two tests to vary.
+fn set_up_team(name: Str) -> Customer {
+  root = log_in("root")
+  (director, estimator) = (hire(name, "director"), hire("{name}-estimator", "estimator"))
+  (open, agreed) = (add_road(estimator, name), add_road(estimator, name))
+  _ = estimator.patch("{open}/bill", fix_concrete)
+  _ = add_dry_run(estimator, open, "26000")
+  _ = director.post("{add_dry_run(estimator, agreed, "26000")}/accept", "")
+  Customer {
+    people: [director, estimator],
+    staff: [root],
+    staff_only: ["/people/*"],
+    refused: [
+      (root, "/tenders/*"),
+      (estimator, "/tenders/:id/dry-runs/:run_id/accept"),
+      (estimator, "/tenders/:id/reopen"),
+      (estimator, "/tenders/:id/client-copy"),
+    ],
+  }
+}
+
+test "each route refuses strangers and the wrong roles" {
+  set_time_limit(5m)
+  access_test.run(with_server, set_up_team, [:shared("/*")])
+}
+
+test "no sequence of requests breaks a rule" (seed: request_search.Seed) {
+  set_time_limit(5m)
+  request_search.run(with_server, seed, set_up_team)
 }
