@@ -19,9 +19,14 @@ import ./tenders
 fn add_routes(edit router: http.Router<Text>) {
   accounts.add_routes(edit router)
   tenders.add_routes(edit router)
-  bills.add_routes(edit router)
-  dry_runs.add_routes(edit router)
-  client_copy.add_routes(edit router)
+
+  // These go through a whole bill, and the largest takes longer than the default limit allows.
+  router.with(http.Options { cpu: 10s }, group => {
+    bills.add_routes(edit group)
+    dry_runs.add_routes(edit group)
+    client_copy.add_routes(edit group)
+  })
+
   router.health("/healthz", () => true)
 }
 

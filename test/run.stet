@@ -1,4 +1,6 @@
-// Tries the built server, with real sockets and files.
+// Takes the largest allowed bill through the built server, kills it, and then checks the client
+// copy's arithmetic from its printed digits, as the client would.
+import csv
 import exec
 import json { Json }
 import settings
@@ -8,6 +10,12 @@ import web
 data Login is Json { name: Text, password: Text }
 data Session is Json { token: Text }
 data Saved is Json { id: Text }
+data Mark { ref: Text, fixed: Bool }
+data Marks is Json { items: List<Mark> }
+
+const item_count = 50_000
+const target = 24_500_000_000  // A cut of about 4%, which takes many rates to their floors.
+const header = "ref,description,unit,quantity,rate,floor,ceiling,link\n"
 
 // Starts the server, and waits until it says that it's ready.
 fn start() -> exec.Child {
@@ -37,14 +45,87 @@ fn log_in(name: Str) -> web.Client {
   api
 }
 
+// Items are linked in pairs, and fixing every tenth one holds its partner too.
+fn old_cents(index: Int) -> Int { 500 + index / 2 * 7919 % 40_000 }
+fn floor_cents(index: Int) -> Int { old_cents(index) * (80 + index % 19) / 100 }
+fn is_fixed(index: Int) -> Bool { index % 10 == 0 }
+
+fn money(cents: Int) -> Text { "{cents / 100}.{(cents % 100).zero_pad(2)}" }
+
+fn bill_file() -> Text {
+  var file: Text = header
+  description = "Dig and cart to tip.".repeat(14)  // This brings the file near its size limit.
+  for index in 0..item_count {
+    quantity = "{index * 104_729 % 5000}.{index % 8 * 125}"
+    rates = [old_cents(index), floor_cents(index), old_cents(index) * 2].map(money).join(",")
+    file.add("I{index},{description},m3,{quantity},{rates},{index / 2}\n")
+  }
+
+  file
+}
+
+fn upload(api: web.Client, tender: Str) {
+  file = bill_file()
+  _ = api.request("/tenders/{tender}/bill", web.Request {
+    method: "PUT",
+    body: :bytes("text/csv", file),
+  })
+}
+
+// Returns the id of a tender whose dry run has been accepted.
+fn prepare_bid(api: web.Client) -> Text {
+  tender = api.post_json<Saved>("/tenders", `{"title":"Ring road"}`).id
+  upload(api, tender)
+
+  marks = List.filled_by(item_count, index => Mark { ref: "I{index}", fixed: is_fixed(index) })
+  body = json.encode(Marks { items: marks })
+  _ = api.request("/tenders/{tender}/bill", web.Request {
+    method: "PATCH",
+    body: :bytes("application/json", body),
+  })
+
+  run = api.post_json<Saved>(
+    "/tenders/{tender}/dry-runs",
+    json.object().put("target", target).finish(),
+  ).id
+  large_reply = web.Request { max_body: 64 << 20 }
+  _ = api.request("/tenders/{tender}/bill", large_reply)
+  _ = api.request("/tenders/{tender}/dry-runs/{run}", large_reply)
+  _ = api.post("/tenders/{tender}/dry-runs/{run}/accept", :empty)
+  tender
+}
+
+// A printed amount in cents, or a quantity in thousandths.
+fn digits(cell: Str) -> Int {
+  cell.replace(".", "").to_int() else panic("that isn't a number")
+}
+
+fn check_client_copy(sheet: Str) {
+  rows = csv.rows(sheet, ',')
+  lines = rows[1..item_count + 1]
+  for index, line in lines {
+    (quantity, rate, amount) = (digits(line[3]), digits(line[4]), digits(line[5]))
+    if amount != (quantity * rate + 500) / 1000 { panic("line {index} has the wrong amount") }
+    if rate < floor_cents(index) { panic("line {index} is below its floor") }
+    if is_fixed(index) and rate != old_cents(index) { panic("line {index} was fixed") }
+    if rate != digits(lines[index / 2 * 2][4]) { panic("line {index} differs from its link") }
+  }
+
+  sum = lines.sum(line => digits(line[5]))
+  totals = rows[item_count + 1..].map(row => digits(row[5]))
+  if sum != target * 100 or totals != [sum, 0, sum] { panic("the lines don't add up to the bid") }
+}
+
 fn main() {
-  server = start()
-  _ = log_in("root").post_json<Saved>(
-    "/people",
-    `{"name":"dora","password":"a long password","role":"director"}`,
-  )
+  var server = start()
+  director = `{"name":"dora","password":"a long password","role":"director"}`
+  _ = log_in("root").post_json<Saved>("/people", director)
   api = log_in("dora")
-  _ = api.post_json<Saved>("/tenders", `{"title":"Ring road"}`)
+  tender = prepare_bid(api)
+
+  _ = exec.stop(server, :kill, 0s)
+  server = start()
+  check_client_copy(api.get("/tenders/{tender}/client-copy").full_body().utf8_lossy())
 
   // On Windows, :term is a kill.
   stopped = exec.stop(server, :term, 10s)
