@@ -28,3 +28,11 @@ pub fn Schedule.new(items: [Item], rates: [Rate], bid: Money) -> Schedule {
   subtotal = lines.sum(line => line.amount)
   Schedule { lines, subtotal, remainder: bid - subtotal, bid }
 }
+
+// Two bills for the same work print alike at the same rates, whatever their costs, limits and
+// earlier rates. This stops being provable if one of those is ever added to a Schedule.
+pub proof fn shows_nothing_internal(ours: [Item], other: [Item], rates: [Rate], bid: Money) {
+  require ours.size == rates.size and other.size == rates.size
+  require every i, item in ours { item.work == other[i].work }
+  claim identical(Schedule(ours, rates, bid), Schedule(other, rates, bid))
+}

@@ -110,6 +110,15 @@ pub fn State.accept(edit self, id: Str, run_id: Str, take signed: Signature) {
 }
 
 pub fn State.accepted_schedule(self, id: Str) -> Schedule {
+  claim if succeeds {
+    @tenders.row(id)?.accepted is some(acceptance)
+      and @dry_runs.row((id, acceptance.dry_run)) is some(run)
+      and @bills.row(id) is some(items)
+      and result.bid == run.target
+      and result.lines.size == items.size
+      and every i, line in result.lines { line.work == items[i].work and line.rate == run.rates[i] }
+  }
+
   accepted = @tender(id).accepted
     else fail error.conflict("a director has to accept a dry run first", code: "not_accepted")
   @schedule(id, accepted.dry_run)
