@@ -78,3 +78,17 @@ test "a difference that no rate can take is left as the remainder" {
   items = [priced("A", 1000, 10), Item { ..priced("B", 1, 50), is_fixed: true }]
   expect rates_at(items, 10_053) == [10, 50] and remainder_at(items, 10_053) == 3
 }
+
+data Extreme { quantity: money.Quantity, rate: Rate, step: money.Step, has_floor: Bool }
+
+test "numbers of any size are priced or refused" (extremes: List<Extreme>) {
+  items = List.filled_by(min(extremes.size, 3), at => {
+    Extreme { quantity, rate, step, has_floor } = extremes[at]
+    Item { ..priced("A{at}", quantity, rate), step, floor: if has_floor { rate } else { none } }
+  })
+
+  bill = Bill(items) catch _ { return }
+  PermittedRange { lowest, highest } = bill.permitted_range()
+  expect remainder_at(items, lowest) == 0
+  expect remainder_at(items, highest).abs() <= highest - lowest
+}

@@ -43,7 +43,6 @@ pub fn Bill.new(take items: List<Item>) -> Bill {
   claim if succeeds { result.items == old items }
 
   check_refs(items)
-  check_size(items)
   (all_terms, group_of) = gather(items)
   var groups = List<Group>()
   for at, terms in all_terms {
@@ -58,7 +57,9 @@ pub fn Bill.new(take items: List<Item>) -> Bill {
     groups.push(group)
   }
 
-  Bill { items, groups, group_of }
+  bill = Bill { items, groups, group_of }
+  bill.check_size()
+  bill
 }
 
 fn check_refs(items: [Item]) {
@@ -70,10 +71,12 @@ fn check_refs(items: [Item]) {
 }
 
 // Credits count as positive here, so that no part of the bill can add up to more than the limit.
-fn check_size(items: [Item]) {
+fn Bill.check_size(self) {
   var price: i128 = 0, cost: i128 = 0
-  for item in items {
-    price += money.cents(item.work.quantity, item.rate).abs()
+  for at, item in @items {
+    // A floor that's rounded up to a large step can force the rate far above the estimator's.
+    rate = max(item.rate, @groups[@group_of[at]].low)
+    price += money.cents(item.work.quantity, rate).abs()
     if item.cost is some(unit_cost) { cost += money.cents(item.work.quantity, unit_cost).abs() }
     if max(price, cost) > max_total.units { fail Fault { ref: item.work.ref, kind: :too_large } }
   }

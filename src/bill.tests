@@ -46,6 +46,7 @@ test "a fault names its item" {
     (priced("B", 999_999_999, 20_000), :too_large),
     (priced("B", 999_999_999, -20_000), :too_large),
     (Item { ..priced("B", 999_999_999, 1), cost: 20_000 }, :too_large),
+    (Item { ..priced("B", 999_999_999, 1), floor: 1, step: 9_000_000_000 }, :too_large),
   ]
 
   for (item, kind) in cases {
