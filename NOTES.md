@@ -3,6 +3,8 @@
 ## Open questions
 - **Does one server serve one firm?** The spec speaks of one, so every estimator and director sees every tender.
 - **Should a blank floor mean the item's cost?** Here it means 0, so a deep cut can price an item at a loss.
+- **How far may a rate move to take up the remainder?** Here, as far as its floor and ceiling allow. In a short bill with one huge quantity, that can move a cheap item a long way, even to nil.
+- **May the remainder be negative?** Here it's whichever sign is nearer to zero.
 
 ## Rules that must always hold
 1. Each line's amount is its printed quantity times its printed rate, to the nearest cent.
@@ -12,3 +14,20 @@
 5. A target outside the permitted range is refused, and any target inside it is priced.
 6. The client gets just the prices that a director accepted.
 7. The client never sees our costs or margins.
+
+## Other rules
+- Half a cent is rounded away from zero.
+- A credit (a negative rate), a nil rate and a rate with no quantity stay as they are, as if fixed. An item with no quantity does follow one that it's linked to.
+- A fixed rate isn't rounded to its step. A movable one always is, even if the target is the present total.
+- Floors and ceilings are rounded inward to the step, and a bill is refused if that leaves an item no rate.
+- A bill is refused if a rate is already outside its own floor or ceiling, even a fixed one.
+- Linked items have to be uploaded with the same rate and step. They share the strictest of their limits, and fixing one holds them all.
+- Refs and links are compared exactly, apart from spaces around them, so `Dig` isn't `dig`. Headings ignore case.
+- Empty rows are skipped. A heading or a subtotal row that has no quantity or rate is refused.
+- A quantity is under a billion and a rate under ten billion. A total has at most 15 digits, which also caps the permitted range. A ref, a link or a unit may have 100 bytes, and a description 10,000.
+- An upload replaces the whole bill, including its marks.
+- Any change to the bill makes its dry runs stale. They stay in the list, but can't be opened or accepted.
+- An accepted tender can't be changed or deleted, or have another dry run accepted, until a director reopens it. New dry runs are still allowed. Only the current acceptance is kept.
+- A dry run's margin is its target less the bill's cost.
+- In the client copy, a ref, description or unit that a spreadsheet would run or alter, such as `=A1` or `1.10`, gets a `'` before it.
+- The admin can't see tenders, but chooses each person's first password, so has to be trusted. Someone who forgets their password is removed and added again.

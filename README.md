@@ -1,3 +1,104 @@
 # Tender price final adjustment
 
-An HTTP service that spreads a last-minute change in a construction bid across its unit rates.
+An HTTP service that spreads a last-minute change in a construction bid across its unit rates. An estimator uploads the bill of quantities, marks the rates that can't move, and tries a new total as a dry run. A director accepts one, and exports a copy for the client.
+
+## Running it
+
+    stet build
+    ADMIN_NAME=root ADMIN_PASSWORD='a long password' tmp/main
+
+It listens on `HOST`:`PORT` (127.0.0.1:8080), and saves its data in `DATA` (data/). In another shell:
+
+```sh
+api() { curl -sS -H "Authorization: Bearer $token" "127.0.0.1:8080$@"; }
+field() { sed "s/.*\"$1\":\"\([^\"]*\)\".*/\1/"; }
+
+token=$(api /login --json '{"name":"root","password":"a long password"}' | field token)
+api /people --json '{"name":"dora","password":"another long one","role":"director"}'
+token=$(api /login --json '{"name":"dora","password":"another long one"}' | field token)
+
+tender=/tenders/$(api /tenders --json '{"title":"Ring road"}' | field id)
+api $tender/bill -X PUT -H 'Content-Type: text/csv' --data-binary @- <<END
+ref,description,unit,quantity,rate,cost,floor,ceiling,step,link
+A1,Site set-up,sum,1,5000,4200,4500,6000,,
+B1,Excavate north,m3,1200,8.50,7,7.25,10,,dig
+B2,Excavate south,m3,300,8.50,7,7.25,10,,dig
+C1,Concrete,m3,40,110,88.75,95,125,0.50,
+P1,Provisional sum,sum,1,5000,5000,,,,
+END
+api $tender/bill -X PATCH --json '{"items":[{"ref":"P1","fixed":true}]}'
+
+run=$tender/dry-runs/$(api $tender/dry-runs --json '{"target":26000}' | field id)
+api $run/accept -X POST
+api $tender/client-copy
+```
+
+That takes the bid from 27,150.00 down to:
+
+```csv
+ref,description,unit,quantity,rate,amount
+A1,Site set-up,sum,1.000,4730.00,4730.00
+B1,Excavate north,m3,1200.000,8.06,9672.00
+B2,Excavate south,m3,300.000,8.06,2418.00
+C1,Concrete,m3,40.000,104.50,4180.00
+P1,Provisional sum,sum,1.000,5000.00,5000.00
+,Sum of the items,,,,26000.00
+,Rounding remainder,,,,0.00
+,Bid total,,,,26000.00
+```
+
+## The bill
+
+It's a comma-separated UTF-8 file of up to 50,000 items and 16 MiB, with these columns in any order. Any other column is refused, in case it's a misspelling.
+
+| Column | Meaning | If blank or missing |
+|-|-|-|
+| `ref` | The item's unique reference | Refused |
+| `description`, `unit` | Printed for the client | May be blank, but not missing |
+| `quantity` | Not negative, with up to 3 decimal places | Refused |
+| `rate` | The price of one unit, with up to 2 | Refused |
+| `cost` | What one unit costs the firm | The bill's cost and margins are null |
+| `floor`, `ceiling` | The lowest and the highest rate | 0, and no ceiling |
+| `step` | The rate is rounded to a multiple of this | 0.01 |
+| `fixed` | `yes` if the rate can't move | `no` |
+| `link` | Items with the same link share one rate | Not linked |
+
+## How a target is met
+
+1. The target has to be in the *permitted range*, which runs from the total with every movable rate at its floor to the total with each at its ceiling.
+2. Every movable rate is scaled by one factor, and rounded to its step. One that reaches a limit leaves its share to the others.
+3. What rounding leaves is spread again over the rates that are fine enough to take it. Last, single steps are tried, and then one rate a step up against another a step down.
+4. Whatever is still left is the *remainder*, which may be negative. No single step of a rate would make it smaller, though a combination of many might.
+
+## Routes
+
+| Route | Who | What it does |
+|-|-|-|
+| `POST /login` | Anyone | Takes `name` and `password`, and returns a bearer `token` |
+| `POST /logout`, `PUT /me/password` | Signed in | The second takes `old_password` and `new_password` |
+| `GET`, `POST /people`, `DELETE /people/:id` | Admin | A person has a `name`, a `password` and a `role`, which is `estimator` or `director` |
+| `GET`, `POST /tenders` | Estimator, director | A tender has a `title`. The list takes `limit`, and `from`, which is the last page's `next` |
+| `GET`, `DELETE /tenders/:id` | Estimator, director | Shows what's accepted, or deletes the tender |
+| `GET`, `PUT /tenders/:id/bill` | Estimator, director | Shows or replaces the bill, and gives its total, cost and permitted range |
+| `PATCH /tenders/:id/bill` | Estimator, director | Takes `items`, each with a `ref` and any of `fixed`, `floor` and `ceiling`. A null removes a limit |
+| `GET`, `POST /tenders/:id/dry-runs` | Estimator, director | Lists the dry runs, or tries a `target`, and gives the remainder and the margin |
+| `GET /tenders/:id/dry-runs/:run_id` | Estimator, director | Shows each line's old rate, new rate and amount |
+| `POST /tenders/:id/dry-runs/:run_id/accept` | Director | Accepts the dry run, and locks the tender |
+| `POST /tenders/:id/reopen` | Director | Withdraws the acceptance |
+| `GET /tenders/:id/client-copy` | Director | Exports the accepted prices as CSV |
+| `GET /healthz` | Anyone | Says that the server is up |
+
+A refusal looks like `{"error":"out_of_range","message":"the target must be from 24175.00 to 31000.00"}`. Its status is 400 for input that can't be read, 422 for a target or a bill that breaks a rule, and 409 if the tender is in the wrong state.
+
+## What's proved, and what's tested
+
+These are proved of every result. That a request finishes without overflowing is only tested.
+- Each line's amount is its quantity times its rate, to the nearest cent, and the amounts and the remainder add up to the bid.
+- An adjustment never changes a fixed rate, never passes a floor or a ceiling, and gives linked items the same rate. A rate that it changes is a multiple of its step, and isn't negative.
+- It refuses exactly the targets that are outside the range that was worked out for the bill. Working out that range is only tested, against a model that tries every rate.
+- The prices for the client copy have the accepted dry run's rates and target, and hold no costs, limits or earlier rates. Writing them as CSV is only tested.
+- No route edits a dry run, changes an accepted tender's bill, or accepts a dry run of an earlier revision of the bill.
+
+That only a director accepts or reopens is checked at every change, and tested.
+
+The rest is only tested: reading the file and the marks, saving the rates that were worked out, how evenly a change is spread, how small the remainder is, who may use each route, and what survives races and crashes.

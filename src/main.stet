@@ -1,4 +1,12 @@
 // Spreads a last-minute change in a construction bid across the unit rates of its bill.
+//
+// What must never happen, and what stops it:
+// - The printed lines don't add up to the bid. See the claims on Line and Schedule.
+// - A rate ignores a mark, a limit or a link, or a target that's out of range is priced. See the
+//   claims on `adjust.to_target`.
+// - The client gets prices that no director accepted. See `State.rules` and
+//   `State.accepted_schedule`.
+// - The client sees a cost or a margin. Their copy is written from a Schedule, which has neither.
 
 import cores
 import settings
