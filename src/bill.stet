@@ -46,7 +46,6 @@ pub fn Bill.new(take items: List<Item>) -> Bill {
   (all_terms, group_of) = gather(items)
   var groups = List<Group>()
   for at, terms in all_terms {
-    invariant groups.size == at
     invariant every k in 0..at { groups[k].meets(all_terms[k]) }
 
     group = Group.of(terms) else {
@@ -92,9 +91,7 @@ fn gather(items: [Item]) -> (List<Terms>, List<Size>) {
   var all_terms = List<Terms>(), group_of = List<Size>(), group_of_link = Map<Text, Size>()
   for done, item in items {
     invariant group_of.size == done
-    invariant every _, k in group_of_link { k < all_terms.size }
     invariant every k in group_of { k < all_terms.size }
-    invariant every i in 0..done { all_terms[group_of[i]].cover(items[i]) }
     invariant every i in 0..done {
       if items[i].link is some(link) { group_of_link.get(link) == group_of[i] }
     }

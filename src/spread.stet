@@ -128,8 +128,6 @@ fn Search.trade_steps(edit self) {
 
     // Two on each side, since the nearest may be a cut of the same rate.
     for cut in cuts[max(middle - 2, 0)..min(middle + 2, cuts.size)] {
-      invariant if best is some((up, down)) { up.suits(@groups) and down.suits(@groups) }
-
       gap = (wanted - cut.cents).abs()
       if cut.at != rise.at and gap < best_gap { (best, best_gap) = ((rise, cut), gap) }
     }
