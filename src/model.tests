@@ -16,13 +16,14 @@ table Scale | thousandths: Int {
   large     | 41_500
 }
 
-// The makings of an item. Its limits are distances from its rate, so that they always fit it.
+// The makings of an item. Its limits are distances from its rate, so that they always fit it,
+// and none leaves a limit blank.
 data Sketch {
   count: Small,
   scale: Scale,
   rate: Small,
-  below: Small,
-  above: Small,
+  below: Small?,
+  above: Small?,
   is_coarse: Bool,
   is_fixed: Bool,
   link: Link,
@@ -36,8 +37,8 @@ fn items_of(sketches: [Sketch]) -> List<Item> {
     rate = Money.units(27 - leader.rate)
     Item {
       ..priced("A{at}", Measure.units(own.count * own.scale.thousandths), rate),
-      floor: rate - Money.units(own.below),
-      ceiling: rate + Money.units(own.above),
+      floor: own.below.map(cents => rate - Money.units(cents)),
+      ceiling: own.above.map(cents => rate + Money.units(cents)),
       step: if leader.is_coarse { 0.05 } else { 0.01 },
       is_fixed: own.is_fixed,
       link: if own.link is :alone { none } else { own.link.name },
@@ -54,18 +55,29 @@ fn partners(items: [Item], at: Int) -> List<Item> {
   }
 }
 
-// The rates that these partners may have, in cents and in rising order.
-fn choices(shared: [Item]) -> List<Int> {
+// NOTES.md's limits, in cents.
+const top_rate = 999_999_999_999
+const top_total = 999_999_999_999_999
+
+fn may_have(shared: [Item], cents: Int) -> Bool {
   rate = shared[0].rate
   if rate <= 0 or shared.any(item => item.is_fixed) or shared.all(item => item.work.quantity == 0) {
-    return [rate.units]
+    return cents == rate.units
   }
 
-  List.filled_by(100, cents => cents).filter(cents => shared.all(item => {
-    (item.floor is some(floor) and floor.units <= cents)
-      and (item.ceiling is some(ceiling) and cents <= ceiling.units)
+  0 <= cents <= top_rate and shared.all(item => {
+    not (item.floor is some(floor) and cents < floor.units)
+      and not (item.ceiling is some(ceiling) and cents > ceiling.units)
       and cents % item.step.units == 0
-  }))
+  })
+}
+
+// The lowest and the highest rate that these partners may have. A sketch's limits are all under
+// 1.00, so both are within that of nil or of the top rate.
+fn ends(shared: [Item]) -> (Int, Int)? {
+  tried = List.filled_by(200, n => n - 100) + List.filled_by(200, n => top_rate + n - 100)
+  choices = tried.filter(cents => may_have(shared, cents))
+  (try choices.first(), try choices.last())
 }
 
 fn amount(item: Item, cents: Int) -> Int {
@@ -79,13 +91,14 @@ fn check_target(items: [Item], target: Int) {
 
   for at, rate in rates {
     shared = partners(items, at)
-    expect choices(shared).has(rate)
+    expect may_have(shared, rate)
     for other_at, other in items {
       if shared.has(other) { expect rates[other_at] == rate }
     }
 
     // No single step of a rate would leave a smaller remainder.
-    for next in choices(shared).filter(next => (next - rate).abs() == items[at].step.units) {
+    step = items[at].step.units
+    for next in [rate - step, rate + step].filter(next => may_have(shared, next)) {
       change = shared.sum(item => amount(item, next) - amount(item, rate))
       expect (remainder - change).abs() >= remainder.abs()
     }
@@ -99,22 +112,24 @@ test "the range, the rates and the remainder agree with the model" (
   items = items_of(sketches.first_items(8))
   var lowest = 0, highest = 0
   for at, item in items {
-    rates = choices(partners(items, at))
-    if rates.is_empty() {
+    (low, high) = ends(partners(items, at)) else {
       expect Bill(items) fails bill.Fault { kind: :no_rounded_rate, .. }
       return
     }
 
-    lowest += amount(item, rates[0])
-    highest += amount(item, rates[rates.size - 1])
+    lowest += amount(item, low)
+    highest += amount(item, high)
   }
 
+  highest = min(highest, top_total)
   for target in [lowest - 1, highest + 1] {
     expect adjust.to_target(Bill(items), Money.units(target)) fails adjust.OutOfRange { .. }
   }
 
+  // A blank ceiling makes the span vast, so `near` keeps one target where the other limits matter.
   span = highest - lowest
-  for target in [lowest, lowest + span / 2, lowest + span * part / 255, highest] {
+  near = min(items.sum(item => amount(item, 60)), span) * part / 255
+  for target in [lowest, lowest + near, lowest + span / 2, lowest + span * part / 255, highest] {
     check_target(items, target)
   }
 }
