@@ -1,8 +1,9 @@
 // A bill of quantities whose items are consistent with each other, gathered into groups.
 import json { Json }
 import ./group { Group, Terms }
-import ./item { are_linked, Item, Label }
+import ./item { Item, Label }
 import ./money { max_total, Money, Rate }
+import ./permitted
 
 pub table FaultKind | reason: Literal {
   repeated_ref      | "has the same ref as an earlier item"
@@ -27,15 +28,32 @@ pub type Bill {
       if @groups[@group_of[i]].allows(rate) { item.allows(rate) }
     }
   }
+  // A group rules out no rate that its items may have.
+  claim every i in 0..@items.size {
+    every rate: Rate {
+      @groups[@group_of[i]].allows(rate) == permitted.may_have(@items, i, rate)
+    }
+  }
 
 spec fn is_grouping(items: [Item], group_of: [Size], group_count: Int) -> Bool {
   group_of.size == items.size
     and (every at in group_of { at < group_count })
-    and every i, a in items {
-      every j, b in items {
-        if are_linked(a, b) { group_of[i] == group_of[j] }
+    and every i in 0..items.size {
+      every j in 0..items.size {
+        (group_of[i] == group_of[j]) == permitted.share_rate(items, i, j)
       }
     }
+}
+
+// Each of these terms comes from an item of the group at `at`, so they're no stricter than needed.
+spec fn come_from_items(terms: Terms, items: [Item], group_of: [Size], at: Int) -> Bool {
+  (terms.floor == -money.max_rate
+      or any i, k in group_of { k == at and items[i].floor == terms.floor })
+    and (terms.ceiling == money.max_rate
+      or any i, k in group_of { k == at and items[i].ceiling == terms.ceiling })
+    and (not terms.is_fixed or any i, k in group_of { k == at and items[i].is_fixed })
+    and terms.quantities.any(quantity => quantity != 0)
+      == any i, k in group_of { k == at and items[i].work.quantity != 0 }
 }
 
 // Fails with a Fault that names an item to correct.
@@ -88,10 +106,33 @@ fn gather(items: [Item]) -> (List<Terms>, List<Size>) {
     every i, item in items { result.0[result.1[i]].cover(item) }
   }
 
+  claim if succeeds {
+    every at, terms in result.0 { come_from_items(terms, items, result.1, at) }
+  }
+
   var all_terms = List<Terms>(), group_of = List<Size>(), group_of_link = Map<Text, Size>()
   for done, item in items {
     invariant group_of.size == done
     invariant every k in group_of { k < all_terms.size }
+    invariant every k, terms in all_terms { come_from_items(terms, items, group_of, k) }
+    invariant every link, k in group_of_link {
+      k < all_terms.size and every i in 0..done {
+        if group_of[i] == k { items[i].link == link }
+      }
+    }
+
+    invariant every a, k in group_of_link {
+      every b, m in group_of_link {
+        if k == m { a == b }
+      }
+    }
+
+    invariant every i in 0..done {
+      every j in 0..done {
+        (group_of[i] == group_of[j]) == permitted.share_rate(items, i, j)
+      }
+    }
+
     invariant every i in 0..done {
       if items[i].link is some(link) { group_of_link.get(link) == group_of[i] }
     }

@@ -48,16 +48,25 @@ pub spec fn Group.allows(self, rate: Rate) -> Bool {
   @low <= rate <= @high and rate.units % @step.units == 0
 }
 
+pub spec fn Terms.allow(self, rate: Rate) -> Bool {
+  if @is_held() { return rate == @rate }
+  @floor <= rate <= @ceiling and rate >= 0 and rate.units % @step.units == 0
+}
+
+// The group allows every rate that the terms do, and no other.
 pub spec fn Group.meets(self, terms: Terms) -> Bool {
-  stays = @low == terms.rate and @high == terms.rate
-  moves_by_steps = not terms.is_fixed and @low >= 0 and @step == terms.step
-  terms.floor <= @low and @high <= terms.ceiling and (stays or moves_by_steps)
+  terms.floor <= @low
+    and @high <= terms.ceiling
+    and every rate: Rate { @allows(rate) == terms.allow(rate) }
 }
 
 // Returns none if no multiple of the step lies between the floor and the ceiling.
 pub fn Group.of(terms: Terms) -> Group? {
   require terms.floor <= terms.rate <= terms.ceiling
   claim if result is some(group) { group.meets(terms) }
+  claim if result is none {
+    every rate: Rate { not terms.allow(rate) }
+  }
 
   Terms { rate, step, quantities, .. } = terms
   if terms.is_held() {
