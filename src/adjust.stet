@@ -2,14 +2,17 @@
 import ./bill { Bill, PermittedRange }
 import ./item { are_linked, Item }
 import ./money { Money, Rate }
+import ./permitted
 import ./spread
 
 pub data OutOfRange { range: PermittedRange }
 
 // Returns a rate for each item.
 pub fn to_target(bill: Bill, target: Money) -> List<Rate> {
+  claim succeeds == permitted.is_in_range(bill.items, target)
   claim succeeds == (bill.permitted_range().lowest <= target <= bill.permitted_range().highest)
   claim if succeeds { keeps_rules(bill.items, result) }
+  claim if succeeds { permitted.is_pricing(bill.items, result) }
 
   range = bill.permitted_range()
   if target < range.lowest or target > range.highest { fail OutOfRange { range } }

@@ -1,8 +1,10 @@
 // A bill of quantities whose items are consistent with each other, gathered into groups.
+part proofs/bill
+
 import json { Json }
 import ./group { Group, Terms }
 import ./item { Item, Label }
-import ./money { max_total, Money, Rate }
+import ./money { max_total, Money, Quantity, Rate }
 import ./permitted
 
 pub table FaultKind | reason: Literal {
@@ -33,6 +35,9 @@ pub type Bill {
     every rate: Rate {
       @groups[@group_of[i]].allows(rate) == permitted.may_have(@items, i, rate)
     }
+  }
+  claim every at, group in @groups {
+    group.quantities == quantities_in(@items, @group_of, at, @items.size)
   }
 
 spec fn is_grouping(items: [Item], group_of: [Size], group_count: Int) -> Bool {
@@ -65,6 +70,7 @@ pub fn Bill.new(take items: List<Item>) -> Bill {
   var groups = List<Group>()
   for at, terms in all_terms {
     invariant every k in 0..at { groups[k].meets(all_terms[k]) }
+    invariant every k in 0..at { groups[k].quantities == all_terms[k].quantities }
 
     group = Group.of(terms) else {
       first = group_of.find(at) else panic("every group has an item")
@@ -110,11 +116,21 @@ fn gather(items: [Item]) -> (List<Terms>, List<Size>) {
     every at, terms in result.0 { come_from_items(terms, items, result.1, at) }
   }
 
+  claim if succeeds {
+    every at, terms in result.0 {
+      terms.quantities == quantities_in(items, result.1, at, items.size)
+    }
+  }
+
   var all_terms = List<Terms>(), group_of = List<Size>(), group_of_link = Map<Text, Size>()
   for done, item in items {
     invariant group_of.size == done
     invariant every k in group_of { k < all_terms.size }
     invariant every k, terms in all_terms { come_from_items(terms, items, group_of, k) }
+    invariant every k, terms in all_terms {
+      terms.quantities == quantities_in(items, group_of, k, done)
+    }
+
     invariant every link, k in group_of_link {
       k < all_terms.size and every i in 0..done {
         if group_of[i] == k { items[i].link == link }
@@ -138,11 +154,18 @@ fn gather(items: [Item]) -> (List<Terms>, List<Size>) {
     }
 
     var at = all_terms.size
+    proof new_group_is_empty(items, group_of, at, done)
     if item.link is some(link) { at = group_of_link.get_or_insert(link, at) }
     if at == all_terms.size { all_terms.push(Terms { rate: item.rate, step: item.step }) }
     if misfit(item, all_terms[at]) is some(kind) { fail Fault { ref: item.work.ref, kind } }
     all_terms[at].add(item)
+    spec before = group_of
     group_of.push(at)
+    prove every k in 0..all_terms.size {
+      quantities_in(items, before, k, done) == quantities_in(items, group_of, k, done)
+    } by {
+      ignores_later_items(items, before, group_of, k, done)
+    }
   }
 
   (all_terms, group_of)
@@ -172,6 +195,13 @@ pub data PermittedRange is Json { lowest: Money, highest: Money }
 
 // The totals with every rate as low as it may go, and with every rate as high.
 pub fn Bill.permitted_range(self) -> PermittedRange {
+  claim every target: Money {
+    (result.lowest <= target <= result.highest) == permitted.is_in_range(@items, target)
+  } by {
+    ends_bound_the_range(self, target)
+  }
+
+  proof ends_are_pricings(self)
   lowest = @groups.sum(group => group.cents_at(group.low))
   highest = @groups.sum(group => group.cents_at(group.high))
   PermittedRange {

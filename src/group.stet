@@ -63,7 +63,7 @@ pub spec fn Group.meets(self, terms: Terms) -> Bool {
 // Returns none if no multiple of the step lies between the floor and the ceiling.
 pub fn Group.of(terms: Terms) -> Group? {
   require terms.floor <= terms.rate <= terms.ceiling
-  claim if result is some(group) { group.meets(terms) }
+  claim if result is some(group) { group.meets(terms) and group.quantities == terms.quantities }
   claim if result is none {
     every rate: Rate { not terms.allow(rate) }
   }
@@ -80,7 +80,21 @@ pub fn Group.of(terms: Terms) -> Group? {
 
 // The sum of the group's line amounts at this rate.
 pub fn Group.cents_at(self, rate: Rate) -> i128 {
+  claim result == worth(@quantities, rate)
+
   @quantities.sum(quantity => money.cents(quantity, rate))
+}
+
+pub spec fn worth(quantities: [Quantity], rate: Rate) -> Int {
+  quantities.sum(quantity => money.amount(quantity, rate))
+}
+
+pub spec fn are_allowed(groups: [Group], rates: [Rate]) -> Bool {
+  rates.size == groups.size and every at, group in groups { group.allows(rates[at]) }
+}
+
+pub spec fn total_at(groups: [Group], rates: [Rate]) -> Int {
+  range_list(0, groups.size).sum(at => worth(groups[at].quantities, rates[at]))
 }
 
 // The allowed rate that's nearest to `numerator / denominator` cents.

@@ -18,6 +18,7 @@ pub type Quantity = Measure where 0 <= it <= 999_999_999.999
 // A line's amount in cents. It's wide enough for any rate that a search might try.
 pub fn cents(quantity: Quantity, rate: Rate) -> i128 {
   claim is_nearest_cent(result, quantity, rate)
+  claim result == amount(quantity, rate)
 
   (i128(quantity.units) * rate.units).div_round(1000, :half_up) else never
 }
@@ -29,6 +30,21 @@ pub spec fn is_nearest_cent(amount: Int, quantity: Quantity, rate: Rate) -> Bool
   exact = quantity.units * rate.units
   excess = amount * 1000 - exact
   if exact >= 0 { -500 < excess <= 500 } else { -500 <= excess < 500 }
+}
+
+// What `cents` returns, for claims to add up.
+pub spec fn amount(quantity: Quantity, rate: Rate) -> Int {
+  opaque
+
+  claim is_nearest_cent(result, quantity, rate)
+
+  exact = quantity.units * rate.units
+  if exact >= 0 { (exact + 500) / 1000 } else { (exact - 500) / 1000 }
+}
+
+pub proof fn rises_with_rate(quantity: Quantity, lower: Rate, higher: Rate) {
+  require lower <= higher
+  claim amount(quantity, lower) <= amount(quantity, higher)
 }
 
 expect cents(12.5, 8.40) == 105_00

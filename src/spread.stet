@@ -1,6 +1,6 @@
 // The search for rates whose amounts add up to a target, or come near it. Finding the nearest
 // total is a knapsack problem, so this settles for one that no single step of a rate can improve.
-import ./group { Group }
+import ./group { are_allowed, Group }
 import ./money { max_rate, Money, Rate }
 
 // Returns a rate for each group.
@@ -13,10 +13,6 @@ pub fn rates_for(groups: [Group], target: Money) -> List<Rate> {
   search.trade_steps()
   search.work_down()
   search.rates
-}
-
-pub spec fn are_allowed(groups: [Group], rates: [Rate]) -> Bool {
-  rates.size == groups.size and every at, group in groups { group.allows(rates[at]) }
 }
 
 // A factor is a fraction over `unit_factor`. That's more than the cents in any rate, so from one

@@ -1,0 +1,117 @@
+// Why a total over a bill's groups is a total over its items.
+part of bill
+
+// The quantities of the group at `at`, among the first `count` items.
+spec fn quantities_in(items: [Item], group_of: [Size], at: Int, count: Int) -> [Quantity] {
+  decreases count
+
+  if count <= 0 or count > items.size or count > group_of.size { return [] }
+  earlier = quantities_in(items, group_of, at, count - 1)
+  if group_of[count - 1] == at { earlier + [items[count - 1].work.quantity] } else { earlier }
+}
+
+proof fn ignores_later_items(items: [Item], before: [Size], after: [Size], at: Int, count: Int) {
+  require before.is_prefix_of(after) and count <= before.size
+  decreases count
+  claim quantities_in(items, before, at, count) == quantities_in(items, after, at, count)
+
+  if count > 0 { ignores_later_items(items, before, after, at, count - 1) }
+}
+
+proof fn new_group_is_empty(items: [Item], group_of: [Size], at: Int, count: Int) {
+  require every used in group_of { used < at }
+  decreases count
+  claim quantities_in(items, group_of, at, count) == []
+
+  if count > 0 { new_group_is_empty(items, group_of, at, count - 1) }
+}
+
+spec fn share_of(items: [Item], group_of: [Size], at: Int, count: Int, rate: Rate) -> Int {
+  group.worth(quantities_in(items, group_of, at, count), rate)
+}
+
+proof fn adds_up_by_groups(items: [Item], group_of: [Size], rates: [Rate], count: Int) {
+  require 0 <= count <= items.size and group_of.size == items.size
+  require every at in group_of { at < rates.size }
+  decreases count
+  claim range_list(0, rates.size).sum(at => share_of(items, group_of, at, count, rates[at]))
+    == range_list(0, count).sum(i => money.amount(items[i].work.quantity, rates[group_of[i]]))
+
+  if count > 0 {
+    adds_up_by_groups(items, group_of, rates, count - 1)
+    sum_differs_at(
+      range_list(0, rates.size),
+      group_of[count - 1],
+      at => share_of(items, group_of, at, count, rates[at]),
+      at => share_of(items, group_of, at, count - 1, rates[at]),
+    )
+  }
+}
+
+// Giving each item its group's rate prices the bill, at the same total.
+pub proof fn prices_items(bill: Bill, group_rates: [Rate], rates: [Rate]) {
+  require group.are_allowed(bill.groups, group_rates)
+  require rates.size == bill.items.size
+    and every i, rate in rates { rate == group_rates[bill.group_of[i]] }
+  claim permitted.is_pricing(bill.items, rates)
+  claim permitted.total_at(bill.items, rates) == group.total_at(bill.groups, group_rates)
+
+  adds_up_by_groups(bill.items, bill.group_of, group_rates, bill.items.size)
+}
+
+spec fn Bill.lowest_rates(self) -> [Rate] { @group_of.map(at => @groups[at].low) }
+spec fn Bill.highest_rates(self) -> [Rate] { @group_of.map(at => @groups[at].high) }
+
+proof fn ends_are_pricings(bill: Bill) {
+  claim permitted.is_pricing(bill.items, bill.lowest_rates())
+  claim permitted.is_pricing(bill.items, bill.highest_rates())
+  claim permitted.total_at(bill.items, bill.lowest_rates())
+    == bill.groups.sum(each => group.worth(each.quantities, each.low))
+  claim permitted.total_at(bill.items, bill.highest_rates())
+    == bill.groups.sum(each => group.worth(each.quantities, each.high))
+
+  prices_items(bill, bill.groups.map(each => each.low), bill.lowest_rates())
+  prices_items(bill, bill.groups.map(each => each.high), bill.highest_rates())
+}
+
+proof fn total_rises_with_rates(items: [Item], lower: [Rate], higher: [Rate]) {
+  require lower.size == items.size and higher.size == items.size
+  require every i in 0..items.size { lower[i] <= higher[i] }
+  claim permitted.total_at(items, lower) <= permitted.total_at(items, higher)
+
+  prove every i, item in items {
+    money.amount(item.work.quantity, lower[i]) <= money.amount(item.work.quantity, higher[i])
+  } by {
+    money.rises_with_rate(item.work.quantity, lower[i], higher[i])
+  }
+}
+
+proof fn lies_between_ends(bill: Bill, rates: [Rate]) {
+  require permitted.is_pricing(bill.items, rates)
+  claim permitted.total_at(bill.items, bill.lowest_rates()) <= permitted.total_at(bill.items, rates)
+  claim permitted.total_at(bill.items, rates)
+    <= permitted.total_at(bill.items, bill.highest_rates())
+
+  prove every i, rate in rates { bill.groups[bill.group_of[i]].allows(rate) }
+
+  total_rises_with_rates(bill.items, bill.lowest_rates(), rates)
+  total_rises_with_rates(bill.items, rates, bill.highest_rates())
+}
+
+proof fn ends_bound_the_range(bill: Bill, target: Money) {
+  claim permitted.is_in_range(bill.items, target)
+    == (target <= max_total
+      and permitted.total_at(bill.items, bill.lowest_rates()) <= target.units
+      and target.units <= permitted.total_at(bill.items, bill.highest_rates()))
+
+  ends_are_pricings(bill)
+  prove every rates: List<Rate> {
+    if permitted.is_pricing(bill.items, rates) {
+      permitted.total_at(bill.items, bill.lowest_rates())
+        <= permitted.total_at(bill.items, rates)
+        <= permitted.total_at(bill.items, bill.highest_rates())
+    }
+  } by {
+    lies_between_ends(bill, rates)
+  }
+}
