@@ -1,5 +1,5 @@
 // Adjusts a bill's rates to a new total.
-import ./bill { Bill, PermittedRange }
+import ./bill { Bill, coarsest_step_is_an_items, PermittedRange, prices_items, range_is_reachable }
 import ./item { are_linked, Item }
 import ./money { Money, Rate }
 import ./permitted
@@ -13,12 +13,17 @@ pub fn to_target(bill: Bill, target: Money) -> List<Rate> {
   claim succeeds == (bill.permitted_range().lowest <= target <= bill.permitted_range().highest)
   claim if succeeds { keeps_rules(bill.items, result) }
   claim if succeeds { permitted.is_pricing(bill.items, result) }
+  claim if succeeds { permitted.come_near(bill.items, result, target) }
 
   range = bill.permitted_range()
   if target < range.lowest or target > range.highest { fail OutOfRange { range } }
 
   group_rates = spread.rates_for(bill.groups, target)
-  bill.group_of.map(at => group_rates[at])
+  rates = bill.group_of.map(at => group_rates[at])
+  proof range_is_reachable(bill, target)
+  proof prices_items(bill, group_rates, rates)
+  proof coarsest_step_is_an_items(bill)
+  rates
 }
 
 pub spec fn keeps_rules(items: [Item], rates: [Rate]) -> Bool {

@@ -39,6 +39,10 @@ pub type Bill {
   claim every at, group in @groups {
     group.quantities == quantities_in(@items, @group_of, at, @items.size)
   }
+  claim every i, at in @group_of {
+    @groups[at].rate == @items[i].rate
+      and (@groups[at].low == @groups[at].high or @groups[at].step == @items[i].step)
+  }
 
 spec fn is_grouping(items: [Item], group_of: [Size], group_count: Int) -> Bool {
   group_of.size == items.size
@@ -154,7 +158,7 @@ fn gather(items: [Item]) -> (List<Terms>, List<Size>) {
     }
 
     var at = all_terms.size
-    proof new_group_is_empty(items, group_of, at, done)
+    proof unused_group_is_empty(items, group_of, at, done)
     if item.link is some(link) { at = group_of_link.get_or_insert(link, at) }
     if at == all_terms.size { all_terms.push(Terms { rate: item.rate, step: item.step }) }
     if misfit(item, all_terms[at]) is some(kind) { fail Fault { ref: item.work.ref, kind } }

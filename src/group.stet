@@ -1,6 +1,6 @@
 // A rate, with all of the items that share it. An item with no link is a group by itself.
 import ./item { Item }
-import ./money { max_rate, Quantity, Rate, Step }
+import ./money { Money, max_rate, Quantity, Rate, Step }
 
 // What a group's items ask of its rate between them, which is the strictest of their limits.
 pub data Terms {
@@ -43,6 +43,7 @@ pub type Group {
   pub readonly quantities: List<Quantity>,
 }
   claim @low <= @high and @low.units % @step.units == 0 and @high.units % @step.units == 0
+  claim @low == @high or (@rate > 0 and @low >= 0)
 
 pub spec fn Group.allows(self, rate: Rate) -> Bool {
   @low <= rate <= @high and rate.units % @step.units == 0
@@ -55,7 +56,9 @@ pub spec fn Terms.allow(self, rate: Rate) -> Bool {
 
 // The group allows every rate that the terms do, and no other.
 pub spec fn Group.meets(self, terms: Terms) -> Bool {
-  terms.floor <= @low
+  @rate == terms.rate
+    and (@low == @high or @step == terms.step)
+    and terms.floor <= @low
     and @high <= terms.ceiling
     and every rate: Rate { @allows(rate) == terms.allow(rate) }
 }
@@ -101,12 +104,54 @@ pub spec fn total_at(groups: [Group], rates: [Rate]) -> Int {
 pub fn Group.nearest_rate(self, numerator: i128, denominator: i128 = 1) -> Rate {
   require denominator >= 1
   claim @allows(result)
+  claim result == @nearest(numerator, denominator)
 
   steps = numerator.div_round(denominator * @step.units, :half_up) else never
   money.from_cents((steps * @step.units).clamp(@low.units, @high.units))
 }
 
+pub spec fn Group.nearest(self, numerator: Int, denominator: Int) -> Rate {
+  opaque
+
+  claim if denominator >= 1 { @is_nearest(result, numerator, denominator) }
+
+  if denominator < 1 { return @low }
+  steps = (2 * numerator + denominator * @step.units) / (2 * denominator * @step.units)
+  Money.units(min(max(steps * @step.units, @low.units), @high.units))
+}
+
+// The rate is within half a step of `numerator / denominator` cents, or else a limit stopped it.
+pub spec fn Group.is_nearest(self, rate: Rate, numerator: Int, denominator: Int) -> Bool {
+  excess = rate.units * denominator - numerator
+  @allows(rate)
+    and (rate == @low or 2 * excess <= @step.units * denominator)
+    and (rate == @high or 2 * excess > -@step.units * denominator)
+}
+
 // The most cents that one step of the rate can be worth, however its lines round.
 pub fn Group.largest_step_value(self) -> i128 {
   @quantities.sum(quantity => (i128(quantity.units) * @step.units).div_round(1000, :up) else never)
+}
+
+// The same, but nothing if the rate can't move.
+pub spec fn Group.step_worth(self) -> Int {
+  if @low == @high {
+    0
+  } else {
+    @quantities.sum(quantity => money.step_amount(quantity, @step))
+  }
+}
+
+pub spec fn coarsest_step(groups: [Group]) -> Int {
+  claim result >= 0 and every group in groups { group.step_worth() <= result }
+  claim result == 0 or any group in groups { group.step_worth() == result }
+
+  last = groups.last() else return 0
+  max(coarsest_step(groups[..groups.size - 1]), last.step_worth())
+}
+
+pub spec fn can_reach(groups: [Group], target: Money) -> Bool {
+  groups.sum(group => worth(group.quantities, group.low))
+    <= target.units
+    <= groups.sum(group => worth(group.quantities, group.high))
 }

@@ -42,6 +42,13 @@ pub spec fn amount(quantity: Quantity, rate: Rate) -> Int {
   if exact >= 0 { (exact + 500) / 1000 } else { (exact - 500) / 1000 }
 }
 
+// What one step of a rate is worth on a line, in cents, rounded up.
+pub spec fn step_amount(quantity: Quantity, step: Step) -> Int {
+  (quantity.units * step.units + 999) / 1000
+}
+
+pub spec fn magnitude(count: Int) -> Int { max(count, -count) }
+
 pub proof fn rises_with_rate(quantity: Quantity, lower: Rate, higher: Rate) {
   require lower <= higher
   claim amount(quantity, lower) <= amount(quantity, higher)

@@ -49,3 +49,18 @@ pub spec fn is_in_range(items: [Item], target: Money) -> Bool {
       is_pricing(items, rates) and total_at(items, rates) >= target.units
     }
 }
+
+// What one step of an item's rate is worth on all the lines that share it, in cents.
+pub spec fn step_worth(items: [Item], i: Int) -> Int {
+  range_list(0, items.size).sum(j => if share_rate(items, i, j) {
+    money.step_amount(items[j].work.quantity, items[i].step)
+  } else {
+    0
+  })
+}
+
+// The rates take up all of the change, but for half a step of one that may move.
+pub spec fn come_near(items: [Item], rates: [Rate], target: Money) -> Bool {
+  left = money.magnitude(target.units - total_at(items, rates))
+  left == 0 or any i in 0..items.size { not is_held(items, i) and 2 * left <= step_worth(items, i) }
+}

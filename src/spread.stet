@@ -1,13 +1,20 @@
 // The search for rates whose amounts add up to a target, or come near it. Finding the nearest
 // total is a knapsack problem, so this settles for one that no single step of a rate can improve.
-import ./group { are_allowed, Group }
-import ./money { max_rate, Money, Rate }
+part proofs/spread
+
+import ./group { are_allowed, can_reach, coarsest_step, Group, total_at, worth }
+import ./money { magnitude, max_rate, Money, Quantity, Rate, Step }
 
 // Returns a rate for each group.
 pub fn rates_for(groups: [Group], target: Money) -> List<Rate> {
   claim are_allowed(groups, result)
+  claim if can_reach(groups, target) {
+    2 * magnitude(target.units - total_at(groups, result)) <= coarsest_step(groups)
+  }
 
   var search = Search(groups, target)
+  proof factors_span_the_range(groups, range_list(0, groups.size), search.rates)
+  prove if can_reach(groups, target) { search.can_close_gap(range_list(0, groups.size)) }
   search.spread_over(search.positions())
   search.work_down()
   search.trade_steps()
@@ -23,6 +30,8 @@ const unit_factor: i128 = i128(max_rate.units) + 1
 const max_factor: i128 = unit_factor * max_rate.units
 
 fn scaled_rate(group: Group, factor: i128) -> Rate {
+  claim result == scaled(group, factor)
+
   group.nearest_rate(factor * group.rate.units, unit_factor)
 }
 
@@ -30,22 +39,40 @@ fn scaled_rate(group: Group, factor: i128) -> Rate {
 type Search { groups: [Group], rates: List<Rate>, gap: i128 }
   claim are_allowed(@groups, @rates)
   claim every method { identical(@groups, old @groups) }
+  claim every method {
+    @gap + total_at(@groups, @rates) == old @gap + total_at(@groups, old @rates)
+  }
 
 // Starts from the estimator's rates, rounded to their steps.
 fn Search.new(groups: [Group], target: Money) -> Search {
+  claim identical(result.groups, groups)
+  claim result.gap == target.units - total_at(groups, result.rates)
+
   rates = groups.map(group => group.nearest_rate(group.rate.units))
   var gap = i128(target.units)
-  for at, group in groups { gap -= group.cents_at(rates[at]) }
+  for at, group in groups {
+    invariant gap
+      == target.units - range_list(0, at).sum(k => worth(groups[k].quantities, rates[k]))
+
+    gap -= group.cents_at(rates[at])
+  }
+
   Search { groups, rates, gap }
 }
 
-fn Search.positions(self) -> List<Int> { List.filled_by(@groups.size, at => at) }
+fn Search.positions(self) -> List<Int> {
+  claim result == range_list(0, @groups.size)
+
+  List.filled_by(@groups.size, at => at)
+}
 
 // A new rate for the group at `at`, and how many cents that adds to the total.
 data Move { at: Int, rate: Rate, cents: i128 }
 
-spec fn Move.suits(self, groups: [Group]) -> Bool {
-  0 <= @at < groups.size and groups[@at].allows(@rate)
+spec fn Move.suits(self, search: Search) -> Bool {
+  search.groups.get(@at) is some(group)
+    and group.allows(@rate)
+    and @cents == worth(group.quantities, @rate) - worth(group.quantities, search.rates[@at])
 }
 
 fn Search.move_to(self, at: Int, rate: Rate) -> Move {
@@ -53,7 +80,8 @@ fn Search.move_to(self, at: Int, rate: Rate) -> Move {
 }
 
 fn Search.make(edit self, move: Move) {
-  proved require move.suits(@groups)
+  proved require move.suits(self)
+  claim @rates == (old @rates).with_item_at(move.at, move.rate) and @gap == old @gap - move.cents
 
   @rates[move.at] = move.rate
   @gap -= move.cents
@@ -64,14 +92,48 @@ fn Search.is_narrowed_by(self, cents: i128) -> Bool { (@gap - cents).abs() < @ga
 // Scales these groups' rates by one factor, so that those at a limit leave their share to the
 // others. It changes nothing unless that narrows the gap.
 fn Search.spread_over(edit self, members: [Int]) {
+  proved require every j, at in members {
+    0 <= at < @groups.size and every i in 0..j { members[i] < at }
+  }
+
+  spec is_reachable = (old self).can_close_gap(members)
+  claim magnitude(@gap) <= magnitude(old @gap)
+  claim if is_reachable { 2 * magnitude(@gap) <= coarsest_step(@groups) }
+
   factor = @largest_factor_within_target(members)
   var trial = copy self
-  for at in members {
+  for done, at in members {
+    invariant identical(trial.groups, @groups)
+    invariant trial.gap + total_at(@groups, trial.rates) == @gap + total_at(@groups, @rates)
+    invariant every i, k in members {
+      trial.rates[k] == if i < done { scaled(@groups[k], factor) } else { @rates[k] }
+    }
+
+    invariant trial.gap
+      == @gap
+        + total_of(@groups, members[..done], @rates)
+        - scaled_total(@groups, members[..done], factor)
+
     trial.make(trial.move_to(at, scaled_rate(@groups[at], factor)))
   }
 
   // Equal rates all round up at the next factor, and the target may need only some of them to.
-  for at in members {
+  for done, at in members {
+    invariant identical(trial.groups, @groups)
+    invariant trial.gap + total_at(@groups, trial.rates) == @gap + total_at(@groups, @rates)
+    invariant every i in done..members.size {
+      trial.rates[members[i]] == scaled(@groups[members[i]], factor)
+    }
+
+    invariant if is_reachable {
+      2 * magnitude(trial.gap) <= coarsest_step(@groups)
+        or 0
+          < trial.gap
+          < scaled_total(@groups, members[done..], factor + 1)
+            - scaled_total(@groups, members[done..], factor)
+    }
+
+    proof next_factor_adds_a_step_at_most(@groups[at], factor)
     move = trial.move_to(at, scaled_rate(@groups[at], factor + 1))
     if trial.is_narrowed_by(move.cents) { trial.make(move) }
   }
@@ -82,11 +144,23 @@ fn Search.spread_over(edit self, members: [Int]) {
 // Returns 0 if the total is over the target even at the members' floors. The total never falls as
 // the factor rises, so this can bisect.
 fn Search.largest_factor_within_target(self, members: [Int]) -> i128 {
+  proved require every at in members { 0 <= at < @groups.size }
+  spec wanted = @gap + total_of(@groups, members, @rates)
+  claim 0 <= result <= max_factor
+  claim result == 0 or scaled_total(@groups, members, result) <= wanted
+  claim result == max_factor or scaled_total(@groups, members, result + 1) > wanted
+
   share = @gap + members.sum(at => @groups[at].cents_at(@rates[at]))
+  prove share == wanted
   var low: i128 = 0, high = max_factor
   while low < high {
+    invariant 0 <= low <= high <= max_factor
+    invariant low == 0 or scaled_total(@groups, members, low) <= wanted
+    invariant high == max_factor or scaled_total(@groups, members, high + 1) > wanted
+
     middle = (low + high + 1) / 2
     total = members.sum(at => @groups[at].cents_at(scaled_rate(@groups[at], middle)))
+    prove total == scaled_total(@groups, members, middle)
     if total <= share { low = middle } else { high = middle - 1 }
   }
 
@@ -95,7 +169,11 @@ fn Search.largest_factor_within_target(self, members: [Int]) -> i128 {
 
 // Closes what rounding left of the gap, until no single step of any rate would narrow it.
 fn Search.work_down(edit self) {
+  claim magnitude(@gap) <= magnitude(old @gap)
+
   while @gap != 0 {
+    invariant magnitude(@gap) <= magnitude(old @gap)
+
     before = @gap
 
     // This halves the gap, unless these groups all reach their limits, so there are few rounds.
@@ -112,12 +190,21 @@ fn Search.work_down(edit self) {
 // by a step and the best other one to lower. It's done only once, since repeating it could drive
 // two rates far apart for the sake of a few cents.
 fn Search.trade_steps(edit self) {
+  claim magnitude(@gap) <= magnitude(old @gap)
+
   if @gap == 0 { return }
 
   cuts = @single_steps(-1).sorted_by(move => move.cents)
   var best: (Move, Move)? = none, best_gap = @gap.abs()
   for rise in @single_steps(1) {
-    invariant if best is some((up, down)) { up.suits(@groups) and down.suits(@groups) }
+    invariant if best is some((up, down)) {
+      up.suits(self)
+        and down.suits(self)
+        and up.at != down.at
+        and best_gap == magnitude(@gap - up.cents - down.cents)
+    }
+
+    invariant best_gap <= magnitude(@gap)
 
     wanted = @gap - rise.cents
     middle = cuts.partition_point(cut => cut.cents < wanted)
@@ -136,7 +223,7 @@ fn Search.trade_steps(edit self) {
 
 // Every move of one step up, if `direction` is 1, or down, if it's -1.
 fn Search.single_steps(self, direction: i128) -> List<Move> {
-  claim every move in result { move.suits(@groups) }
+  claim every move in result { move.suits(self) }
 
   var moves = List<Move>()
   for at, group in @groups {

@@ -18,12 +18,12 @@ proof fn ignores_later_items(items: [Item], before: [Size], after: [Size], at: I
   if count > 0 { ignores_later_items(items, before, after, at, count - 1) }
 }
 
-proof fn new_group_is_empty(items: [Item], group_of: [Size], at: Int, count: Int) {
-  require every used in group_of { used < at }
+proof fn unused_group_is_empty(items: [Item], group_of: [Size], at: Int, count: Int) {
+  require not group_of.has(at)
   decreases count
   claim quantities_in(items, group_of, at, count) == []
 
-  if count > 0 { new_group_is_empty(items, group_of, at, count - 1) }
+  if count > 0 { unused_group_is_empty(items, group_of, at, count - 1) }
 }
 
 spec fn share_of(items: [Item], group_of: [Size], at: Int, count: Int, rate: Rate) -> Int {
@@ -113,5 +113,56 @@ proof fn ends_bound_the_range(bill: Bill, target: Money) {
     }
   } by {
     lies_between_ends(bill, rates)
+  }
+}
+
+pub proof fn range_is_reachable(bill: Bill, target: Money) {
+  require permitted.is_in_range(bill.items, target)
+  claim group.can_reach(bill.groups, target)
+
+  ends_are_pricings(bill)
+  ends_bound_the_range(bill, target)
+}
+
+proof fn steps_add_up(bill: Bill, i: Int, count: Int) {
+  require 0 <= i < bill.items.size and 0 <= count <= bill.items.size
+  decreases count
+  claim quantities_in(bill.items, bill.group_of, bill.group_of[i], count)
+      .sum(quantity => money.step_amount(quantity, bill.items[i].step))
+    == range_list(0, count).sum(j => if permitted.share_rate(bill.items, i, j) {
+      money.step_amount(bill.items[j].work.quantity, bill.items[i].step)
+    } else {
+      0
+    })
+
+  if count > 0 { steps_add_up(bill, i, count - 1) }
+}
+
+proof fn step_is_an_items(bill: Bill, at: Int) {
+  require 0 <= at < bill.groups.size and bill.groups[at].step_worth() > 0
+  claim any i in 0..bill.items.size {
+    not permitted.is_held(bill.items, i)
+      and permitted.step_worth(bill.items, i) == bill.groups[at].step_worth()
+  }
+
+  if bill.group_of.find(at) is some(i) {
+    prove permitted.may_have(bill.items, i, bill.groups[at].low)
+    prove permitted.may_have(bill.items, i, bill.groups[at].high)
+    prove not permitted.is_held(bill.items, i)
+    steps_add_up(bill, i, bill.items.size)
+    prove permitted.step_worth(bill.items, i) == bill.groups[at].step_worth()
+  } else {
+    unused_group_is_empty(bill.items, bill.group_of, at, bill.items.size)
+  }
+}
+
+pub proof fn coarsest_step_is_an_items(bill: Bill) {
+  spec coarsest = group.coarsest_step(bill.groups)
+  claim coarsest == 0 or any i in 0..bill.items.size {
+    not permitted.is_held(bill.items, i) and permitted.step_worth(bill.items, i) == coarsest
+  }
+
+  if coarsest > 0 and bill.groups.find_where(each => each.step_worth() == coarsest) is some(at) {
+    step_is_an_items(bill, at)
   }
 }

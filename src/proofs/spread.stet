@@ -1,0 +1,85 @@
+// Why scaling every rate comes within half a step of any target in the range.
+part of spread
+
+// What `scaled_rate` returns, for claims to add up.
+spec fn scaled(group: Group, factor: Int) -> Rate {
+  opaque
+
+  claim group.is_nearest(result, factor * group.rate.units, unit_factor)
+
+  group.nearest(factor * group.rate.units, unit_factor)
+}
+
+spec fn scaled_worth(group: Group, factor: Int) -> Int {
+  worth(group.quantities, scaled(group, factor))
+}
+
+spec fn scaled_total(groups: [Group], members: [Int], factor: Int) -> Int {
+  members.sum(at => if groups.get(at) is some(group) { scaled_worth(group, factor) } else { 0 })
+}
+
+spec fn total_of(groups: [Group], members: [Int], rates: [Rate]) -> Int {
+  members.sum(at => if 0 <= at < min(groups.size, rates.size) {
+    worth(groups[at].quantities, rates[at])
+  } else {
+    0
+  })
+}
+
+spec fn Search.can_close_gap(self, members: [Int]) -> Bool {
+  share = @gap + total_of(@groups, members, @rates)
+  scaled_total(@groups, members, 0) <= share <= scaled_total(@groups, members, max_factor)
+}
+
+proof fn factors_reach_both_limits(group: Group) {
+  claim scaled(group, 0) == group.low and scaled(group, max_factor) == group.high
+}
+
+proof fn next_factor_adds_a_step_at_most(group: Group, factor: Int) {
+  claim 0 <= scaled_worth(group, factor + 1) - scaled_worth(group, factor) <= group.step_worth()
+
+  if group.low < group.high {
+    (lower, higher) = (scaled(group, factor), scaled(group, factor + 1))
+    prove (factor + 1) * group.rate.units == factor * group.rate.units + group.rate.units
+    prove -group.step.units < higher.units - lower.units < 2 * group.step.units
+    multiples_differ_by_steps(lower.units, higher.units, group.step.units)
+    one_step_is_bounded(group.quantities, lower, higher, group.step)
+  }
+}
+
+proof fn multiples_differ_by_steps(lower: Int, higher: Int, step: Int) {
+  require step >= 1 and lower % step == 0 and higher % step == 0
+  require -step < higher - lower < 2 * step
+  claim higher == lower or higher == lower + step
+}
+
+proof fn one_step_is_bounded(quantities: [Quantity], lower: Rate, higher: Rate, step: Step) {
+  require 0 <= lower.units <= higher.units <= lower.units + step.units
+  claim 0
+    <= worth(quantities, higher) - worth(quantities, lower)
+    <= quantities.sum(quantity => money.step_amount(quantity, step))
+
+  prove every quantity in quantities {
+    0
+      <= money.amount(quantity, higher) - money.amount(quantity, lower)
+      <= money.step_amount(quantity, step)
+  } by {
+    money.rises_with_rate(quantity, lower, higher)
+    prove quantity.units * higher.units
+      <= quantity.units * lower.units + quantity.units * step.units
+  }
+}
+
+proof fn factors_span_the_range(groups: [Group], members: [Int], rates: [Rate]) {
+  require members == range_list(0, groups.size) and rates.size == groups.size
+  claim scaled_total(groups, members, 0) == groups.sum(group => worth(group.quantities, group.low))
+  claim scaled_total(groups, members, max_factor)
+    == groups.sum(group => worth(group.quantities, group.high))
+  claim total_of(groups, members, rates) == total_at(groups, rates)
+
+  prove every group in groups {
+    scaled(group, 0) == group.low and scaled(group, max_factor) == group.high
+  } by {
+    factors_reach_both_limits(group)
+  }
+}
