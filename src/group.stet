@@ -1,6 +1,6 @@
 // A rate, with all of the items that share it. An item with no link is a group by itself.
 import ./item { Item }
-import ./money { Money, max_rate, Quantity, Rate, Step }
+import ./money { magnitude, Money, max_rate, Quantity, Rate, Step }
 
 // What a group's items ask of its rate between them, which is the strictest of their limits.
 pub data Terms {
@@ -154,4 +154,22 @@ pub spec fn can_reach(groups: [Group], target: Money) -> Bool {
   groups.sum(group => worth(group.quantities, group.low))
     <= target.units
     <= groups.sum(group => worth(group.quantities, group.high))
+}
+
+// `gap` is the target less the total at `rates`, in cents.
+pub spec fn no_step_narrows(groups: [Group], rates: [Rate], gap: Int) -> Bool {
+  every at, group in groups {
+    every next: Rate {
+      if group.allows(next) and magnitude(next.units - rates[at].units) == group.step.units {
+        change = worth(group.quantities, next) - worth(group.quantities, rates[at])
+        magnitude(gap - change) >= magnitude(gap)
+      }
+    }
+  }
+}
+
+pub proof fn one_rate_changes(groups: [Group], rates: [Rate], at: Int, rate: Rate) {
+  require rates.size == groups.size and 0 <= at < groups.size
+  claim total_at(groups, rates.with_item_at(at, rate)) - total_at(groups, rates)
+    == worth(groups[at].quantities, rate) - worth(groups[at].quantities, rates[at])
 }

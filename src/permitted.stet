@@ -1,7 +1,7 @@
 // Which rates a bill permits, as README.md and NOTES.md word it. The claims judge the code by these
 // definitions, so they speak of items alone, and mustn't use groups or any of the code's helpers.
 import ./item { are_linked, Item }
-import ./money { Money, Rate }
+import ./money { magnitude, Money, Rate }
 
 pub spec fn share_rate(items: [Item], i: Int, j: Int) -> Bool {
   i == j or are_linked(items[i], items[j])
@@ -39,6 +39,11 @@ pub spec fn total_at(items: [Item], rates: [Rate]) -> Int {
   range_list(0, items.size).sum(i => money.amount(items[i].work.quantity, rates[i]))
 }
 
+// The size of the remainder, in cents.
+pub spec fn distance(items: [Item], rates: [Rate], target: Money) -> Int {
+  magnitude(target.units - total_at(items, rates))
+}
+
 // Some permitted rates come to no more than the target, and some to no less.
 pub spec fn is_in_range(items: [Item], target: Money) -> Bool {
   target <= 9_999_999_999_999.99
@@ -61,6 +66,22 @@ pub spec fn step_worth(items: [Item], i: Int) -> Int {
 
 // The rates take up all of the change, but for half a step of one that may move.
 pub spec fn come_near(items: [Item], rates: [Rate], target: Money) -> Bool {
-  left = money.magnitude(target.units - total_at(items, rates))
+  left = distance(items, rates, target)
   left == 0 or any i in 0..items.size { not is_held(items, i) and 2 * left <= step_worth(items, i) }
+}
+
+// `other` moves the rate of item `i` by one step, and leaves those that it isn't linked to.
+pub spec fn differ_by_a_step(items: [Item], rates: [Rate], other: [Rate], i: Int) -> Bool {
+  magnitude(other[i].units - rates[i].units) == items[i].step.units
+    and every j in 0..items.size { share_rate(items, i, j) or other[j] == rates[j] }
+}
+
+pub spec fn no_step_is_nearer(items: [Item], rates: [Rate], target: Money) -> Bool {
+  every other: List<Rate> {
+    every i in 0..items.size {
+      if is_pricing(items, other) and differ_by_a_step(items, rates, other, i) {
+        distance(items, other, target) >= distance(items, rates, target)
+      }
+    }
+  }
 }

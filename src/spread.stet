@@ -2,7 +2,9 @@
 // total is a knapsack problem, so this settles for one that no single step of a rate can improve.
 part proofs/spread
 
-import ./group { are_allowed, can_reach, coarsest_step, Group, total_at, worth }
+import ./group {
+  are_allowed, can_reach, coarsest_step, Group, no_step_narrows, one_rate_changes, total_at, worth,
+}
 import ./money { magnitude, max_rate, Money, Quantity, Rate, Step }
 
 // Returns a rate for each group.
@@ -11,6 +13,8 @@ pub fn rates_for(groups: [Group], target: Money) -> List<Rate> {
   claim if can_reach(groups, target) {
     2 * magnitude(target.units - total_at(groups, result)) <= coarsest_step(groups)
   }
+
+  claim no_step_narrows(groups, result, target.units - total_at(groups, result))
 
   var search = Search(groups, target)
   proof factors_span_the_range(groups, range_list(0, groups.size), search.rates)
@@ -83,6 +87,7 @@ fn Search.make(edit self, move: Move) {
   proved require move.suits(self)
   claim @rates == (old @rates).with_item_at(move.at, move.rate) and @gap == old @gap - move.cents
 
+  proof one_rate_changes(@groups, @rates, move.at, move.rate)
   @rates[move.at] = move.rate
   @gap -= move.cents
 }
@@ -97,7 +102,7 @@ fn Search.spread_over(edit self, members: [Int]) {
   }
 
   spec is_reachable = (old self).can_close_gap(members)
-  claim magnitude(@gap) <= magnitude(old @gap)
+  claim magnitude(@gap) < magnitude(old @gap) or identical(self, old self)
   claim if is_reachable { 2 * magnitude(@gap) <= coarsest_step(@groups) }
 
   factor = @largest_factor_within_target(members)
@@ -170,8 +175,10 @@ fn Search.largest_factor_within_target(self, members: [Int]) -> i128 {
 // Closes what rounding left of the gap, until no single step of any rate would narrow it.
 fn Search.work_down(edit self) {
   claim magnitude(@gap) <= magnitude(old @gap)
+  claim no_step_narrows(@groups, @rates, @gap)
 
   while @gap != 0 {
+    decreases magnitude(@gap)
     invariant magnitude(@gap) <= magnitude(old @gap)
 
     before = @gap
@@ -180,7 +187,9 @@ fn Search.work_down(edit self) {
     @spread_over(@positions().filter(at => @groups[at].largest_step_value() <= @gap.abs()))
     if @gap != before { continue }
 
-    best = @single_steps(@gap.sign()).min_by(move => (@gap - move.cents).abs()) else return
+    moves = @single_steps(@gap.sign())
+    proof only_these_can_narrow(self, moves)
+    best = moves.min_by(move => (@gap - move.cents).abs()) else return
     if not @is_narrowed_by(best.cents) { return }
     @make(best)
   }
@@ -224,9 +233,13 @@ fn Search.trade_steps(edit self) {
 // Every move of one step up, if `direction` is 1, or down, if it's -1.
 fn Search.single_steps(self, direction: i128) -> List<Move> {
   claim every move in result { move.suits(self) }
+  claim every at in 0..@groups.size { @has_step(result, at, direction) }
 
   var moves = List<Move>()
   for at, group in @groups {
+    invariant every k in 0..at { @has_step(moves, k, direction) }
+
+    proof allowed_rate_is_nearest(group, @rates[at].units + direction * group.step.units)
     rate = group.nearest_rate(@rates[at].units + direction * group.step.units)
     if rate != @rates[at] { moves.push(@move_to(at, rate)) }
   }

@@ -166,3 +166,30 @@ pub proof fn coarsest_step_is_an_items(bill: Bill) {
     step_is_an_items(bill, at)
   }
 }
+
+pub proof fn steps_are_the_groups(bill: Bill, group_rates: [Rate], rates: [Rate], target: Money) {
+  require group.are_allowed(bill.groups, group_rates)
+  require rates.size == bill.items.size
+    and every i, rate in rates { rate == group_rates[bill.group_of[i]] }
+  require group.no_step_narrows(
+    bill.groups,
+    group_rates,
+    target.units - group.total_at(bill.groups, group_rates),
+  )
+  claim permitted.no_step_is_nearer(bill.items, rates, target)
+
+  prices_items(bill, group_rates, rates)
+  prove every other: List<Rate> {
+    every i, at in bill.group_of {
+      if permitted.is_pricing(bill.items, other)
+          and permitted.differ_by_a_step(bill.items, rates, other, i) {
+        permitted.distance(bill.items, other, target)
+          >= permitted.distance(bill.items, rates, target)
+      }
+    }
+  } by {
+    prove bill.groups[at].allows(other[i])
+    prices_items(bill, group_rates.with_item_at(at, other[i]), other)
+    group.one_rate_changes(bill.groups, group_rates, at, other[i])
+  }
+}

@@ -1,4 +1,5 @@
-// Why scaling every rate comes within half a step of any target in the range.
+// Why scaling every rate comes within half a step of any target in the range, and why no
+// single step improves on the search's answer.
 part of spread
 
 // What `scaled_rate` returns, for claims to add up.
@@ -81,5 +82,63 @@ proof fn factors_span_the_range(groups: [Group], members: [Int], rates: [Rate]) 
     scaled(group, 0) == group.low and scaled(group, max_factor) == group.high
   } by {
     factors_reach_both_limits(group)
+  }
+}
+
+spec fn allows_cents(group: Group, cents: Int) -> Bool {
+  group.low.units <= cents <= group.high.units and cents % group.step.units == 0
+}
+
+// If the rate at `at` may take a step in this direction, that's one of the moves.
+spec fn Search.has_step(self, moves: [Move], at: Int, direction: Int) -> Bool {
+  next = @rates[at].units + direction * @groups[at].step.units
+  if next != @rates[at].units and allows_cents(@groups[at], next) {
+    any move in moves { move.at == at and move.rate.units == next }
+  }
+}
+
+proof fn allowed_rate_is_nearest(group: Group, cents: Int) {
+  claim if allows_cents(group, cents) { group.nearest(cents, 1).units == cents }
+
+  if allows_cents(group, cents) {
+    multiples_differ_by_steps(cents, group.nearest(cents, 1).units, group.step.units)
+  }
+}
+
+proof fn worth_rises_with_rate(quantities: [Quantity], lower: Rate, higher: Rate) {
+  claim if lower <= higher { worth(quantities, lower) <= worth(quantities, higher) }
+
+  if lower <= higher {
+    prove every quantity in quantities {
+      money.amount(quantity, lower) <= money.amount(quantity, higher)
+    } by {
+      money.rises_with_rate(quantity, lower, higher)
+    }
+  }
+}
+
+// A step away from the target never narrows the gap.
+proof fn only_these_can_narrow(search: Search, moves: [Move]) {
+  require search.gap != 0 and every move in moves { move.suits(search) }
+  require every at in 0..search.groups.size {
+    search.has_step(moves, at, if search.gap > 0 { 1 } else { -1 })
+  }
+
+  claim if every move in moves { magnitude(search.gap - move.cents) >= magnitude(search.gap) } {
+    no_step_narrows(search.groups, search.rates, search.gap)
+  }
+
+  prove every at, group in search.groups {
+    every next: Rate {
+      (if next <= search.rates[at] {
+        worth(group.quantities, next) <= worth(group.quantities, search.rates[at])
+      })
+        and if next >= search.rates[at] {
+          worth(group.quantities, next) >= worth(group.quantities, search.rates[at])
+        }
+    }
+  } by {
+    worth_rises_with_rate(group.quantities, next, search.rates[at])
+    worth_rises_with_rate(group.quantities, search.rates[at], next)
   }
 }
