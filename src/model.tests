@@ -59,11 +59,14 @@ fn partners(items: [Item], at: Int) -> List<Item> {
 const top_rate = 999_999_999_999
 const top_total = 999_999_999_999_999
 
+fn is_held(shared: [Item]) -> Bool {
+  shared[0].rate <= 0
+    or shared.any(item => item.is_fixed)
+    or shared.all(item => item.work.quantity == 0)
+}
+
 fn may_have(shared: [Item], cents: Int) -> Bool {
-  rate = shared[0].rate
-  if rate <= 0 or shared.any(item => item.is_fixed) or shared.all(item => item.work.quantity == 0) {
-    return cents == rate.units
-  }
+  if is_held(shared) { return cents == shared[0].rate.units }
 
   0 <= cents <= top_rate and shared.all(item => {
     not (item.floor is some(floor) and cents < floor.units)
@@ -138,4 +141,61 @@ test "a bill whose rates are round isn't changed by its own total" (sketches: Li
   items = items_of(sketches.map(sketch => Sketch { ..sketch, is_coarse: false }))
   total = Money.units(items.sum(item => amount(item, item.rate.units)))
   expect adjust.to_target(Bill(items), total) == items.map(item => item.rate)
+}
+
+// With rates in multiples of 5.00, any whole percentage of one is a multiple of its step.
+fn magnified(item: Item) -> Item {
+  Item {
+    ..item,
+    rate: item.rate * 500,
+    floor: item.floor.map(floor => floor * 500),
+    ceiling: item.ceiling.map(ceiling => ceiling * 500),
+  }
+}
+
+// The line amounts when every rate is scaled by this much, as far as its limits allow.
+fn amounts_at(items: [Item], percent: Int) -> List<Int> {
+  List.filled_by(items.size, at => {
+    (item, shared) = (items[at], partners(items, at))
+    var cents = if is_held(shared) { item.rate.units } else { item.rate.units * percent / 100 }
+    for partner in shared {
+      if partner.floor is some(floor) { cents = max(cents, floor.units) }
+      if partner.ceiling is some(ceiling) { cents = min(cents, ceiling.units) }
+    }
+
+    amount(item, cents)
+  })
+}
+
+fn adjusted_amounts(items: [Item], target: Int) -> List<Int> {
+  rates = adjust.to_target(Bill(items), Money.units(target))
+  List.filled_by(items.size, at => amount(items[at], rates[at].units))
+}
+
+test "a target that one percentage meets exactly is shared out by it" (
+  sketches: List<Sketch>,
+  percent: u8,
+) {
+  items = items_of(sketches).map(magnified)
+  fair = amounts_at(items, percent)
+  expect adjusted_amounts(items, fair.sum()) == fair
+}
+
+test "a target between two percentages strays from them only by rounding" (
+  sketches: List<Sketch>,
+  percent: u8,
+  part: u8,
+) {
+  items = items_of(sketches).map(magnified)
+  (lower, higher) = (amounts_at(items, percent), amounts_at(items, Int(percent) + 1))
+  target = lower.sum() + (higher.sum() - lower.sum()) * part / 255
+  var strayed = 0, coarsest_step = 0
+  for at, cents in adjusted_amounts(items, target) {
+    strayed += (cents - cents.clamp(lower[at], higher[at])).abs()
+    step = partners(items, at).sum(item => amount(item, item.step.units) + 1)
+    coarsest_step = max(coarsest_step, step)
+  }
+
+  // Working down moves about half a step, before and after one trade of a step for a step.
+  expect strayed <= 3 * coarsest_step
 }

@@ -15,15 +15,45 @@ pub fn rates_for(groups: [Group], target: Money) -> List<Rate> {
   }
 
   claim no_step_narrows(groups, result, target.units - total_at(groups, result))
+  claim if can_reach(groups, target) and coarsest_step(groups) <= 1 {
+    are_in_proportion(groups, result)
+  }
+
+  var search = first_pass(groups, target)
+  search.work_down()
+  search.trade_steps()
+  search.work_down()
+  search.rates
+}
+
+// Shares the change out, and leaves the later passes half a step at most.
+fn first_pass(groups: [Group], target: Money) -> Search {
+  claim identical(result.groups, groups)
+  claim result.gap == target.units - total_at(groups, result.rates)
+  claim are_in_proportion(groups, result.rates)
+  claim if can_reach(groups, target) { 2 * magnitude(result.gap) <= coarsest_step(groups) }
 
   var search = Search(groups, target)
   proof factors_span_the_range(groups, range_list(0, groups.size), search.rates)
   prove if can_reach(groups, target) { search.can_close_gap(range_list(0, groups.size)) }
   search.spread_over(search.positions())
-  search.work_down()
-  search.trade_steps()
-  search.work_down()
-  search.rates
+  search
+}
+
+spec fn are_in_proportion(groups: [Group], rates: [Rate]) -> Bool {
+  any factor: i128 {
+    are_scaled_by(groups, range_list(0, groups.size), rates, factor)
+  }
+}
+
+// Each member has the allowed rate that's nearest to the estimator's times the factor. A tie may be
+// broken by the next factor, which is greater by a millionth of a millionth.
+spec fn are_scaled_by(groups: [Group], members: [Int], rates: [Rate], factor: Int) -> Bool {
+  every at in members {
+    group = groups[at]
+    group.is_nearest(rates[at], factor * group.rate.units, unit_factor)
+      or group.is_nearest(rates[at], (factor + 1) * group.rate.units, unit_factor)
+  }
 }
 
 // A factor is a fraction over `unit_factor`. That's more than the cents in any rate, so from one
@@ -47,12 +77,19 @@ type Search { groups: [Group], rates: List<Rate>, gap: i128 }
     @gap + total_at(@groups, @rates) == old @gap + total_at(@groups, old @rates)
   }
 
+// No rate has moved, unless that narrowed the gap.
+spec fn Search.improves_on(self, earlier: Search) -> Bool {
+  magnitude(@gap) < magnitude(earlier.gap) or identical(self, earlier)
+}
+
 // Starts from the estimator's rates, rounded to their steps.
 fn Search.new(groups: [Group], target: Money) -> Search {
   claim identical(result.groups, groups)
   claim result.gap == target.units - total_at(groups, result.rates)
+  claim are_in_proportion(groups, result.rates)
 
   rates = groups.map(group => group.nearest_rate(group.rate.units))
+  prove are_scaled_by(groups, range_list(0, groups.size), rates, unit_factor)
   var gap = i128(target.units)
   for at, group in groups {
     invariant gap
@@ -102,8 +139,10 @@ fn Search.spread_over(edit self, members: [Int]) {
   }
 
   spec is_reachable = (old self).can_close_gap(members)
-  claim magnitude(@gap) < magnitude(old @gap) or identical(self, old self)
+  claim @improves_on(old self)
   claim if is_reachable { 2 * magnitude(@gap) <= coarsest_step(@groups) }
+  claim identical(self, old self)
+    or any common: i128 { are_scaled_by(@groups, members, @rates, common) }
 
   factor = @largest_factor_within_target(members)
   var trial = copy self
@@ -130,6 +169,7 @@ fn Search.spread_over(edit self, members: [Int]) {
       trial.rates[members[i]] == scaled(@groups[members[i]], factor)
     }
 
+    invariant are_scaled_by(@groups, members, trial.rates, factor)
     invariant if is_reachable {
       2 * magnitude(trial.gap) <= coarsest_step(@groups)
         or 0
@@ -174,12 +214,12 @@ fn Search.largest_factor_within_target(self, members: [Int]) -> i128 {
 
 // Closes what rounding left of the gap, until no single step of any rate would narrow it.
 fn Search.work_down(edit self) {
-  claim magnitude(@gap) <= magnitude(old @gap)
+  claim @improves_on(old self)
   claim no_step_narrows(@groups, @rates, @gap)
 
   while @gap != 0 {
     decreases magnitude(@gap)
-    invariant magnitude(@gap) <= magnitude(old @gap)
+    invariant @improves_on(old self)
 
     before = @gap
 
@@ -199,7 +239,7 @@ fn Search.work_down(edit self) {
 // by a step and the best other one to lower. It's done only once, since repeating it could drive
 // two rates far apart for the sake of a few cents.
 fn Search.trade_steps(edit self) {
-  claim magnitude(@gap) <= magnitude(old @gap)
+  claim @improves_on(old self)
 
   if @gap == 0 { return }
 
@@ -211,6 +251,7 @@ fn Search.trade_steps(edit self) {
         and down.suits(self)
         and up.at != down.at
         and best_gap == magnitude(@gap - up.cents - down.cents)
+        and best_gap < magnitude(@gap)
     }
 
     invariant best_gap <= magnitude(@gap)
