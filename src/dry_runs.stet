@@ -8,8 +8,9 @@ import ./access { Pricer }
 import ./adjust
 import ./bill { Bill, PermittedRange }
 import ./bills
-import ./item { Work }
+import ./item { Item, Work }
 import ./money { Money, Rate }
+import ./permitted
 import ./schedule { Schedule }
 import ./state { database, DryRun, Signature, Tender }
 
@@ -47,16 +48,34 @@ fn RunSummary.of(id: Str, run: DryRun, tender: Tender) -> RunSummary {
   RunSummary { id, status, revision, target, subtotal: target - remainder, remainder, margin, made }
 }
 
-data Outcome { rates: List<Rate>, remainder: Money, margin: Money? }
+// A search's answer, with the items that it was for. Its claims carry what's known of the answer
+// into the change that saves it.
+type Outcome {
+  items: List<Item>,
+  target: Money,
+  rates: List<Rate>,
+  remainder: Money,
+  margin: Money?,
+}
+  claim adjust.keeps_rules(@items, @rates)
+  claim permitted.total_at(@items, @rates) + @remainder.units == @target.units
 
-fn try_target(bill: Bill, target: Money) -> Outcome {
+fn try_target(take bill: Bill, target: Money) -> Outcome {
   rates = adjust.to_target(bill, target) catch refused {
     PermittedRange { lowest, highest } = refused.range
     fail error.new(422, "the target must be from {lowest} to {highest}", code: "out_of_range")
   }
 
   remainder = Schedule(bill.items, rates, target).remainder
-  Outcome { rates, remainder, margin: bill.cost().map(cost => target - cost) }
+  margin = bill.cost().map(cost => target - cost)
+  Outcome { items: bill.items, target, rates, remainder, margin }
+}
+
+fn Outcome.dry_run(self, revision: Int, take made: Signature) -> DryRun {
+  claim result.prices(@items)
+
+  Outcome { target, rates, remainder, margin, .. } = self
+  DryRun { revision, target, rates, remainder, margin, made }
 }
 
 data NewRun is Json { target: Money }
@@ -68,10 +87,9 @@ fn create(pricer: Pricer, request: Request, id: Str, new: NewRun) -> Response {
   })
 
   database.write(request, pricer.caller, (state, tx) => {
-    Outcome { rates, remainder, margin } = outcome
-    run = DryRun { revision, target: new.target, rates, remainder, margin, made: Signature.of(tx) }
+    run = outcome.dry_run(revision, Signature.of(tx))
     run_id = tx.new_id()
-    state.add_dry_run(id, run_id, run)
+    state.add_dry_run(id, run_id, run, outcome.items)
     Created(RunSummary.of(run_id, run, state.tender(id))).respond()
   })
 }

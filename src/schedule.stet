@@ -1,6 +1,7 @@
 // A bill as it's printed: its lines, the remainder and the bid. It holds nothing internal.
 import ./item { Item, Work }
 import ./money { Money, Rate }
+import ./permitted
 
 pub type Line { pub readonly work: Work, pub readonly rate: Rate, pub readonly amount: Money }
   claim money.is_nearest_cent(@amount.units, @work.quantity, @rate)
@@ -23,6 +24,7 @@ pub fn Schedule.new(items: [Item], rates: [Rate], bid: Money) -> Schedule {
   require rates.size == items.size
   claim result.bid == bid and result.lines.size == items.size
   claim every i, line in result.lines { line.work == items[i].work and line.rate == rates[i] }
+  claim result.subtotal.units == permitted.total_at(items, rates)
 
   lines = List.filled_by(items.size, i => Line(items[i].work, rates[i]))
   subtotal = lines.sum(line => line.amount)

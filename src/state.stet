@@ -3,8 +3,11 @@ import error
 import server/saved_state { Tx }
 import server/store
 import ./access
+import ./adjust
+import ./audit
 import ./item { Item }
 import ./money { Money, Rate }
+import ./permitted
 import ./schedule { Schedule }
 
 pub type Title = Text where not it.is_blank() and it.size <= 200, "must have 1 to 200 bytes"
@@ -35,6 +38,11 @@ pub data DryRun {
   remainder: Money,
   margin: Money?,
   made: Signature,
+}
+
+pub spec fn DryRun.prices(self, items: [Item]) -> Bool {
+  adjust.keeps_rules(items, @rates)
+    and permitted.total_at(items, @rates) + @remainder.units == @target.units
 }
 
 // A bill has its tender's id, and a dry run's key is its tender's id and then its own.
@@ -78,15 +86,21 @@ pub fn State.dry_run(self, id: Str, run_id: Str) -> DryRun {
 
 pub fn DryRun.is_stale(self, tender: Tender) -> Bool { @revision != tender.revision }
 
-fn DryRun.check_current(self, tender: Tender) {
-  if @is_stale(tender) {
-    fail error.conflict("the bill has changed, so make a new dry run", code: "stale_dry_run")
-  }
+fn stale_dry_run() -> error.Error {
+  error.conflict("the bill has changed, so make a new dry run", code: "stale_dry_run")
 }
 
-// Fails if the bill changed while the dry run was being worked out.
-pub fn State.add_dry_run(edit self, id: Str, run_id: Str, take run: DryRun) {
+fn DryRun.check_current(self, tender: Tender) {
+  if @is_stale(tender) { fail stale_dry_run() }
+}
+
+// `priced` is the bill that the dry run was worked out for. Fails if that has changed since.
+pub fn State.add_dry_run(edit self, id: Str, run_id: Str, take run: DryRun, priced: [Item]) {
+  proved require run.prices(priced)
+  claim if succeeds { @bills.row(id) is some(items) and run.prices(items) }
+
   run.check_current(@tender(id))
+  if @bills.read(id, items => items == priced) != true { fail stale_dry_run() }
   @dry_runs.insert((id, run_id), run)
 }
 
@@ -174,5 +188,25 @@ pub State is saved_state.Stored {
 
     kept_current = tx.keeps_rule("an accepted dry run is of the current bill", current)
     proved require kept_current
+
+    respected = dry_runs.all_changes(before.dry_runs, ((id, _), _, now) => {
+      run = now else return true
+      tenders.get(id)?.revision == run.revision
+        and bills.read(id, items => audit.respects_items(items, run.rates)) == true
+    })
+
+    kept_respected = tx.keeps_rule(
+      "a new dry run keeps the current bill's fixed rates, limits and links",
+      respected,
+    )
+    proved require kept_respected
+
+    exact = dry_runs.all_changes(before.dry_runs, ((id, _), _, now) => {
+      run = now else return true
+      bills.read(id, items => audit.adds_up(items, run.rates, run.remainder, run.target)) == true
+    })
+
+    kept_exact = tx.keeps_rule("a new dry run's amounts and remainder add up to its target", exact)
+    proved require kept_exact
   }
 }

@@ -12,7 +12,7 @@ fn two_tenders() -> State {
     state.tenders.insert(id, Tender { title: "Ring road", created_at: Moment.epoch() })
     state.save_items(id, [priced("A", 1, 5)])
     run = DryRun { revision: 1, target: 4, rates: [4], remainder: 0, margin: none, made: signed }
-    state.add_dry_run(id, "run", run)
+    state.add_dry_run(id, "run", run, state.items(id))
   }
 
   state.accept("agreed", "run", signed)
@@ -67,6 +67,65 @@ test "an accepted dry run is of the current bill" {
   })
 
   expect broken == "an accepted dry run is of the current bill"
+}
+
+const marked_bill: List<Item> = [
+  Item { ..priced("A", 1, 5), is_fixed: true },
+  Item { ..priced("B", 1, 5), floor: 4, ceiling: 6, step: 0.5 },
+  Item { ..priced("C", 0.5, 5), link: "x" },
+  Item { ..priced("D", 0.5, 5), link: "x" },
+]
+
+const sound_run = DryRun {
+  revision: 2,
+  target: 12,
+  rates: [5, 4, 3.01, 3.01],
+  remainder: -0.02,
+  margin: none,
+  made: signed,
+}
+
+fn broken_by_saving(run: DryRun) -> Text? {
+  broken_by(:estimator, state => {
+    state.save_items("open", marked_bill)
+    state.dry_runs.insert(("open", "new"), run)
+  })
+}
+
+test "a new dry run keeps the current bill's fixed rates, limits and links" {
+  rule = "a new dry run keeps the current bill's fixed rates, limits and links"
+  unsound: List<List<Rate>> = [
+    [4.5, 4.5, 3.01, 3.01],  // A fixed rate moves.
+    [5, 3.5, 3.51, 3.51],    // One is under its floor.
+    [5, 6.5, 0.51, 0.51],    // One is over its ceiling.
+    [5, 4.2, 2.81, 2.81],    // One isn't a multiple of its step.
+    [5, 4, 2.01, 4.01],      // Linked rates differ.
+    [5, 4, -1, -1],          // Two have become credits.
+    [5, 4, 3.01],            // One is missing.
+  ]
+
+  for rates in unsound {
+    expect broken_by_saving(DryRun { ..sound_run, rates }) == rule
+  }
+
+  expect broken_by_saving(DryRun { ..sound_run, revision: each(1, 3) }) == rule
+  expect broken_by_saving(sound_run) is none
+}
+
+test "a new dry run's amounts and remainder add up to its target" {
+  rule = "a new dry run's amounts and remainder add up to its target"
+  expect broken_by_saving(DryRun { ..sound_run, remainder: 0.02 }) == rule
+  expect broken_by_saving(DryRun { ..sound_run, remainder: -0.01 }) == rule
+  expect broken_by_saving(DryRun { ..sound_run, rates: [5, 5, 5, 5] }) == rule
+}
+
+test "a dry run that was worked out for other items is stale" {
+  var state = two_tenders()
+  run = state.dry_run("open", "run")
+  expect state.add_dry_run("open", "new", run, [priced("A", 2, 5)]) fails error.Error {
+    status: 409,
+    ..,
+  }
 }
 
 test "a deleted tender takes its own bill and dry runs with it" {
