@@ -8,3 +8,5 @@ limits src/main.stet
   may edit ($DATA or data) including $MORE_DATA
   // Any other route has to name one of the callers in src/access.stet.
   only src/accounts may use http.SignedIn.admit, http.Anyone.admit
+  // The proof that the stored data stays valid has to cover every change.
+  nobody may use saved_state.Tx.skip_proof

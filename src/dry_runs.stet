@@ -58,6 +58,7 @@ type Outcome {
   margin: Money?,
 }
   claim adjust.keeps_rules(@items, @rates)
+  claim permitted.is_adjustment(@items, @rates, @target)
   claim permitted.total_at(@items, @rates) + @remainder.units == @target.units
 
 fn try_target(take bill: Bill, target: Money) -> Outcome {

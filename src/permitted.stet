@@ -85,3 +85,13 @@ pub spec fn no_step_is_nearer(items: [Item], rates: [Rate], target: Money) -> Bo
     }
   }
 }
+
+// All that's asked of the rates for a target.
+pub spec fn is_adjustment(items: [Item], rates: [Rate], target: Money) -> Bool {
+  opaque
+
+  is_in_range(items, target)
+    and is_pricing(items, rates)
+    and come_near(items, rates, target)
+    and no_step_is_nearer(items, rates, target)
+}

@@ -40,8 +40,10 @@ pub data DryRun {
   made: Signature,
 }
 
+// The dry run is a right answer for a bill that has these items.
 pub spec fn DryRun.prices(self, items: [Item]) -> Bool {
   adjust.keeps_rules(items, @rates)
+    and permitted.is_adjustment(items, @rates, @target)
     and permitted.total_at(items, @rates) + @remainder.units == @target.units
 }
 
@@ -55,6 +57,26 @@ pub type State {
 pub State is store.Tables
 
 pub const database = saved_state.Database<State>.new()
+
+// What holds between changes. It's proved, and never tested as the server runs.
+spec fn State.is_valid(self) -> Bool {
+  (every key: (Text, Text) {
+    if @dry_runs.row(key) is some(run) {
+      @tenders.row(key.0) is some(tender)
+        and run.revision <= tender.revision
+        and if run.revision == tender.revision {
+          @bills.row(key.0) is some(items) and run.prices(items)
+        }
+    }
+  })
+    and every id: Text {
+      if @tenders.row(id) is some(tender) and tender.accepted is some(accepted) {
+        @dry_runs.row((id, accepted.dry_run))?.revision == tender.revision
+      }
+    }
+}
+
+pub proof fn new_state_is_valid() { claim State {}.is_valid() }
 
 pub fn State.tender(self, id: Str) -> Tender { error.found(@tenders.get(id)) }
 
@@ -106,6 +128,9 @@ pub fn State.add_dry_run(edit self, id: Str, run_id: Str, take run: DryRun, pric
 
 // A dry run's priced lines. Earlier revisions of a bill aren't kept, so a stale one has none.
 pub fn State.schedule(self, id: Str, run_id: Str) -> Schedule {
+  // The remainder that was saved, which a director sees, is the one that's printed.
+  claim if succeeds and @is_valid() { @dry_runs.row((id, run_id))?.remainder == result.remainder }
+
   run = @dry_run(id, run_id)
   run.check_current(@tender(id))
   Schedule(@items(id), run.rates, run.target)
@@ -132,6 +157,16 @@ pub fn State.accepted_schedule(self, id: Str) -> Schedule {
       and result.lines.size == items.size
       and every i, line in result.lines { line.work == items[i].work and line.rate == run.rates[i] }
   }
+
+  // The client is never sent a rate that the bill forbids, or a bid that the rates don't make up.
+  claim if succeeds and @is_valid() {
+    rates = result.lines.map(line => line.rate)
+    @bills.row(id) is some(items)
+      and adjust.keeps_rules(items, rates)
+      and permitted.is_adjustment(items, rates, result.bid)
+  }
+
+  claim if @is_valid() and @tenders.row(id)?.accepted is not none { succeeds }
 
   accepted = @tender(id).accepted
     else fail error.conflict("a director has to accept a dry run first", code: "not_accepted")
@@ -208,5 +243,9 @@ pub State is saved_state.Stored {
 
     kept_exact = tx.keeps_rule("a new dry run's amounts and remainder add up to its target", exact)
     proved require kept_exact
+
+    if not tx.skips_proof {
+      proved require if before.is_valid() { after.is_valid() }
+    }
   }
 }
