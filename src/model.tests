@@ -3,48 +3,8 @@
 import ./adjust
 import ./bill { Bill }
 import ./item { Item }
-import ./money { Measure, Money }
-import ./samples { priced }
-
-type Small = Int where 0 <= it <= 30
-type Link = alone | first | second
-
-table Scale | thousandths: Int {
-  whole     | 1000
-  tiny      | 7
-  uneven    | 375
-  large     | 41_500
-}
-
-// The makings of an item. Its limits are distances from its rate, so that they always fit it,
-// and none leaves a limit blank.
-data Sketch {
-  count: Small,
-  scale: Scale,
-  rate: Small,
-  below: Small?,
-  above: Small?,
-  is_coarse: Bool,
-  is_fixed: Bool,
-  link: Link,
-}
-
-fn items_of(sketches: [Sketch]) -> List<Item> {
-  List.filled_by(sketches.size, at => {
-    own = sketches[at]
-    leader =
-      sketches.first_where(other => own.link is not :alone and other.link == own.link) else own
-    rate = Money.units(27 - leader.rate)
-    Item {
-      ..priced("A{at}", Measure.units(own.count * own.scale.thousandths), rate),
-      floor: own.below.map(cents => rate - Money.units(cents)),
-      ceiling: own.above.map(cents => rate + Money.units(cents)),
-      step: if leader.is_coarse { 0.05 } else { 0.01 },
-      is_fixed: own.is_fixed,
-      link: if own.link is :alone { none } else { own.link.name },
-    }
-  })
-}
+import ./money { Money }
+import ./samples { items_of, Sketch }
 
 // The items that have to share a rate with the one at `at`, including itself.
 fn partners(items: [Item], at: Int) -> List<Item> {
