@@ -1,23 +1,27 @@
 // The priced bill that goes to the client. It's made from a Schedule alone, which has no costs,
 // margins, limits or earlier rates.
 import csv
+import error
 import server/http { Request, Response }
 import server/sheets
 import server/verbs { Verbs }
 import ./access { Director }
-import ./item { Work }
+import ./item { Item, Work }
 import ./money { Money }
 import ./schedule { Line, Schedule }
-import ./state { database }
+import ./state { database, DryRun, State }
 
 pub fn add_routes(edit router: http.Router<Text>) {
   router.read("GET /tenders/:id/client-copy", download)
 }
 
 fn download(_: Director, request: Request, id: Str) -> Response {
-  database.read(request, state => {
-    sheets.download("priced-bill.csv", sheet_of(state.accepted_schedule(id)))
-  })
+  database.read(request, state => reply(state, id))
+}
+
+// Put any new logic here and not in the handler, so that `reveals_nothing_internal` covers it.
+fn reply(state: State, id: Str) -> Response {
+  sheets.download("priced-bill.csv", sheet_of(state.accepted_schedule(id)))
 }
 
 fn sheet_of(schedule: Schedule) -> csv.Writer {
@@ -36,3 +40,36 @@ fn line_row(line: Line) -> List<Text> {
 }
 
 fn total_row(label: Str, amount: Money) -> List<Text> { ["", label, "", "", "", "{amount}"] }
+
+type Answer = sent(Response) | refused(error.Error)
+
+fn answer(state: State, id: Str) -> Answer {
+  :sent(reply(state, id) catch refusal { return :refused(refusal) })
+}
+
+// Changing all of a bill but its work, and a dry run's margin, makes no difference to any client
+// copy's bytes, headers or refusal. Nothing calls this, since it's only here to be proved.
+pub fn reveals_nothing_internal(
+  edit state: State,
+  asked_id: Str,
+  id: Str,
+  run_id: Str,
+  other_items: List<Item>,
+  other_margin: Money?,
+) -> ProofOnly<Bool> fails nothing {
+  claim result
+
+  before = answer(state, asked_id)
+  if state.bills.get(id) is some(items)
+      and items.size == other_items.size
+      and every i, item in items { item.work == other_items[i].work } {
+    state.bills.put(id, other_items)
+  }
+
+  if state.dry_runs.get((id, run_id)) is some(run) {
+    state.dry_runs.put((id, run_id), DryRun { ..run, margin: other_margin })
+  }
+
+  after = answer(state, asked_id)
+  proof_only(identical(before, after))
+}

@@ -3,6 +3,7 @@ import tasks
 import server/access_test { Customer }
 import server/request_search
 import server/scenarios { anonymous }
+import server/two_worlds
 import ./firm {
   add_dry_run, try_target, add_person, add_road, add_tender, hire, log_in, road_bill, try_login,
 }
@@ -260,6 +261,41 @@ test "the client copy has the accepted prices, and nothing else" {
 
     expect dora.post("{road}/reopen", "").status() == 200
     expect dora.get("{road}/client-copy").text_at("error") == "not_accepted"
+  })
+}
+
+// The road bill, but with costs that any permitted bid would fall short of.
+const costly_road_bill: Text = road_bill.replace("8.50,7,", "8.50,17,")
+
+test "a bid at a loss gives the same client copy as one at a profit" {
+  with_server(() => {
+    dora = hire("dora", "director")
+    copies = tasks.map_index(2, i => {
+      road = add_road(dora)
+      if i == 1 {
+        expect dora.put("{road}/bill", costly_road_bill, :text).json_at("cost") == "38250.00"
+      }
+
+      expect dora.post("{add_dry_run(dora, road, "26000.07")}/accept", "").status() == 200
+      dora.get("{road}/client-copy")
+    })
+
+    expect copies[0].status() == 200 and copies[0].body == copies[1].body
+  })
+}
+
+test "neither the admin nor a stranger can tell what a bill costs" {
+  set_time_limit(5m)
+  two_worlds.run(with_server, worlds => {
+    (root, dora) = (log_in("root"), hire("dora", "director"))
+    road = add_tender(dora)
+    _ = worlds.secretly_either(
+      owner: dora,
+      outsiders: [root, anonymous()],
+      () => dora.put("{road}/bill", road_bill, :text),
+      () => dora.put("{road}/bill", costly_road_bill, :text),
+    )
+    expect dora.post("{add_dry_run(dora, road, "26000")}/accept", "").status() == 200
   })
 }
 
