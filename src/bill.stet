@@ -3,7 +3,7 @@ part proofs/bill
 
 import json { Json }
 import ./group { Group, Terms }
-import ./item { Item, Label }
+import ./item { has_unique_refs, Item, Label }
 import ./money { max_total, Money, Quantity, Rate }
 import ./permitted
 
@@ -24,6 +24,7 @@ pub type Bill {
   pub readonly groups: List<Group>,
   pub readonly group_of: List<Size>,
 }
+  claim has_unique_refs(@items)
   claim is_grouping(@items, @group_of, @groups.size)
   claim every i, item in @items {
     every rate: Rate {
@@ -90,8 +91,15 @@ pub fn Bill.new(take items: List<Item>) -> Bill {
 }
 
 fn check_refs(items: [Item]) {
+  claim succeeds == has_unique_refs(items)
+
   var refs = Set<Text>()
-  for item in items {
+  for done, item in items {
+    invariant has_unique_refs(items[..done])
+    invariant every ref: Text {
+      refs.has(ref) == any i in 0..done { items[i].work.ref == ref }
+    }
+
     if refs.has(item.work.ref) { fail Fault { ref: item.work.ref, kind: :repeated_ref } }
     refs.add(item.work.ref)
   }

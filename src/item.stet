@@ -29,3 +29,9 @@ pub spec fn Item.allows(self, rate: Rate) -> Bool {
 }
 
 pub spec fn are_linked(a: Item, b: Item) -> Bool { a.link is not none and a.link == b.link }
+
+pub spec fn has_unique_refs(items: [Item]) -> Bool {
+  every j, item in items {
+    every i in 0..j { items[i].work.ref != item.work.ref }
+  }
+}

@@ -45,3 +45,20 @@ pub fn items_of(sketches: [Sketch]) -> List<Item> {
     }
   })
 }
+
+fn cell(amount: Money?) -> Text {
+  if amount is some(given) { "{given}" } else { "" }
+}
+
+// The file that uploads these items, whose texts mustn't need quotes.
+pub fn file_of(items: [Item]) -> Text {
+  var file = "ref,description,unit,quantity,rate,cost,floor,ceiling,step,fixed,link\n"
+  for item in items {
+    Item { work, rate, cost, floor, ceiling, step, is_fixed, link } = item
+    fixed = if is_fixed { "yes" } else { "no" }
+    file.add("{work.ref},{work.description},{work.unit},{work.quantity},{rate},")
+    file.add("{cell(cost)},{cell(floor)},{cell(ceiling)},{step},{fixed},{link else ""}\n")
+  }
+
+  file
+}

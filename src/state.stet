@@ -5,7 +5,7 @@ import server/store
 import ./access
 import ./adjust
 import ./audit
-import ./item { Item }
+import ./item { has_unique_refs, Item }
 import ./money { Money, Rate }
 import ./permitted
 import ./schedule { Schedule }
@@ -60,20 +60,22 @@ pub const database = saved_state.Database<State>.new()
 
 // What holds between changes. It's proved, and never tested as the server runs.
 spec fn State.is_valid(self) -> Bool {
-  (every key: (Text, Text) {
-    if @dry_runs.row(key) is some(run) {
-      @tenders.row(key.0) is some(tender)
-        and run.revision <= tender.revision
-        and if run.revision == tender.revision {
-          @bills.row(key.0) is some(items) and run.prices(items)
-        }
+  (every id: Text { @tender_is_valid(id) }) and every key: (Text, Text) { @dry_run_is_valid(key) }
+}
+
+spec fn State.tender_is_valid(self, id: Text) -> Bool {
+  (if @bills.row(id) is some(items) { has_unique_refs(items) })
+    and if @tenders.row(id) is some(tender) and tender.accepted is some(accepted) {
+      @dry_runs.row((id, accepted.dry_run))?.revision == tender.revision
     }
-  })
-    and every id: Text {
-      if @tenders.row(id) is some(tender) and tender.accepted is some(accepted) {
-        @dry_runs.row((id, accepted.dry_run))?.revision == tender.revision
-      }
-    }
+}
+
+// A dry run is either of an earlier revision, or right for its tender's bill as that is now.
+spec fn State.dry_run_is_valid(self, key: (Text, Text)) -> Bool {
+  run = @dry_runs.row(key) else return true
+  tender = @tenders.row(key.0) else return false
+  if run.revision != tender.revision { return run.revision < tender.revision }
+  @bills.row(key.0) is some(items) and run.prices(items)
 }
 
 pub proof fn new_state_is_valid() { claim State {}.is_valid() }

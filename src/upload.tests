@@ -1,4 +1,4 @@
-import ./samples { priced }
+import ./samples { file_of, items_of, priced, Sketch }
 
 const header = "ref,description,unit,quantity,rate"
 
@@ -44,4 +44,17 @@ test "a file that can't be trusted is refused" {
 
 test "any file is read or refused" (rest: Text) {
   _ = read_items("{header}\n{rest}") catch refusal { expect refusal.status == 400 }
+}
+
+test "a bill's limits, marks and links are read as they were written" (
+  sketch: Sketch,
+  more: List<Sketch>,
+) {
+  items = items_of(more + [sketch])
+  expect read_items(file_of(items)) == items
+}
+
+test "numbers of any size are read exactly" (drawn: Item) {
+  item = Item { ..drawn, work: priced("A", drawn.work.quantity, 0).work, link: none }
+  expect read_items(file_of([item])) == [item]
 }
