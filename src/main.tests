@@ -2,11 +2,17 @@
 import tasks
 import server/access_test { Customer }
 import server/request_search
-import server/scenarios { anonymous }
+import server/scenarios { anonymous, kill, start, TestClient }
 import server/two_worlds
+import ./adjust
+import ./bill { Bill }
+import ./client
 import ./firm {
   add_dry_run, try_target, add_person, add_road, add_tender, hire, log_in, road_bill, try_login,
 }
+import ./item { Item }
+import ./money { Money }
+import ./upload
 
 with scenarios
 
@@ -314,6 +320,92 @@ test "whatever fails, an acknowledged acceptance is kept and a retried dry run i
     expect dora.get("{road}/client-copy").contains("Bid total,,,,26000.00")
     expect try_target(retrying, road, "25000").status() == 201
     expect dora.get("{road}/dry-runs").int_at("dry_runs.size") == 2
+  })
+}
+
+type Choice = Int where 0 <= it <= 4
+type Action = upload | toggle_fixed(Choice) | dry_run(Choice) | accept(Choice) | reopen | crash
+type Actions = List<Action> where it.size <= 12
+
+// Whether these are in the road bill's range depends on what's fixed.
+const targets: [Money; 5] = [26_000.07, 24_175, 27_150, 31_000, 31_000.01]
+
+data ModelRun { path: Text, revision: Int, target: Money, remainder: Text }
+
+// What the server should know of one tender.
+data ModelTender {
+  path: Text,
+  items: List<Item>,
+  revision: Int = 1,
+  runs: List<ModelRun> = [],
+  accepted: ModelRun? = none,
+}
+
+fn ModelTender.change_bill(edit self, take items: List<Item>, status: Int) {
+  expect status == if @accepted is none { 200 } else { 409 }
+  if @accepted is none and items != @items { (@items, @revision) = (items, @revision + 1) }
+}
+
+fn ModelTender.dry_run(edit self, by: TestClient, target: Money) {
+  (made, range) = (try_target(by, @path, "{target}"), Bill(@items).permitted_range())
+  expect made.status() == if range.lowest <= target <= range.highest { 201 } else { 422 }
+  if made.status() != 201 { return }
+  path = "{@path}/dry-runs/{made.text_at("id")}"
+  @runs.insert(0, ModelRun {
+    path,
+    revision: @revision,
+    target,
+    remainder: made.json_at("remainder"),
+  })
+}
+
+fn ModelTender.act(edit self, by: TestClient, action: Action) {
+  match action {
+    :upload =>
+      @change_bill(upload.read_items(road_bill), by.put("{@path}/bill", road_bill, :text).status())
+    :toggle_fixed(at) => {
+      var items = copy @items
+      items[at].is_fixed = not items[at].is_fixed
+      marks = fix_concrete.replace("C1", items[at].work.ref).replace("true", "{items[at].is_fixed}")
+      @change_bill(items, by.patch("{@path}/bill", marks).status())
+    }
+    :dry_run(at) => @dry_run(by, targets[at])
+    :accept(age) => {
+      run = @runs[age % @runs.size]
+      if @accepted is none and run.revision == @revision { @accepted = run }
+      expect by.post("{run.path}/accept", "").status() == if @accepted == run { 200 } else { 409 }
+    }
+    :reopen => {
+      expect by.post("{@path}/reopen", "").status() == 200
+      @accepted = none
+    }
+    :crash => {
+      kill()
+      start([])
+    }
+  }
+}
+
+fn ModelTender.check_client_copy(self, by: TestClient) {
+  sent = by.get("{@path}/client-copy")
+  expect sent.status() == if @accepted is none { 409 } else { 200 }
+  run = @accepted else return
+  printed = client.read_and_check(sent.body)
+  expect printed.bid == run.target.units and "{Money.units(printed.remainder)}" == run.remainder
+  expect printed.lines.map(line => Money.units(line.rate))
+    == adjust.to_target(Bill(@items), run.target)
+}
+
+test "the client copy follows any history of a tender" (actions: Actions) {
+  set_time_limit(5m)
+  with_server(() => {
+    dora = hire("dora", "director")
+    var model = ModelTender { path: add_road(dora), items: upload.read_items(road_bill) }
+    first: List<Action> = [:dry_run(0)]
+    for action in first + actions + [:dry_run(2), :accept(0)] {
+      model.act(dora, action)
+      model.check_client_copy(dora)
+    }
   })
 }
 
