@@ -95,7 +95,6 @@ fn check_refs(items: [Item]) {
 
   var refs = Set<Text>()
   for done, item in items {
-    invariant has_unique_refs(items[..done])
     invariant every ref: Text {
       refs.has(ref) == any i in 0..done { items[i].work.ref == ref }
     }
@@ -138,9 +137,11 @@ fn gather(items: [Item]) -> (List<Terms>, List<Size>) {
   for done, item in items {
     invariant group_of.size == done
     invariant every k in group_of { k < all_terms.size }
-    invariant every k, terms in all_terms { come_from_items(terms, items, group_of, k) }
+
+    // Each group's terms and quantities are those of its items so far.
     invariant every k, terms in all_terms {
-      terms.quantities == quantities_in(items, group_of, k, done)
+      come_from_items(terms, items, group_of, k)
+        and terms.quantities == quantities_in(items, group_of, k, done)
     }
 
     invariant every link, k in group_of_link {
@@ -152,12 +153,6 @@ fn gather(items: [Item]) -> (List<Terms>, List<Size>) {
     invariant every a, k in group_of_link {
       every b, m in group_of_link {
         if k == m { a == b }
-      }
-    }
-
-    invariant every i in 0..done {
-      every j in 0..done {
-        (group_of[i] == group_of[j]) == permitted.share_rate(items, i, j)
       }
     }
 

@@ -49,11 +49,6 @@ pub spec fn step_amount(quantity: Quantity, step: Step) -> Int {
 
 pub spec fn magnitude(count: Int) -> Int { max(count, -count) }
 
-pub proof fn rises_with_rate(quantity: Quantity, lower: Rate, higher: Rate) {
-  require lower <= higher
-  claim amount(quantity, lower) <= amount(quantity, higher)
-}
-
 expect cents(12.5, 8.40) == 105_00
 expect cents(0.5, 0.01) == 1 and cents(0.499, 0.01) == 0 and cents(0.5, -0.01) == -1
 expect cents(999_999_999.999, max_rate) > max_total.units

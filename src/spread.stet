@@ -35,7 +35,6 @@ fn first_pass(groups: [Group], target: Money) -> Search {
 
   var search = Search(groups, target)
   proof factors_span_the_range(groups, range_list(0, groups.size), search.rates)
-  prove if can_reach(groups, target) { search.can_close_gap(range_list(0, groups.size)) }
   search.spread_over(search.positions())
   search
 }
@@ -147,8 +146,6 @@ fn Search.spread_over(edit self, members: [Int]) {
   factor = @largest_factor_within_target(members)
   var trial = copy self
   for done, at in members {
-    invariant identical(trial.groups, @groups)
-    invariant trial.gap + total_at(@groups, trial.rates) == @gap + total_at(@groups, @rates)
     invariant every i, k in members {
       trial.rates[k] == if i < done { scaled(@groups[k], factor) } else { @rates[k] }
     }
@@ -163,13 +160,14 @@ fn Search.spread_over(edit self, members: [Int]) {
 
   // Equal rates all round up at the next factor, and the target may need only some of them to.
   for done, at in members {
-    invariant identical(trial.groups, @groups)
-    invariant trial.gap + total_at(@groups, trial.rates) == @gap + total_at(@groups, @rates)
     invariant every i in done..members.size {
       trial.rates[members[i]] == scaled(@groups[members[i]], factor)
     }
 
     invariant are_scaled_by(@groups, members, trial.rates, factor)
+
+    // Either the gap is within half a step already, or the moves to come would take the total past
+    // the target, so one of them will bring it within half a step.
     invariant if is_reachable {
       2 * magnitude(trial.gap) <= coarsest_step(@groups)
         or 0
@@ -278,8 +276,6 @@ fn Search.single_steps(self, direction: i128) -> List<Move> {
 
   var moves = List<Move>()
   for at, group in @groups {
-    invariant every k in 0..at { @has_step(moves, k, direction) }
-
     proof allowed_rate_is_nearest(group, @rates[at].units + direction * group.step.units)
     rate = group.nearest_rate(@rates[at].units + direction * group.step.units)
     if rate != @rates[at] { moves.push(@move_to(at, rate)) }

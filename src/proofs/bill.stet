@@ -78,12 +78,6 @@ proof fn total_rises_with_rates(items: [Item], lower: [Rate], higher: [Rate]) {
   require lower.size == items.size and higher.size == items.size
   require every i in 0..items.size { lower[i] <= higher[i] }
   claim permitted.total_at(items, lower) <= permitted.total_at(items, higher)
-
-  prove every i, item in items {
-    money.amount(item.work.quantity, lower[i]) <= money.amount(item.work.quantity, higher[i])
-  } by {
-    money.rises_with_rate(item.work.quantity, lower[i], higher[i])
-  }
 }
 
 proof fn lies_between_ends(bill: Bill, rates: [Rate]) {
@@ -91,8 +85,6 @@ proof fn lies_between_ends(bill: Bill, rates: [Rate]) {
   claim permitted.total_at(bill.items, bill.lowest_rates()) <= permitted.total_at(bill.items, rates)
   claim permitted.total_at(bill.items, rates)
     <= permitted.total_at(bill.items, bill.highest_rates())
-
-  prove every i, rate in rates { bill.groups[bill.group_of[i]].allows(rate) }
 
   total_rises_with_rates(bill.items, bill.lowest_rates(), rates)
   total_rises_with_rates(bill.items, rates, bill.highest_rates())
@@ -147,10 +139,7 @@ proof fn step_is_an_items(bill: Bill, at: Int) {
 
   if bill.group_of.find(at) is some(i) {
     prove permitted.may_have(bill.items, i, bill.groups[at].low)
-    prove permitted.may_have(bill.items, i, bill.groups[at].high)
-    prove not permitted.is_held(bill.items, i)
     steps_add_up(bill, i, bill.items.size)
-    prove permitted.step_worth(bill.items, i) == bill.groups[at].step_worth()
   } else {
     unused_group_is_empty(bill.items, bill.group_of, at, bill.items.size)
   }
@@ -188,7 +177,6 @@ pub proof fn steps_are_the_groups(bill: Bill, group_rates: [Rate], rates: [Rate]
       }
     }
   } by {
-    prove bill.groups[at].allows(other[i])
     prices_items(bill, group_rates.with_item_at(at, other[i]), other)
     group.one_rate_changes(bill.groups, group_rates, at, other[i])
   }

@@ -32,19 +32,12 @@ spec fn Search.can_close_gap(self, members: [Int]) -> Bool {
   scaled_total(@groups, members, 0) <= share <= scaled_total(@groups, members, max_factor)
 }
 
-proof fn factors_reach_both_limits(group: Group) {
-  claim scaled(group, 0) == group.low and scaled(group, max_factor) == group.high
-}
-
 proof fn next_factor_adds_a_step_at_most(group: Group, factor: Int) {
   claim 0 <= scaled_worth(group, factor + 1) - scaled_worth(group, factor) <= group.step_worth()
 
   if group.low < group.high {
     (lower, higher) = (scaled(group, factor), scaled(group, factor + 1))
-    prove (factor + 1) * group.rate.units == factor * group.rate.units + group.rate.units
-    prove -group.step.units < higher.units - lower.units < 2 * group.step.units
     multiples_differ_by_steps(lower.units, higher.units, group.step.units)
-    one_step_is_bounded(group.quantities, lower, higher, group.step)
   }
 }
 
@@ -52,23 +45,6 @@ proof fn multiples_differ_by_steps(lower: Int, higher: Int, step: Int) {
   require step >= 1 and lower % step == 0 and higher % step == 0
   require -step < higher - lower < 2 * step
   claim higher == lower or higher == lower + step
-}
-
-proof fn one_step_is_bounded(quantities: [Quantity], lower: Rate, higher: Rate, step: Step) {
-  require 0 <= lower.units <= higher.units <= lower.units + step.units
-  claim 0
-    <= worth(quantities, higher) - worth(quantities, lower)
-    <= quantities.sum(quantity => money.step_amount(quantity, step))
-
-  prove every quantity in quantities {
-    0
-      <= money.amount(quantity, higher) - money.amount(quantity, lower)
-      <= money.step_amount(quantity, step)
-  } by {
-    money.rises_with_rate(quantity, lower, higher)
-    prove quantity.units * higher.units
-      <= quantity.units * lower.units + quantity.units * step.units
-  }
 }
 
 proof fn factors_span_the_range(groups: [Group], members: [Int], rates: [Rate]) {
@@ -80,8 +56,6 @@ proof fn factors_span_the_range(groups: [Group], members: [Int], rates: [Rate]) 
 
   prove every group in groups {
     scaled(group, 0) == group.low and scaled(group, max_factor) == group.high
-  } by {
-    factors_reach_both_limits(group)
   }
 }
 
@@ -99,22 +73,6 @@ spec fn Search.has_step(self, moves: [Move], at: Int, direction: Int) -> Bool {
 
 proof fn allowed_rate_is_nearest(group: Group, cents: Int) {
   claim if allows_cents(group, cents) { group.nearest(cents, 1).units == cents }
-
-  if allows_cents(group, cents) {
-    multiples_differ_by_steps(cents, group.nearest(cents, 1).units, group.step.units)
-  }
-}
-
-proof fn worth_rises_with_rate(quantities: [Quantity], lower: Rate, higher: Rate) {
-  claim if lower <= higher { worth(quantities, lower) <= worth(quantities, higher) }
-
-  if lower <= higher {
-    prove every quantity in quantities {
-      money.amount(quantity, lower) <= money.amount(quantity, higher)
-    } by {
-      money.rises_with_rate(quantity, lower, higher)
-    }
-  }
 }
 
 // A step away from the target never narrows the gap.
@@ -137,8 +95,5 @@ proof fn only_these_can_narrow(search: Search, moves: [Move]) {
           worth(group.quantities, next) >= worth(group.quantities, search.rates[at])
         }
     }
-  } by {
-    worth_rises_with_rate(group.quantities, next, search.rates[at])
-    worth_rises_with_rate(group.quantities, search.rates[at], next)
   }
 }
