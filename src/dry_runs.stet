@@ -8,7 +8,7 @@ import ./access { Pricer }
 import ./adjust
 import ./bill { Bill, PermittedRange }
 import ./bills
-import ./item { Item, Work }
+import ./item { Work }
 import ./money { Money, Rate }
 import ./permitted
 import ./schedule { Schedule }
@@ -48,18 +48,12 @@ fn RunSummary.of(id: Str, run: DryRun, tender: Tender) -> RunSummary {
   RunSummary { id, status, revision, target, subtotal: target - remainder, remainder, margin, made }
 }
 
-// A search's answer, with the items that it was for. Its claims carry what's known of the answer
+// A search's answer, with the bill that it was for. Its claims carry what's known of the answer
 // into the change that saves it.
-type Outcome {
-  items: List<Item>,
-  target: Money,
-  rates: List<Rate>,
-  remainder: Money,
-  margin: Money?,
-}
-  claim adjust.keeps_rules(@items, @rates)
-  claim permitted.is_adjustment(@items, @rates, @target)
-  claim permitted.total_at(@items, @rates) + @remainder.units == @target.units
+type Outcome { bill: Bill, target: Money, rates: List<Rate>, remainder: Money, margin: Money? }
+  claim adjust.keeps_rules(@bill.items, @rates)
+  claim permitted.is_adjustment(@bill.items, @rates, @target)
+  claim permitted.total_at(@bill.items, @rates) + @remainder.units == @target.units
 
 fn try_target(take bill: Bill, target: Money) -> Outcome {
   rates = adjust.to_target(bill, target) catch refused {
@@ -69,11 +63,11 @@ fn try_target(take bill: Bill, target: Money) -> Outcome {
 
   remainder = Schedule(bill.items, rates, target).remainder
   margin = bill.cost().map(cost => target - cost)
-  Outcome { items: bill.items, target, rates, remainder, margin }
+  Outcome { bill, target, rates, remainder, margin }
 }
 
 fn Outcome.dry_run(self, revision: Int, take made: Signature) -> DryRun {
-  claim result.prices(@items)
+  claim result.prices(@bill.items)
 
   Outcome { target, rates, remainder, margin, .. } = self
   DryRun { revision, target, rates, remainder, margin, made }
@@ -90,7 +84,7 @@ fn create(pricer: Pricer, request: Request, id: Str, new: NewRun) -> Response {
   database.write(request, pricer.caller, (state, tx) => {
     run = outcome.dry_run(revision, Signature.of(tx))
     run_id = tx.new_id()
-    state.add_dry_run(id, run_id, run, outcome.items)
+    state.add_dry_run(id, run_id, run, outcome.bill.items)
     Created(RunSummary.of(run_id, run, state.tender(id))).respond()
   })
 }
