@@ -5,6 +5,7 @@
 - **Should a blank floor mean the item's cost?** Here it means 0, so a deep cut can price an item at a loss.
 - **How far may a rate move to take up the remainder?** Here, as far as its floor and ceiling allow. In a short bill with one huge quantity, that can move a cheap item a long way, even to nil.
 - **May the remainder be negative?** Here it's whichever sign is nearer to zero.
+- **May the sum of the items pass 15 digits?** Here it can, by a negative remainder, if the bid is within half a step of the largest total. The bid itself never does.
 
 ## Rules that must always hold
 1. Each line's amount is its printed quantity times its printed rate, to the nearest cent.
@@ -14,6 +15,8 @@
 5. A target outside the permitted range is refused, and any target inside it is priced.
 6. The client gets just the prices that a director accepted.
 7. The client never sees our costs or margins.
+8. The rates take up the change, and leave a remainder of at most half a step of one of them.
+9. A saved dry run that isn't stale keeps rules 2 to 5 and 8 for its tender's bill.
 
 ## Other rules
 - Half a cent is rounded away from zero.

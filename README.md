@@ -92,13 +92,31 @@ A refusal looks like `{"error":"out_of_range","message":"the target must be from
 
 ## What's proved, and what's tested
 
-These are proved of every result. That a request finishes without overflowing is only tested.
-- Each line's amount is its quantity times its rate, to the nearest cent, and the amounts and the remainder add up to the bid.
+These are proved of every result. The range, the permitted rates and the remainder are judged by src/permitted.stet, which states the rules in terms of the items alone.
+
+**Adjusting**
+- A target is refused exactly when all the permitted ways to price the bill come to more, or all come to less, or it has over 15 digits. The range that's worked out for a bill has just the other targets.
 - An adjustment never changes a fixed rate, never passes a floor or a ceiling, and gives linked items the same rate. A rate that it changes is a multiple of its step, and isn't negative.
-- It refuses exactly the targets that are outside the range that was worked out for the bill. Working out that range is only tested, against a model that tries every rate.
-- The prices for the client copy have the accepted dry run's rates and target, and hold no costs, limits or earlier rates. Writing them as CSV is only tested.
+- The rates take up the change. The remainder is at most half of what one step of some movable rate is worth, with each of its lines rounded up to a cent. No single step of a rate would make it smaller, and the search always ends.
+- The first pass (step 2 above) scales every movable rate by the same factor, to within a trillionth, as far as its step and limits allow. That the later passes stay close to those proportions is only tested, on drawn bills.
+- Marks change just the fields that they name, and are refused if a ref isn't in the bill.
+
+**Saved data, for every route**
+- A dry run that isn't stale is such an adjustment of its tender's bill: its target is in the range, its rates are permitted, and its remainder is as small as is said above. The saved remainder is exactly what those rates leave of the target.
 - No route edits a dry run, changes an accepted tender's bill, or accepts a dry run of an earlier revision of the bill.
 
-That only a director accepts or reopens is checked at every change, and tested.
+**The client copy**
+- Each line's amount is its quantity times its rate, to the nearest cent, and the amounts and the remainder add up to the bid.
+- There are prices to export exactly when a dry run is accepted. They have its rates, target and remainder, and so keep the bill's fixed rates, limits and links.
+- Given the accepted rates, nothing in the reply or its refusal depends on a cost, a margin, a limit or an earlier rate. That costs don't affect the rates themselves is only tested, on drawn bills. Limits do affect them: a rate that's cut to its floor is printed at that floor.
 
-The rest is only tested: reading the file and the marks, saving the rates that were worked out, how evenly a change is spread, how small the remainder is, who may use each route, and what survives races and crashes.
+**Where the proofs stop.** They trust the store to keep its rows, and start from an empty one, so data that an earlier version saved isn't checked again. They don't say that a request finishes in time, or without overflowing.
+
+**Checked at every change, and tested:** that only a director accepts or reopens. A new dry run's fixed rates, limits, links and remainder are checked then too, as well as proved.
+
+**Only tested:**
+- Reading the uploaded file and the requests, and that a sound bill isn't refused.
+- Writing the CSV. Drawn copies are read back, and their arithmetic is redone from the printed digits.
+- That the routes accept valid requests, save the target that was asked for, and show what was worked out. Drawn histories of a tender are compared with a model.
+- A bill's total, its cost and a dry run's margin.
+- Who may use each route, that neither the admin nor a stranger can learn a cost, and what survives races and crashes.

@@ -4,9 +4,12 @@
 // - The printed lines don't add up to the bid. See the claims on Line and Schedule.
 // - A rate ignores a mark, a limit or a link, or a target that's out of range is priced. See the
 //   claims on `adjust.to_target`.
+// - A target in the range is refused, or its change is left as the remainder. See the same claims.
+// - A saved dry run doesn't suit its bill. See `State.rules` and `State.is_valid`.
 // - The client gets prices that no director accepted. See `State.rules` and
 //   `State.accepted_schedule`.
 // - The client sees a cost or a margin. Their copy is written from a Schedule, which has neither.
+//   See `client_copy.reveals_nothing_internal`.
 
 import cores
 import settings
