@@ -1,0 +1,38 @@
+// The search's work has to grow with the bill, and not with the number of steps that it takes. In a
+// test, CPU time is counted in calls and loop passes, so it's the same on every machine.
+import tasks
+import ./adjust
+import ./bill { Bill }
+import ./item { Item }
+import ./money { Measure, Money, Rate }
+import ./samples { priced }
+import ./schedule { Schedule }
+
+// A route gets 10 s, and a bill may have 50,000 items.
+const time_per_item = 200us
+
+fn remainder_in_good_time(items: [Item], change: Money) -> Money {
+  bill = Bill(items)
+  target = bill.total() + change
+  limits = tasks.Limits { cpu: :total(time_per_item * items.size) }
+  rates = tasks.isolated(limits: limits, () => adjust.to_target(bill, target))
+  Schedule(items, rates, target).remainder
+}
+
+// None of these can take up a small change, since a step of the only movable one is worth too much.
+fn unhelpful_items(count: Int) -> List<Item> {
+  fixed = List.filled_by(count, n => Item { ..priced("F{n}", 1, 10), is_fixed: true })
+  fixed + [priced("A", 100_000_000, 1)]
+}
+
+// One rate for a whole unit and many slivers, so most of its steps are worth just a cent.
+fn slivers(link: Str, count: Int, thousandths: Int, rate: Rate) -> List<Item> {
+  List.filled_by(count + 1, n => {
+    quantity = Measure.units(if n == 0 { 1000 } else { thousandths })
+    Item { ..priced("{link}-{n}", quantity, rate), link }
+  })
+}
+
+test "a difference that takes hundreds of steps is worked down in good time" {
+  expect remainder_in_good_time(unhelpful_items(500) + slivers("S", 500, 1, 5.01), 4.90) == 0
+}
