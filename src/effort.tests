@@ -5,7 +5,7 @@ import ./adjust
 import ./bill { Bill }
 import ./item { Item }
 import ./money { Measure, Money, Rate }
-import ./samples { priced }
+import ./samples { items_of, priced, Sketch, Small }
 import ./schedule { Schedule }
 
 // A route gets 10 s, and a bill may have 50,000 items.
@@ -35,4 +35,21 @@ fn slivers(link: Str, count: Int, thousandths: Int, rate: Rate) -> List<Item> {
 
 test "a difference that takes hundreds of steps is worked down in good time" {
   expect remainder_in_good_time(unhelpful_items(500) + slivers("S", 500, 1, 5.01), 4.90) == 0
+}
+
+data LinkSketch { count: u8, thousandths: Small, rate: u16 }
+
+test "any bill of linked slivers is adjusted in good time" (
+  links: List<LinkSketch>,
+  others: List<Sketch>,
+  part: i8,
+) {
+  var items = unhelpful_items(300)
+    + items_of(others.first_items(3).map(sketch => Sketch { ..sketch, is_coarse: false }))
+  for at, link in links.first_items(3) {
+    items += slivers("S{at}", link.count, link.thousandths, Money.units(Int(link.rate) + 1))
+  }
+
+  change = Money.units(Int(part) * 2)
+  expect remainder_in_good_time(items, change).abs() <= change.abs()
 }
