@@ -37,6 +37,15 @@ test "a difference that takes hundreds of steps is worked down in good time" {
   expect remainder_in_good_time(unhelpful_items(500) + slivers("S", 500, 1, 5.01), 4.90) == 0
 }
 
+test "a difference that takes a step of each of many rates is worked down in good time" {
+  var items = unhelpful_items(3000)
+  for n in 0..60 {
+    items += slivers("S{n}", 60, 1, 5.01).map(item => Item { ..item, ceiling: 5.02 })
+  }
+
+  expect remainder_in_good_time(items, 0.60) == 0
+}
+
 data LinkSketch { count: u8, thousandths: Small, rate: u16 }
 
 test "any bill of linked slivers is adjusted in good time" (

@@ -230,6 +230,26 @@ fn Search.work_down(edit self) {
     best = moves.min_by(move => (@gap - move.cents).abs()) else return
     if not @is_narrowed_by(best.cents) { return }
     @make(best)
+    @keep_stepping(before.sign())
+  }
+}
+
+// A rate with many tiny lines looks too coarse to spread over, though most of its steps are small.
+// This takes all such steps that help, since a round of `work_down` for each would be too slow.
+fn Search.keep_stepping(edit self, direction: i128) {
+  claim @improves_on(old self)
+
+  for at in 0..@groups.size {
+    invariant @improves_on(old self)
+
+    while @gap.sign() == direction {
+      decreases magnitude(@gap)
+      invariant @improves_on(old self)
+
+      move = @single_step(at, direction)
+      if not @is_narrowed_by(move.cents) { break }
+      @make(move)
+    }
   }
 }
 
@@ -277,9 +297,15 @@ fn Search.single_steps(self, direction: i128) -> List<Move> {
   var moves = List<Move>()
   for at, group in @groups {
     proof allowed_rate_is_nearest(group, @rates[at].units + direction * group.step.units)
-    rate = group.nearest_rate(@rates[at].units + direction * group.step.units)
-    if rate != @rates[at] { moves.push(@move_to(at, rate)) }
+    move = @single_step(at, direction)
+    if move.rate != @rates[at] { moves.push(move) }
   }
 
   moves
+}
+
+// At a limit, the move leaves the rate as it is.
+fn Search.single_step(self, at: Int, direction: i128) -> Move {
+  group = @groups[at]
+  @move_to(at, group.nearest_rate(@rates[at].units + direction * group.step.units))
 }
