@@ -145,6 +145,28 @@ test "a dry run prices the target, and leaves the bill as it was" {
   })
 }
 
+test "a no-break space after a link doesn't unlink its item" {
+  with_server(() => {
+    ed = hire("ed", "estimator")
+    road = add_tender(ed)
+    pasted = road_bill.replace(",,,dig\nC1", ",,yes,dig\u{a0}\nC1")
+    expect ed.put("{road}/bill", pasted, :text).status() == 200
+    run = ed.get(add_dry_run(ed, road, "27000"))
+    expect run.json_at("lines.1.rate") == "8.50" and run.json_at("lines.2.rate") == "8.50"
+  })
+}
+
+test "an item can be marked by the ref that it was uploaded with" {
+  ref = each(" C1 ", "C1\u{a0}")
+  with_server(() => {
+    ed = hire("ed", "estimator")
+    path = "{add_tender(ed)}/bill"
+    expect ed.put(path, road_bill.replace("C1", ref), :text).status() == 200
+    expect ed.patch(path, fix_concrete.replace("C1", ref)).status() == 200
+    expect ed.get(path).json_at("items.3.fixed") == "true"
+  })
+}
+
 test "a target outside the range is refused with the range, and isn't saved" {
   with_server(() => {
     ed = hire("ed", "estimator")
