@@ -1,4 +1,4 @@
-import ./samples { file_of, items_of, priced, Sketch }
+import ./samples { file_of, items_of, Link, priced, Sketch }
 
 const header = "ref,description,unit,quantity,rate"
 
@@ -52,6 +52,40 @@ test "a bill's limits, marks and links are read as they were written" (
 ) {
   items = items_of(more + [sketch])
   expect read_items(file_of(items)) == items
+}
+
+table Unseen      | text: Str {
+  space           | " "
+  tab             | "\t"
+  line_break      | "\r\n"
+  no_break        | "\u{a0}"
+  narrow          | "\u{202f}"
+  ideographic     | "\u{3000}"
+  zero_width      | "\u{200b}"
+  direction_mark  | "\u{200e}"
+  byte_order_mark | "\u{feff}"
+}
+
+data Padding { before: List<Unseen>, after: List<Unseen> }
+
+fn Padding.around(self, label: Str) -> Text {
+  (before, after) = (@before.map(unseen => unseen.text), @after.map(unseen => unseen.text))
+  "\"{before.join("")}{label}{after.join("")}\""
+}
+
+test "what can't be seen around a ref or a link makes no difference" (
+  first: (Padding, Link),
+  more: List<(Padding, Link)>,
+) {
+  var file = "{header},link\n", items = List<Item>()
+  for at, (padding, link) in [first] + more {
+    name: Label? = if link is :alone { none } else { link.name }
+    file.add("{padding.around("A {at}")},Work,m,1,5,{padding.around(name else "")}\n")
+    file.add("{padding.around("")},,,,,\n")
+    items.push(Item { ..priced("A {at}", 1, 5), link: name })
+  }
+
+  expect read_items(file) == items
 }
 
 test "numbers of any size are read exactly" (drawn: Item) {
