@@ -25,7 +25,7 @@
 - Floors and ceilings are rounded inward to the step, and a bill is refused if that leaves an item no rate.
 - A bill is refused if a rate is already outside its own floor or ceiling, even a fixed one.
 - Linked items have to be uploaded with the same rate and step. They share the strictest of their limits, and fixing one holds them all.
-- Refs and links are compared exactly, apart from spaces around them, so `Dig` isn't `dig`. Headings ignore case.
+- Refs and links are compared exactly, so `Dig` isn't `dig`. Spaces of any kind, line breaks and invisible characters around them are dropped, in an upload and in a mark. Headings also ignore case.
 - Empty rows are skipped. A heading or a subtotal row that has no quantity or rate is refused.
 - A quantity is under a billion and a rate under ten billion. A total has at most 15 digits, which also caps the permitted range. A ref, a link or a unit may have 100 bytes, and a description 10,000.
 - An upload replaces the whole bill, including its marks.

@@ -88,8 +88,9 @@ data Marks is Json { items: List<Mark> }
 
 // The bill is read inside the change, so two estimators who mark it at once both get their way.
 fn mark_items(pricer: Pricer, request: Request, id: Str, given: Marks) -> Response {
+  trimmed = given.items.map(mark => mark.trimmed())
   database.write(request, pricer.caller, (state, _) => {
-    items = marks.applied(state.items(id), given.items) catch marks.UnknownRef(unknown) {
+    items = marks.applied(state.items(id), trimmed) catch marks.UnknownRef(unknown) {
       fail error.with_field(error.new(422, "isn't in the bill", code: "unknown_ref"), unknown.ref)
     }
 

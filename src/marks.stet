@@ -1,11 +1,14 @@
 // An estimator's changes to how far the rates of an uploaded bill may move.
 import json { Json }
-import ./item { has_unique_refs, Item, Label }
+import ./item { has_unique_refs, Item, Label, read_label }
 import ./money { Rate }
 
 // A field that's left out stays as it is, and a null removes a floor or a ceiling.
 pub data Mark { ref: Label, fixed: Bool? = none, floor: Rate?? = none, ceiling: Rate?? = none }
 pub Mark is Json
+
+// Reads the ref as an upload does. A blank one is left, to be refused as unknown.
+pub fn Mark.trimmed(self) -> Mark { Mark { ..self, ref: read_label(@ref) else @ref } }
 
 pub data UnknownRef { ref: Label }
 

@@ -1,7 +1,7 @@
 // Reads a bill of quantities from a CSV file.
 import csv
 import error
-import ./item { Description, Item, Label, Unit, Work }
+import ./item { Description, Item, read_label, trimmed, Unit, Work }
 import ./money { Quantity, Rate, Step }
 
 pub const max_items = 50_000
@@ -10,8 +10,13 @@ pub const max_bytes = 16 << 20
 // Far more than a bill has. It only stops a hostile header from filling memory.
 const max_columns = 1_000
 
+fn looks_blank(cell: Str) -> Bool { trimmed(cell).is_empty() }
+
+type RefCell = Text where read_label(it) is not none, "must be 1 to 100 bytes"
+type LinkCell = Text where looks_blank(it) or read_label(it) is not none, "may have 100 bytes"
+
 data Row {
-  ref: Label,
+  ref: RefCell,
   description: Description,
   unit: Unit,
   quantity: Quantity,
@@ -21,7 +26,7 @@ data Row {
   ceiling: Rate?,
   step: Step?,
   fixed: Bool?,
-  link: Label?,
+  link: LinkCell?,
 }
 
 Row is csv.Csv
@@ -35,8 +40,18 @@ const row_options = csv.RecordOptions {
 fn Row.into_item(take self) -> Item {
   Row { ref, description, unit, quantity, rate, cost, floor, ceiling, step, fixed, link } =
     take self
-  work = Work { ref, description, unit, quantity }
-  Item { work, rate, cost, floor, ceiling, step: step else 0.01, is_fixed: fixed == true, link }
+  label = read_label(ref) else panic("a RefCell has a label")
+  work = Work { ref: label, description, unit, quantity }
+  Item {
+    work,
+    rate,
+    cost,
+    floor,
+    ceiling,
+    step: step else 0.01,
+    is_fixed: fixed == true,
+    link: read_label(link else ""),
+  }
 }
 
 // Fails with an error for the caller, which says where the file is wrong.
@@ -53,10 +68,10 @@ pub fn read_items(file: [u8]) -> List<Item> {
 
 fn read_rows(text: Str) -> List<Item> {
   var reader = csv.named_reader(text, ',', max_columns), items = List<Item>()
-  reader.rename_columns(name => name.trim().lower_ascii())
+  reader.rename_columns(name => trimmed(name).lower_ascii())
   check_columns(reader.names)
   while reader.next() {
-    if reader.row.all(cell => cell.is_blank()) { continue }
+    if reader.row.all(cell => looks_blank(cell)) { continue }
     if items.size == max_items {
       fail error.new(413, "a bill may have {max_items} items", code: "too_many_items")
     }

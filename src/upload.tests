@@ -42,6 +42,16 @@ test "a file that can't be trusted is refused" {
   expect refusal_of([0xb3]) == "save the bill as CSV in UTF-8"
 }
 
+test "a ref can't look blank, and neither it nor a link can be too long" {
+  (longest, too_long) = ("x".repeat(100), "x".repeat(101))
+  expect refusal_of("{header},link\n{longest}\u{a0},Work,m,1,5,{longest}\u{a0}") == "accepted"
+  expect refusal_of("{header},link\nA,Work,m,1,5,{too_long}")
+    == "link: may have 100 bytes, on line 2"
+  for ref in ["", "\u{a0}", too_long] {
+    expect refusal_of("{header}\n{ref},Work,m,1,5") == "ref: must be 1 to 100 bytes, on line 2"
+  }
+}
+
 test "any file is read or refused" (rest: Text) {
   _ = read_items("{header}\n{rest}") catch refusal { expect refusal.status == 400 }
 }
@@ -79,7 +89,7 @@ test "what can't be seen around a ref or a link makes no difference" (
 ) {
   var file = "{header},link\n", items = List<Item>()
   for at, (padding, link) in [first] + more {
-    name: Label? = if link is :alone { none } else { link.name }
+    name: item.Label? = if link is :alone { none } else { link.name }
     file.add("{padding.around("A {at}")},Work,m,1,5,{padding.around(name else "")}\n")
     file.add("{padding.around("")},,,,,\n")
     items.push(Item { ..priced("A {at}", 1, 5), link: name })
