@@ -52,6 +52,10 @@ test "a ref can't look blank, and neither it nor a link can be too long" {
   }
 }
 
+test "only the start of a long unknown heading is sent back" {
+  expect refusal_of("x".repeat(5000)) == "{"x".repeat(100)}: column 1 has an unknown heading"
+}
+
 test "any file is read or refused" (rest: Text) {
   _ = read_items("{header}\n{rest}") catch refusal { expect refusal.status == 400 }
 }
