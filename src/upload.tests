@@ -56,6 +56,14 @@ test "only the start of a long unknown heading is sent back" {
   expect refusal_of("x".repeat(5000)) == "{"x".repeat(100)}: column 1 has an unknown heading"
 }
 
+test "a refusal is short, whichever cell is huge" {
+  var rows = csv.rows(file_of([priced("A", 1, 5)]), ',')
+  (row, column) = (each(0..rows.size), each(0..rows[0].size))
+  rows[row][column] = each("x", "9", "é").repeat(20_000)
+  refusal = refusal_of(rows.map(cells => cells.join(",")).join("\n"))
+  expect refusal != "accepted" and refusal.size <= 200
+}
+
 test "any file is read or refused" (rest: Text) {
   _ = read_items("{header}\n{rest}") catch refusal { expect refusal.status == 400 }
 }
