@@ -10,6 +10,9 @@ pub const max_bytes = 16 << 20
 // Far more than a bill has. It only stops a hostile header from filling memory.
 const max_columns = 1_000
 
+// A wrong file may be all one heading, so a refusal quotes just its start.
+const max_quoted_bytes = 100
+
 fn looks_blank(cell: Str) -> Bool { trimmed(cell).is_empty() }
 
 type RefCell = Text where read_label(it) is not none, "must be 1 to 100 bytes"
@@ -88,6 +91,6 @@ fn check_columns(names: [Text]) {
   known = csv.column_names<Row>()
   if names.find_where(name => not known.has(name)) is some(at) {
     refusal = error.bad_request("column {at + 1} has an unknown heading", code: "unknown_column")
-    fail error.with_field(refusal, names[at])
+    fail error.with_field(refusal, names[at].first_bytes(max_quoted_bytes))
   }
 }
