@@ -64,10 +64,19 @@ pub spec fn step_worth(items: [Item], i: Int) -> Int {
   })
 }
 
+// Not being held isn't enough, since a floor and a ceiling may leave just one rate.
+pub spec fn may_move(items: [Item], i: Int) -> Bool {
+  any lower: Rate {
+    any higher: Rate {
+      lower < higher and may_have(items, i, lower) and may_have(items, i, higher)
+    }
+  }
+}
+
 // The rates take up all of the change, but for half a step of one that may move.
 pub spec fn come_near(items: [Item], rates: [Rate], target: Money) -> Bool {
   left = distance(items, rates, target)
-  left == 0 or any i in 0..items.size { not is_held(items, i) and 2 * left <= step_worth(items, i) }
+  left == 0 or any i in 0..items.size { may_move(items, i) and 2 * left <= step_worth(items, i) }
 }
 
 // `other` moves the rate of item `i` by one step, and leaves those that it isn't linked to.

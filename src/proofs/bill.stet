@@ -133,7 +133,7 @@ proof fn steps_add_up(bill: Bill, i: Int, count: Int) {
 proof fn step_is_an_items(bill: Bill, at: Int) {
   require 0 <= at < bill.groups.size and bill.groups[at].step_worth() > 0
   claim any i in 0..bill.items.size {
-    not permitted.is_held(bill.items, i)
+    permitted.may_move(bill.items, i)
       and permitted.step_worth(bill.items, i) == bill.groups[at].step_worth()
   }
 
@@ -148,7 +148,7 @@ proof fn step_is_an_items(bill: Bill, at: Int) {
 pub proof fn coarsest_step_is_an_items(bill: Bill) {
   spec coarsest = group.coarsest_step(bill.groups)
   claim coarsest == 0 or any i in 0..bill.items.size {
-    not permitted.is_held(bill.items, i) and permitted.step_worth(bill.items, i) == coarsest
+    permitted.may_move(bill.items, i) and permitted.step_worth(bill.items, i) == coarsest
   }
 
   if coarsest > 0 and bill.groups.find_where(each => each.step_worth() == coarsest) is some(at) {
