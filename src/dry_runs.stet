@@ -56,6 +56,8 @@ type Outcome { bill: Bill, target: Money, rates: List<Rate>, remainder: Money, m
   claim permitted.total_at(@bill.items, @rates) + @remainder.units == @target.units
 
 fn try_target(take bill: Bill, target: Money) -> Outcome {
+  claim if succeeds { result.target == target }
+
   rates = adjust.to_target(bill, target) catch refused {
     PermittedRange { lowest, highest } = refused.range
     fail error.new(422, "the target must be from {lowest} to {highest}", code: "out_of_range")
@@ -67,7 +69,7 @@ fn try_target(take bill: Bill, target: Money) -> Outcome {
 }
 
 fn Outcome.dry_run(self, revision: Int, take made: Signature) -> DryRun {
-  claim result.prices(@bill.items)
+  claim result.prices(@bill.items) and result.target == @target
 
   Outcome { target, rates, remainder, margin, .. } = self
   DryRun { revision, target, rates, remainder, margin, made }

@@ -144,6 +144,10 @@ pub fn Tender.has_accepted(self, run_id: Str) -> Bool {
 
 // Accepting the same dry run again changes nothing.
 pub fn State.accept(edit self, id: Str, run_id: Str, take signed: Signature) {
+  claim if succeeds {
+    @tenders.row(id)?.accepted is some(accepted) and accepted.dry_run == run_id
+  }
+
   if @tender(id).has_accepted(run_id) { return }
   tender = @open_tender(id)
   @dry_run(id, run_id).check_current(tender)
@@ -176,6 +180,8 @@ pub fn State.accepted_schedule(self, id: Str) -> Schedule {
 }
 
 pub fn State.reopen(edit self, id: Str) {
+  claim if succeeds { @tenders.row(id) is some(tender) and tender.accepted is none }
+
   @tenders.put(id, Tender { ..@tender(id), accepted: none })
 }
 
