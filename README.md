@@ -97,9 +97,9 @@ These are proved of every result. The range, the permitted rates and the remaind
 **Adjusting**
 - A target is refused exactly when all the permitted ways to price the bill come to more, or all come to less, or it has over 15 digits. The range that's worked out for a bill has just the other targets.
 - An adjustment never changes a fixed rate, never passes a floor or a ceiling, and gives linked items the same rate. A rate that it changes is a multiple of its step, and isn't negative.
-- The rates take up the change. The remainder is at most half of what one step of some movable rate is worth, with each of its lines rounded up to a cent. No single step of a rate would make it smaller, and the search always ends.
-- The first pass (step 2 above) scales every movable rate by the same factor, to within a trillionth, as far as its step and limits allow. That the later passes stay close to those proportions is only tested, on drawn bills.
-- Marks change just the fields that they name, and are refused if a ref isn't in the bill.
+- The rates take up the change. The remainder is at most half of what one step is worth of the coarsest rate that has room to move, with each of its lines rounded up to a cent. No single step of a rate would make it smaller, though several steps of one rate might, and the search always ends.
+- The first pass (step 2 above) scales every movable rate by the same factor, to within a trillionth, as far as its step and limits allow. That the later passes move little money is only tested, on drawn bills, and allows three of the coarsest steps. That can be most of a cheap item's rate, or many times it (see NOTES.md).
+- Marks change just the fields that they name, and are refused if a ref isn't in the bill. Trimming the spaces around refs and links is only tested.
 
 **Saved data, for every route**
 - A dry run that isn't stale is such an adjustment of its tender's bill: its target is in the range, its rates are permitted, and its remainder is as small as is said above. The saved remainder is exactly what those rates leave of the target.
@@ -117,6 +117,7 @@ These are proved of every result. The range, the permitted rates and the remaind
 **Only tested:**
 - Reading the uploaded file and the requests, and that a sound bill isn't refused.
 - Writing the CSV. Drawn copies are read back, and their arithmetic is redone from the printed digits.
-- That the routes accept valid requests, save the target that was asked for, and show what was worked out. Drawn histories of a tender are compared with a model.
+- That the routes accept valid requests, pass on the target or the dry run that was named, and show what was worked out. Drawn histories of a tender are compared with a model.
+- That a search finishes in time. Drawn bills get their share of a route's CPU limit.
 - A bill's total, its cost and a dry run's margin.
-- Who may use each route, that neither the admin nor a stranger can learn a cost, and what survives races and crashes.
+- Who may use each route, that no reply to the admin or a stranger reveals a cost, and what survives races and crashes. The admin can still add a director and sign in as them, so has to be trusted.

@@ -68,6 +68,13 @@ test "what a coarse rate leaves is shared in proportion by the finer ones" {
   expect rates_at(items, 140_600) == [1, 10_150, 30_450]
 }
 
+// NOTES.md asks the owner whether this should stay.
+test "a cheap rate goes as far as its limits allow to take up what a huge quantity leaves" {
+  items = [priced("A", 1_000_000, 1), priced("B", 1, 500)]
+  expect rates_at(items, 996_500) == [1, 0] and remainder_at(items, 996_500) == -3500
+  expect rates_at(items, 994_500) == [0.99, 4500]
+}
+
 test "one rate goes up and another down if that's nearer" {
   items = [priced("A", 70, 10), priced("B", 69, 10)]
   expect rates_at(items, 1390.01) == [10.01, 9.99]
