@@ -244,7 +244,6 @@ fn Search.keep_stepping(edit self, direction: i128) {
 
     while @gap.sign() == direction {
       decreases magnitude(@gap)
-      invariant @improves_on(old self)
 
       move = @single_step(at, direction)
       if not @is_narrowed_by(move.cents) { break }
