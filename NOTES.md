@@ -6,7 +6,7 @@
 - **Should a blank floor mean the item's cost?** Here it means 0, so a deep cut can price an item at a loss. With no floors or ceilings, a target with a digit too few or too many is priced too.
 - **May a printed rate equal the item's cost?** Here a rate that's cut to its floor is printed at that floor, so a floor that's set at cost shows the client that number, unlabelled. Keeping rates above cost would narrow the permitted range.
 - **Should a mistyped link be refused?** Here `Dig` and `dig` are two links, and a link may have just one item, so a slip unlinks an item with no warning. Refusing those would also stop a bill that means them.
-- **How long should dry runs be kept?** Here until their tender is deleted, even stale ones, and there's no quota. Each takes about 200 KB on the largest bill, so a server with 256 MB fails that bill's dry runs with a 500 after about 280. Dropping old ones would lose the record of what was tried.
+- **How long should dry runs be kept?** Here until their tender is deleted, even stale ones, and there's no quota. Each takes about 200 KB on the largest bill, so a server with 256 MB fails that bill's dry runs with a 500 after a few hundred. Dropping old ones would lose the record of what was tried.
 - **Should the client copy be a workbook?** Here it's CSV, whose digits are exact, but Excel shows the `'` before a ref like `1.10`, reads one like `DEC1` as a date, and can hide cents from 100,000,000.00 up. An .xlsx file would avoid all three.
 - **May the remainder be negative?** Here it's whichever sign is nearer to zero.
 - **May an amount pass 15 digits?** Here the sum of the items can, if the bid is within half a step of the largest total. So can a line or a margin, if credits or negative costs make room for it. The bid itself never does. Preventing it would narrow the permitted range.
