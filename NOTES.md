@@ -2,14 +2,7 @@
 
 ## Open questions
 - **How far may a rate move to take up the remainder?** Here, as far as its floor and ceiling allow, even against the direction of the change. With 1,000,000 m3 at 1.00 and one gate at 500.00, a cut of 4,000 prices the gate at nil, and a cut of 6,000 raises it to 4,500.00. A cap would keep such rates in proportion, and leave a larger remainder.
-- **Does one server serve one firm?** The spec speaks of one, so every estimator and director sees every tender.
-- **Should a blank floor mean the item's cost?** Here it means 0, so a deep cut can price an item at a loss. With no floors or ceilings, a target with a digit too few or too many is priced too.
-- **May a printed rate equal the item's cost?** Here a rate that's cut to its floor is printed at that floor, so a floor that's set at cost shows the client that number, unlabelled. Keeping rates above cost would narrow the permitted range.
 - **Should a mistyped link be refused?** Here `Dig` and `dig` are two links, and a link may have just one item, so a slip unlinks an item with no warning. Refusing those would also stop a bill that means them.
-- **How long should dry runs be kept?** Here until their tender is deleted, even stale ones, and there's no quota. Each takes about 200 KB on the largest bill, so a server with 256 MB fails that bill's dry runs with a 500 after a few hundred. Dropping old ones would lose the record of what was tried.
-- **Should the client copy be a workbook?** Here it's CSV, whose digits are exact, but Excel shows the `'` before a ref like `1.10`, reads one like `DEC1` as a date, and can hide cents from 100,000,000.00 up. An .xlsx file would avoid all three.
-- **May the remainder be negative?** Here it's whichever sign is nearer to zero.
-- **May an amount pass 15 digits?** Here the sum of the items can, if the bid is within half a step of the largest total. So can a line or a margin, if credits or negative costs make room for it. The bid itself never does. Preventing it would narrow the permitted range.
 
 ## Rules that must always hold
 1. Each line's amount is its printed quantity times its printed rate, to the nearest cent.
@@ -23,6 +16,7 @@
 9. A saved dry run that isn't stale keeps rules 2 to 5 and 8 for its tender's bill.
 
 ## Other rules
+- One server serves one firm, so every estimator and director sees every tender.
 - Half a cent is rounded away from zero.
 - A credit (a negative rate), a nil rate and a rate with no quantity stay as they are, as if fixed. An item with no quantity does follow one that it's linked to.
 - A fixed rate isn't rounded to its step. A movable one always is, even if the target is the present total. That can leave the present total outside the permitted range.
@@ -31,11 +25,12 @@
 - Linked items have to be uploaded with the same rate and step. They share the strictest of their limits, and fixing one holds them all.
 - Refs and links are compared exactly, so `Dig` isn't `dig`. Spaces of any kind, line breaks and invisible characters around them are dropped, in an upload and in a mark. Headings also ignore case.
 - Empty rows are skipped. A heading or a subtotal row that has no quantity or rate is refused.
-- A quantity is under a billion and a rate under ten billion. A total has at most 15 digits, which also caps the permitted range. A ref, a link or a unit may have 100 bytes, and a description 10,000.
+- A quantity is under a billion and a rate under ten billion. A bid has at most 15 digits, which also caps the permitted range, and so have an uploaded bill's total and cost. An adjusted line, a margin or the sum of the items may have more. A ref, a link or a unit may have 100 bytes, and a description 10,000.
 - An upload replaces the whole bill, including its marks.
 - A mark whose `fixed` is null leaves that as it is. Only `false` frees a rate.
 - Any change to the bill makes its dry runs stale. They stay in the list, but can't be opened or accepted.
 - An accepted tender can't be changed or deleted, or have another dry run accepted, until a director reopens it. New dry runs are still allowed. Only the current acceptance is kept.
+- The remainder may be negative. It takes whichever sign is nearer to zero.
 - A dry run's margin is its target less the bill's cost.
 - In the client copy, a ref, description or unit that a spreadsheet would run or read as a number, such as `=A1` or `1.10`, gets a `'` before it.
 - The admin can't see tenders, but chooses each person's first password, so has to be trusted. Someone who forgets their password is removed and added again.

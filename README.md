@@ -63,6 +63,8 @@ It's a comma-separated UTF-8 file of up to 50,000 items and 16 MiB, with these c
 | `fixed` | `yes` if the rate can't move | `no` |
 | `link` | Items with the same link share one rate | Not linked |
 
+A blank floor is 0, and not the item's cost, so a deep cut can price an item at a loss. With no floors or ceilings, a target with a digit too few or too many is priced too. A rate that's cut to its floor is printed at that floor, so a floor that's set at cost shows the client that number, unlabelled.
+
 ## How a target is met
 
 1. The target has to be in the *permitted range*, which runs from the total with every movable rate at its floor to the total with each at its ceiling.
@@ -89,6 +91,10 @@ It's a comma-separated UTF-8 file of up to 50,000 items and 16 MiB, with these c
 | `GET /healthz` | Anyone | Says that the server is up |
 
 A refusal looks like `{"error":"out_of_range","message":"the target must be from 24175.00 to 31000.00"}`. Its status is 400 for input that can't be read, 422 for a target or a bill that breaks a rule, and 409 if the tender is in the wrong state.
+
+Dry runs are kept until their tender is deleted, even stale ones. Each takes about 200 KB on the largest bill, so a server with 256 MB fails that bill's dry runs with a 500 after a few hundred.
+
+The client copy's digits are exact, but Excel shows the `'` before a ref like `1.10`, reads one like `DEC1` as a date, and can hide cents from 100,000,000.00 up.
 
 ## What's proved, and what's tested
 
