@@ -68,11 +68,48 @@ test "what a coarse rate leaves is shared in proportion by the finer ones" {
   expect rates_at(items, 140_600) == [1, 10_150, 30_450]
 }
 
-// NOTES.md asks the owner whether this should stay.
-test "a cheap rate goes as far as its limits allow to take up what a huge quantity leaves" {
-  items = [priced("A", 1_000_000, 1), priced("B", 1, 500)]
-  expect rates_at(items, 996_500) == [1, 0] and remainder_at(items, 996_500) == -3500
-  expect rates_at(items, 994_500) == [0.99, 4500]
+const dig = priced("Dig", 1_000_000, 1)
+const gate = priced("Gate", 1, 500)
+
+test "a cheap rate takes up only its allowance of what a huge quantity leaves" {
+  items = [dig, gate]
+  expect rates_at(items, 996_500) == [1, 487.55] and remainder_at(items, 996_500) == -3987.55
+  expect rates_at(items, 994_500) == [0.99, 507.45] and remainder_at(items, 994_500) == 3992.55
+}
+
+test "each rate has its own allowance, and may use it against the change" {
+  items = [
+    Item { ..priced("Prelims", 1, 50_000), is_fixed: true },
+    priced("Dig", 400_000, 4),
+    priced("Gate", 2, 450),
+    priced("Sign", 6, 150),
+  ]
+  expect rates_at(items, 1_610_000) == [50_000, 3.90, 429.43, 143.14]
+  expect remainder_at(items, 1_610_000) == -1717.70
+  expect rates_at(items, 1_654_500) == [50_000, 4.01, 441.55, 147.19]
+  expect remainder_at(items, 1_654_500) == -1266.24
+}
+
+test "an allowance is whole steps, is at least one, and stops at a floor" {
+  cases: List<(Item, Rate, Money)> = [
+    (Item { ..gate, step: 25 }, 475, -3975),
+    (Item { ..gate, step: 4 }, 488, -3988),
+    (Item { ..gate, floor: 495 }, 495, -3995),
+  ]
+
+  for (item, rate, remainder) in cases {
+    expect rates_at([dig, item], 996_500) == [1, rate]
+    expect remainder_at([dig, item], 996_500) == remainder
+  }
+}
+
+test "linked items have one allowance" {
+  items = [dig, Item { ..gate, link: "x" }, Item { ..priced("Side gate", 1, 500), link: "x" }]
+  expect rates_at(items, 997_000) == [1, 487.55, 487.55]
+}
+
+test "a large change moves the shares as far as it needs to" {
+  expect rates_at([dig, gate], 500_250) == [0.50, 250] and remainder_at([dig, gate], 500_250) == 0
 }
 
 test "one rate goes up and another down if that's nearer" {
