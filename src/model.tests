@@ -3,8 +3,8 @@
 import ./adjust
 import ./bill { Bill }
 import ./item { Item }
-import ./money { Money }
-import ./samples { items_of, Sketch }
+import ./money { Measure, Money }
+import ./samples { items_of, priced, Sketch }
 
 // The items that have to share a rate with the one at `at`, including itself.
 fn partners(items: [Item], at: Int) -> List<Item> {
@@ -35,22 +35,72 @@ fn may_have(shared: [Item], cents: Int) -> Bool {
   })
 }
 
-// The lowest and the highest rate that these partners may have. A sketch's limits are all under
-// 1.00, so both are within that of nil or of the top rate.
+// The lowest and the highest rate that these partners may have. A sketch's step is at most 0.05, so
+// both are within that of a limit or of their own rate.
 fn ends(shared: [Item]) -> (Int, Int)? {
-  tried = List.filled_by(200, n => n - 100) + List.filled_by(200, n => top_rate + n - 100)
+  var limits: List<Int> = [0, shared[0].rate.units, top_rate]
+  limits += shared.filter_map(item => item.floor?.units)
+  limits += shared.filter_map(item => item.ceiling?.units)
+  tried = limits.flat_map(limit => List.filled_by(11, n => limit + n - 5))
   choices = tried.filter(cents => may_have(shared, cents))
-  (try choices.first(), try choices.last())
+  (try choices.min(), try choices.max())
 }
 
 fn amount(item: Item, cents: Int) -> Int {
   cents.sign() * ((item.work.quantity.units * cents.abs() + 500) / 1000)
 }
 
-fn check_target(items: [Item], target: Int) {
-  rates = adjust.to_target(Bill(items), Money.units(target)).map(rate => rate.units)
+fn left_by(items: [Item], rates: [Int], target: Int) -> Int {
   var remainder = target
   for at, item in items { remainder -= amount(item, rates[at]) }
+  remainder
+}
+
+const trillion: i128 = 1_000_000_000_000
+
+// Each rate times a factor in trillionths, rounded to its step and held to its ends.
+fn scaled(items: [Item], all_ends: [(Int, Int)], factor: i128) -> List<Int> {
+  List.filled_by(items.size, at => {
+    (step, (low, high)) = (items[at].step.units, all_ends[at])
+    steps = (factor * items[at].rate.units + trillion / 2 * step) / (trillion * step)
+    Int((steps * step).clamp(low, high))
+  })
+}
+
+fn shares_of(items: [Item], target: Int) -> List<Int> {
+  all_ends =
+    List.filled_by(items.size, at => ends(partners(items, at)) else panic("it has no rate"))
+  var factor: i128 = 0, stride = i128(1) << 80
+  while stride > 0 {
+    if left_by(items, scaled(items, all_ends, factor + stride), target) >= 0 { factor += stride }
+    stride /= 2
+  }
+
+  // Of the rates that are halfway between two steps, each rounds up in turn if that's nearer.
+  var shares = scaled(items, all_ends, factor)
+  higher = scaled(items, all_ends, factor + 1)
+  for at in 0..items.size {
+    shared = partners(items, at)
+    raised =
+      List.filled_by(items.size, i => if shared.has(items[i]) { higher[i] } else { shares[i] })
+    if left_by(items, raised, target).abs() < left_by(items, shares, target).abs() {
+      shares = raised
+    }
+  }
+
+  unscaled = scaled(items, all_ends, trillion)
+  is_nearer = left_by(items, shares, target).abs() < left_by(items, unscaled, target).abs()
+  if is_nearer { shares } else { unscaled }
+}
+
+fn is_within_allowance(cents: Int, share: Int, step: Int) -> Bool {
+  (cents - share).abs() <= step or (cents - share).abs() * 100 <= share * 2
+}
+
+fn check_target(items: [Item], target: Int) {
+  rates = adjust.to_target(Bill(items), Money.units(target)).map(rate => rate.units)
+  (shares, remainder) = (shares_of(items, target), left_by(items, rates, target))
+  expect remainder.abs() <= left_by(items, shares, target).abs()
 
   for at, rate in rates {
     shared = partners(items, at)
@@ -59,8 +109,10 @@ fn check_target(items: [Item], target: Int) {
       if shared.has(other) { expect rates[other_at] == rate }
     }
 
-    // No single step of a rate would leave a smaller remainder.
     step = items[at].step.units
+    expect is_within_allowance(rate, shares[at], step)
+
+    // No single step of a rate would leave a smaller remainder.
     for next in [rate - step, rate + step].filter(next => may_have(shared, next)) {
       change = shared.sum(item => amount(item, next) - amount(item, rate))
       expect (remainder - change).abs() >= remainder.abs()
@@ -111,6 +163,17 @@ fn magnified(item: Item) -> Item {
     floor: item.floor.map(floor => floor * 500),
     ceiling: item.ceiling.map(ceiling => ceiling * 500),
   }
+}
+
+test "whatever a coarse rate leaves, the others stay within their allowances" (
+  sketches: List<Sketch>,
+  bulk: u16,
+  part: u16,
+) {
+  coarse = Item { ..priced("Bulk", Measure.units(Int(bulk) * 10_000), 1), ceiling: 2 }
+  items = items_of(sketches.first_items(8)).map(magnified) + [coarse]
+  (lowest, doubled) = (amounts_at(items, 0).sum(), amounts_at(items, 200).sum())
+  check_target(items, lowest + (doubled - lowest) * part / 65_535)
 }
 
 // The line amounts when every rate is scaled by this much, as far as its limits allow.
