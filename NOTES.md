@@ -1,7 +1,6 @@
 # Notes
 
 ## Open questions
-- **How far may a rate move to take up the remainder?** Here, as far as its floor and ceiling allow, even against the direction of the change. With 1,000,000 m3 at 1.00 and one gate at 500.00, a cut of 4,000 prices the gate at nil, and a cut of 6,000 raises it to 4,500.00. A cap would keep such rates in proportion, and leave a larger remainder.
 - **Should a mistyped link be refused?** Here `Dig` and `dig` are two links, and a link may have just one item, so a slip unlinks an item with no warning. Refusing those would also stop a bill that means them.
 
 ## Rules that must always hold
@@ -14,11 +13,13 @@
 7. The client never sees our costs or margins.
 8. The rates take up the change, and leave a remainder of at most half a step of one of them.
 9. A saved dry run that isn't stale keeps rules 2 to 5 and 8 for its tender's bill.
+10. In a new dry run, no rate is further from its share than its allowance.
 
 ## Other rules
 - One server serves one firm, so every estimator and director sees every tender.
 - Half a cent is rounded away from zero.
 - A credit (a negative rate), a nil rate and a rate with no quantity stay as they are, as if fixed. An item with no quantity does follow one that it's linked to.
+- Where the common factor puts several rates halfway between two steps, each share is rounded up in the bill's order, if that brings the total nearer. The factor is 1 if scaling comes no nearer than that.
 - A fixed rate isn't rounded to its step. A movable one always is, even if the target is the present total. That can leave the present total outside the permitted range.
 - Floors and ceilings are rounded inward to the step, and a bill is refused if that leaves an item no rate.
 - A bill is refused if a rate is already outside its own floor or ceiling, even a fixed one.
@@ -29,6 +30,7 @@
 - An upload replaces the whole bill, including its marks.
 - A mark whose `fixed` is null leaves that as it is. Only `false` frees a rate.
 - Any change to the bill makes its dry runs stale. They stay in the list, but can't be opened or accepted.
+- A dry run that was saved before there were allowances keeps its rates, and can be opened, accepted and exported.
 - An accepted tender can't be changed or deleted, or have another dry run accepted, until a director reopens it. New dry runs are still allowed. Only the current acceptance is kept.
 - The remainder may be negative. It takes whichever sign is nearer to zero.
 - A dry run's margin is its target less the bill's cost.

@@ -68,9 +68,11 @@ A blank floor is 0, and not the item's cost, so a deep cut can price an item at 
 ## How a target is met
 
 1. The target has to be in the *permitted range*, which runs from the total with every movable rate at its floor to the total with each at its ceiling.
-2. Every movable rate is scaled by one factor, and rounded to its step. One that reaches a limit leaves its share to the others.
-3. What rounding leaves is spread again over the rates that are fine enough to take it. Last, single steps are tried, and then one rate a step up against another a step down.
-4. Whatever is still left is the *remainder*, which may be negative. No single step of a rate would make it smaller, though a combination of many might.
+2. Every movable rate is scaled by one factor, rounded to its step and held to its limits. That's its *share*. One that reaches a limit leaves the rest of the change to the others.
+3. What rounding leaves is spread again over the rates that are fine enough to take it. Last, single steps are tried, and then one rate a step up against another a step down. All of that together leaves a rate within its *allowance* of its share, which is 2% of the share, rounded down to whole steps, but at least one step. It may end on either side, even against the direction of the change, but never past a floor or a ceiling. Linked items have one share and one allowance.
+4. Whatever is still left is the *remainder*, which may be negative. No single step within a rate's allowance would make it smaller, though a combination of many might.
+
+On a short bill with one huge quantity, the remainder can run to thousands. With 1,000,000 m3 at 1.00 and one gate at 500.00, a cent on the first rate is worth 10,000.00. For a target of 996,500, the gate's share is 497.50 and its allowance 9.95, so it's priced at 487.55, and the remainder is -3,987.55.
 
 ## Routes
 

@@ -34,7 +34,10 @@ fn slivers(link: Str, count: Int, thousandths: Int, rate: Rate) -> List<Item> {
 }
 
 test "a difference that takes hundreds of steps is worked down in good time" {
-  expect remainder_in_good_time(unhelpful_items(500) + slivers("S", 500, 1, 5.01), 4.90) == 0
+  expect remainder_in_good_time(unhelpful_items(500) + slivers("S", 500, 1, 255.01), 4.90) == 0
+
+  // This rate's share is 5.04, so it stops at 5.14.
+  expect remainder_in_good_time(unhelpful_items(500) + slivers("S", 500, 1, 5.01), 4.90) == 4.77
 }
 
 test "a difference that takes a step of each of many rates is worked down in good time" {

@@ -81,6 +81,17 @@ pub fn Group.of(terms: Terms) -> Group? {
   if low <= high { Group { rate, step, low, high, quantities } } else { none }
 }
 
+// How far working down the remainder may take a rate from its share.
+const allowance_percent = 2
+
+// The same group, with its limits drawn in to the allowance on each side of `share`.
+pub fn Group.around(self, share: Rate) -> Group {
+  proved require @allows(share)
+
+  allowance = @step * max(share.units * allowance_percent / 100 / @step.units, 1)
+  Group { ..self, low: max(@low, share - allowance), high: min(@high, share + allowance) }
+}
+
 // The sum of the group's line amounts at this rate.
 pub fn Group.cents_at(self, rate: Rate) -> i128 {
   claim result == worth(@quantities, rate)

@@ -112,8 +112,9 @@ fn check_target(items: [Item], target: Int) {
     step = items[at].step.units
     expect is_within_allowance(rate, shares[at], step)
 
-    // No single step of a rate would leave a smaller remainder.
-    for next in [rate - step, rate + step].filter(next => may_have(shared, next)) {
+    // No single step within the allowance would leave a smaller remainder.
+    for next in [rate - step, rate + step] {
+      if not may_have(shared, next) or not is_within_allowance(next, shares[at], step) { continue }
       change = shared.sum(item => amount(item, next) - amount(item, rate))
       expect (remainder - change).abs() >= remainder.abs()
     }

@@ -19,7 +19,11 @@ pub fn rates_for(groups: [Group], target: Money) -> List<Rate> {
     are_in_proportion(groups, result)
   }
 
-  var search = first_pass(groups, target)
+  Search { rates: shares, gap, .. } = first_pass(groups, target)
+
+  // The later passes see only these limits, so they have one allowance between them.
+  narrowed = List.filled_by(groups.size, at => groups[at].around(shares[at]))
+  var search = Search { groups: narrowed, rates: shares, gap }
   search.work_down()
   search.trade_steps()
   search.work_down()
@@ -130,7 +134,7 @@ fn Search.make(edit self, move: Move) {
 
 fn Search.is_narrowed_by(self, cents: i128) -> Bool { (@gap - cents).abs() < @gap.abs() }
 
-// Scales these groups' rates by one factor, so that those at a limit leave their share to the
+// Scales these groups' rates by one factor, so that those at a limit leave the rest to the
 // others. It changes nothing unless that narrows the gap.
 fn Search.spread_over(edit self, members: [Int]) {
   proved require every j, at in members {
