@@ -105,12 +105,13 @@ These are proved of every result. The range, the permitted rates and the remaind
 **Adjusting**
 - A target is refused exactly when all the permitted ways to price the bill come to more, or all come to less, or it has over 15 digits. The range that's worked out for a bill has just the other targets.
 - An adjustment never changes a fixed rate, never passes a floor or a ceiling, and gives linked items the same rate. A rate that it changes is a multiple of its step, and isn't negative.
-- The rates take up the change. The remainder is at most half of what one step is worth of the coarsest rate that has room to move, with each of its lines rounded up to a cent. No single step of a rate would make it smaller, though several steps of one rate might, and the search always ends.
-- The first pass (step 2 above) scales every movable rate by the same factor, to within a trillionth, as far as its step and limits allow. That the later passes move little money is only tested, on drawn bills, and allows three of the coarsest steps. That can be most of a cheap item's rate, or many times it (see NOTES.md).
+- The rates take up the change. The remainder is at most half of what one step is worth of the coarsest rate that has room to move, with each of its lines rounded up to a cent. No single step within a rate's allowance would make it smaller, though several steps of one rate might, and the search always ends.
+- No rate is further from its share than its allowance. The shares are the estimator's rates scaled by one factor, to within a trillionth, as far as their steps and limits allow, and no other factor brings the total nearer to the target. Which shares are taken when several sets fit that is only tested, against a model.
 - Marks change just the fields that they name, and are refused if a ref isn't in the bill. Trimming the spaces around refs and links is only tested.
 
 **Saved data, for every route**
 - A dry run that isn't stale is such an adjustment of its tender's bill: its target is in the range, its rates are permitted, and its remainder is as small as is said above. The saved remainder is exactly what those rates leave of the target.
+- A new dry run's rates are within their allowances. One that was saved before there were allowances keeps the rates that it had.
 - No route edits a dry run, changes an accepted tender's bill, or accepts a dry run of an earlier revision of the bill.
 
 **The client copy**

@@ -1,8 +1,11 @@
 // Adjusts a bill's rates to a new total.
+part proofs/adjust
+
 import ./bill {
   Bill, coarsest_step_is_an_items, PermittedRange, prices_items, range_is_reachable,
   steps_are_the_groups,
 }
+import ./group
 import ./item { are_linked, Item }
 import ./money { Money, Rate }
 import ./permitted
@@ -17,7 +20,7 @@ pub fn to_target(bill: Bill, target: Money) -> List<Rate> {
   claim if succeeds { keeps_rules(bill.items, result) }
   claim if succeeds { permitted.is_pricing(bill.items, result) }
   claim if succeeds { permitted.come_near(bill.items, result, target) }
-  claim if succeeds { permitted.no_step_is_nearer(bill.items, result, target) }
+  claim if succeeds { permitted.keep_to_shares(bill.items, result, target) }
   claim terminates
 
   range = bill.permitted_range()
@@ -28,7 +31,7 @@ pub fn to_target(bill: Bill, target: Money) -> List<Rate> {
   proof range_is_reachable(bill, target)
   proof prices_items(bill, group_rates, rates)
   proof coarsest_step_is_an_items(bill)
-  proof steps_are_the_groups(bill, group_rates, rates, target)
+  proof allowances_are_the_groups(bill, group_rates, rates, target)
   rates
 }
 

@@ -53,6 +53,7 @@ fn RunSummary.of(id: Str, run: DryRun, tender: Tender) -> RunSummary {
 type Outcome { bill: Bill, target: Money, rates: List<Rate>, remainder: Money, margin: Money? }
   claim adjust.keeps_rules(@bill.items, @rates)
   claim permitted.is_adjustment(@bill.items, @rates, @target)
+  claim permitted.keep_to_shares(@bill.items, @rates, @target)
   claim permitted.total_at(@bill.items, @rates) + @remainder.units == @target.units
 
 fn try_target(take bill: Bill, target: Money) -> Outcome {
@@ -70,6 +71,7 @@ fn try_target(take bill: Bill, target: Money) -> Outcome {
 
 fn Outcome.dry_run(self, revision: Int, take made: Signature) -> DryRun {
   claim result.prices(@bill.items) and result.target == @target
+  claim permitted.keep_to_shares(@bill.items, result.rates, result.target)
 
   Outcome { target, rates, remainder, margin, .. } = self
   DryRun { revision, target, rates, remainder, margin, made }

@@ -87,9 +87,21 @@ const allowance_percent = 2
 // The same group, with its limits drawn in to the allowance on each side of `share`.
 pub fn Group.around(self, share: Rate) -> Group {
   proved require @allows(share)
+  claim result.is_around(self, share)
 
   allowance = @step * max(share.units * allowance_percent / 100 / @step.units, 1)
   Group { ..self, low: max(@low, share - allowance), high: min(@high, share + allowance) }
+}
+
+pub spec fn Group.is_around(self, whole: Group, share: Rate) -> Bool {
+  @step == whole.step
+    and @quantities == whole.quantities
+    and every rate: Rate { @allows(rate) == whole.allows_around(rate, share) }
+}
+
+pub spec fn Group.allows_around(self, rate: Rate, share: Rate) -> Bool {
+  away = magnitude(rate.units - share.units)
+  @allows(rate) and (away <= @step.units or 100 * away <= allowance_percent * share.units)
 }
 
 // The sum of the group's line amounts at this rate.
@@ -172,6 +184,19 @@ pub spec fn no_step_narrows(groups: [Group], rates: [Rate], gap: Int) -> Bool {
   every at, group in groups {
     every next: Rate {
       if group.allows(next) and magnitude(next.units - rates[at].units) == group.step.units {
+        change = worth(group.quantities, next) - worth(group.quantities, rates[at])
+        magnitude(gap - change) >= magnitude(gap)
+      }
+    }
+  }
+}
+
+// Each rate is within its allowance, and no single step that stays there would narrow the gap.
+pub spec fn settle_around(groups: [Group], shares: [Rate], rates: [Rate], gap: Int) -> Bool {
+  every at, group in groups {
+    group.allows_around(rates[at], shares[at]) and every next: Rate {
+      if group.allows_around(next, shares[at])
+          and magnitude(next.units - rates[at].units) == group.step.units {
         change = worth(group.quantities, next) - worth(group.quantities, rates[at])
         magnitude(gap - change) >= magnitude(gap)
       }

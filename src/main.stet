@@ -5,6 +5,7 @@
 // - A rate ignores a mark, a limit or a link, or a target that's out of range is priced. See the
 //   claims on `adjust.to_target`.
 // - A target in the range is refused, or its change is left as the remainder. See the same claims.
+// - Taking up the remainder drives a rate far from its share. See `permitted.keep_to_shares`.
 // - A saved dry run doesn't suit its bill. See `State.rules` and `State.is_valid`.
 // - The client gets prices that no director accepted. See `State.rules` and
 //   `State.accepted_schedule`.

@@ -85,22 +85,79 @@ pub spec fn differ_by_a_step(items: [Item], rates: [Rate], other: [Rate], i: Int
     and every j in 0..items.size { share_rate(items, i, j) or other[j] == rates[j] }
 }
 
-pub spec fn no_step_is_nearer(items: [Item], rates: [Rate], target: Money) -> Bool {
+// Of the rates that item `i` may have, this is the nearest to the estimator's times a factor in
+// trillionths. A tie goes to the higher.
+pub spec fn is_scaled(items: [Item], i: Int, rate: Rate, factor: Int) -> Bool {
+  opaque
+
+  exact = factor * items[i].rate.units
+  may_have(items, i, rate) and every other: Rate {
+    halfway = (rate.units + other.units) * 500_000_000_000
+    if may_have(items, i, other) and other != rate { (other < rate) == (halfway <= exact) }
+  }
+}
+
+pub spec fn are_scaled(items: [Item], rates: [Rate], factor: Int) -> Bool {
+  rates.size == items.size and every i, rate in rates { is_scaled(items, i, rate, factor) }
+}
+
+// Every rate is scaled by one factor, to within a trillionth, and no factor comes nearer the
+// target.
+pub spec fn are_shares(items: [Item], shares: [Rate], target: Money) -> Bool {
+  opaque
+
+  is_pricing(items, shares)
+    and (any factor: i128 {
+      every i, share in shares {
+        is_scaled(items, i, share, factor) or is_scaled(items, i, share, factor + 1)
+      }
+    })
+    and every factor: i128 {
+      every other: List<Rate> {
+        if are_scaled(items, other, factor) {
+          distance(items, other, target) >= distance(items, shares, target)
+        }
+      }
+    }
+}
+
+// Both are multiples of the step, so the 2% needs no rounding here.
+pub spec fn is_within_allowance(item: Item, rate: Rate, share: Rate) -> Bool {
+  away = magnitude(rate.units - share.units)
+  away <= item.step.units or 100 * away <= 2 * share.units
+}
+
+pub spec fn no_step_is_nearer(items: [Item], shares: [Rate], rates: [Rate], target: Money) -> Bool {
   every other: List<Rate> {
     every i in 0..items.size {
-      if is_pricing(items, other) and differ_by_a_step(items, rates, other, i) {
+      if is_pricing(items, other)
+          and differ_by_a_step(items, rates, other, i)
+          and is_within_allowance(items[i], other[i], shares[i]) {
         distance(items, other, target) >= distance(items, rates, target)
       }
     }
   }
 }
 
-// All that's asked of the rates for a target.
+// What's asked of the rates of every dry run, even one that was saved before there were allowances.
 pub spec fn is_adjustment(items: [Item], rates: [Rate], target: Money) -> Bool {
   opaque
 
   is_in_range(items, target)
     and is_pricing(items, rates)
     and come_near(items, rates, target)
-    and no_step_is_nearer(items, rates, target)
+    and any shares: List<Rate> {
+      are_shares(items, shares, target) and no_step_is_nearer(items, shares, rates, target)
+    }
+}
+
+// What's also asked of a new one.
+pub spec fn keep_to_shares(items: [Item], rates: [Rate], target: Money) -> Bool {
+  opaque
+
+  rates.size == items.size and any shares: List<Rate> {
+    are_shares(items, shares, target)
+      and (every i, item in items { is_within_allowance(item, rates[i], shares[i]) })
+      and no_step_is_nearer(items, shares, rates, target)
+  }
 }

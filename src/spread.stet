@@ -1,9 +1,11 @@
 // The search for rates whose amounts add up to a target, or come near it. Finding the nearest
-// total is a knapsack problem, so this settles for one that no single step of a rate can improve.
+// total is a knapsack problem, so this settles for one that no single step within a rate's
+// allowance can improve.
 part proofs/spread
 
 import ./group {
-  are_allowed, can_reach, coarsest_step, Group, no_step_narrows, one_rate_changes, total_at, worth,
+  are_allowed, can_reach, coarsest_step, Group, no_step_narrows, one_rate_changes, settle_around,
+  total_at, worth,
 }
 import ./money { magnitude, max_rate, Money, Quantity, Rate, Step }
 
@@ -14,33 +16,61 @@ pub fn rates_for(groups: [Group], target: Money) -> List<Rate> {
     2 * magnitude(target.units - total_at(groups, result)) <= coarsest_step(groups)
   }
 
-  claim no_step_narrows(groups, result, target.units - total_at(groups, result))
+  claim any shares: List<Rate> {
+    are_shares(groups, shares, target)
+      and settle_around(groups, shares, result, target.units - total_at(groups, result))
+  }
+
   claim if can_reach(groups, target) and coarsest_step(groups) <= 1 {
     are_in_proportion(groups, result)
   }
 
-  Search { rates: shares, gap, .. } = first_pass(groups, target)
-
-  // The later passes see only these limits, so they have one allowance between them.
-  narrowed = List.filled_by(groups.size, at => groups[at].around(shares[at]))
-  var search = Search { groups: narrowed, rates: shares, gap }
-  search.work_down()
-  search.trade_steps()
-  search.work_down()
-  search.rates
+  shared = first_pass(groups, target)
+  later_passes(groups, shared.rates, shared.gap)
 }
 
 // Shares the change out, and leaves the later passes half a step at most.
 fn first_pass(groups: [Group], target: Money) -> Search {
   claim identical(result.groups, groups)
   claim result.gap == target.units - total_at(groups, result.rates)
-  claim are_in_proportion(groups, result.rates)
+  claim are_shares(groups, result.rates, target)
   claim if can_reach(groups, target) { 2 * magnitude(result.gap) <= coarsest_step(groups) }
 
   var search = Search(groups, target)
   proof factors_span_the_range(groups, range_list(0, groups.size), search.rates)
   search.spread_over(search.positions())
   search
+}
+
+// Works down the `gap` that the shares leave.
+fn later_passes(groups: [Group], shares: [Rate], gap: i128) -> List<Rate> {
+  proved require are_allowed(groups, shares)
+  claim are_allowed(groups, result)
+  spec left = gap + total_at(groups, shares) - total_at(groups, result)
+  claim magnitude(left) < magnitude(gap) or result == shares
+  claim settle_around(groups, shares, result, left)
+
+  // The passes see only these limits, so they have one allowance between them.
+  narrowed = List.filled_by(groups.size, at => groups[at].around(shares[at]))
+  var search = Search { groups: narrowed, rates: shares, gap }
+  search.work_down()
+  search.trade_steps()
+  search.work_down()
+  proof narrowing_changes_only_limits(groups, narrowed, shares, search.rates, search.gap)
+  search.rates
+}
+
+pub spec fn are_shares(groups: [Group], rates: [Rate], target: Money) -> Bool {
+  are_allowed(groups, rates)
+    and are_in_proportion(groups, rates)
+    and if can_reach(groups, target) {
+      no_factor_is_nearer(
+        groups,
+        range_list(0, groups.size),
+        target.units,
+        target.units - total_at(groups, rates),
+      )
+    }
 }
 
 spec fn are_in_proportion(groups: [Group], rates: [Rate]) -> Bool {
@@ -51,7 +81,7 @@ spec fn are_in_proportion(groups: [Group], rates: [Rate]) -> Bool {
 
 // Each member has the allowed rate that's nearest to the estimator's times the factor. A tie may be
 // broken by the next factor, which is greater by a millionth of a millionth.
-spec fn are_scaled_by(groups: [Group], members: [Int], rates: [Rate], factor: Int) -> Bool {
+pub spec fn are_scaled_by(groups: [Group], members: [Int], rates: [Rate], factor: Int) -> Bool {
   every at in members {
     group = groups[at]
     group.is_nearest(rates[at], factor * group.rate.units, unit_factor)
@@ -142,8 +172,10 @@ fn Search.spread_over(edit self, members: [Int]) {
   }
 
   spec is_reachable = (old self).can_close_gap(members)
+  spec wanted = old @gap + total_of(old @groups, members, old @rates)
   claim @improves_on(old self)
   claim if is_reachable { 2 * magnitude(@gap) <= coarsest_step(@groups) }
+  claim if is_reachable { no_factor_is_nearer(@groups, members, wanted, @gap) }
   claim identical(self, old self)
     or any common: i128 { are_scaled_by(@groups, members, @rates, common) }
 
@@ -180,9 +212,24 @@ fn Search.spread_over(edit self, members: [Int]) {
             - scaled_total(@groups, members[done..], factor)
     }
 
+    // The gap ends no wider than either factor would leave it. A move is only passed over if it
+    // would overshoot, and the next factor would then overshoot by as much or more.
+    invariant magnitude(trial.gap) <= magnitude(wanted - scaled_total(@groups, members, factor))
+    invariant magnitude(trial.gap) <= scaled_total(@groups, members, factor + 1) - wanted
+      or trial.gap
+        == wanted
+          - scaled_total(@groups, members[..done], factor + 1)
+          - scaled_total(@groups, members[done..], factor)
+
+    proof total_rises_with_factor(@groups, members[done + 1..], factor, factor + 1)
     proof next_factor_adds_a_step_at_most(@groups[at], factor)
     move = trial.move_to(at, scaled_rate(@groups[at], factor + 1))
     if trial.is_narrowed_by(move.cents) { trial.make(move) }
+  }
+
+  proof total_rises_with_factor(@groups, members, factor, factor + 1)
+  prove if is_reachable { no_factor_is_nearer(@groups, members, wanted, trial.gap) } by {
+    nearest_factors_straddle(@groups, members, wanted, trial.gap, factor)
   }
 
   if trial.gap.abs() < @gap.abs() { self = trial }

@@ -78,6 +78,15 @@ spec fn State.dry_run_is_valid(self, key: (Text, Text)) -> Bool {
   @bills.row(key.0) is some(items) and run.prices(items)
 }
 
+// This isn't part of `is_valid`, since dry runs that were saved before there were allowances stay.
+spec fn State.new_runs_keep_to_shares(self, before: State) -> Bool {
+  every key: (Text, Text) {
+    if before.dry_runs.row(key) is none and @dry_runs.row(key) is some(run) {
+      @bills.row(key.0) is some(items) and permitted.keep_to_shares(items, run.rates, run.target)
+    }
+  }
+}
+
 pub proof fn new_state_is_valid() { claim State {}.is_valid() }
 
 pub fn State.tender(self, id: Str) -> Tender { error.found(@tenders.get(id)) }
@@ -254,6 +263,7 @@ pub State is saved_state.Stored {
 
     if not tx.skips_proof {
       proved require if before.is_valid() { after.is_valid() }
+      proved require after.new_runs_keep_to_shares(before)
     }
   }
 }

@@ -156,22 +156,34 @@ pub proof fn coarsest_step_is_an_items(bill: Bill) {
   }
 }
 
-pub proof fn steps_are_the_groups(bill: Bill, group_rates: [Rate], rates: [Rate], target: Money) {
+pub proof fn steps_are_the_groups(
+  bill: Bill,
+  group_shares: [Rate],
+  group_rates: [Rate],
+  rates: [Rate],
+  target: Money,
+) {
+  require group.are_allowed(bill.groups, group_shares)
   require group.are_allowed(bill.groups, group_rates)
   require rates.size == bill.items.size
     and every i, rate in rates { rate == group_rates[bill.group_of[i]] }
-  require group.no_step_narrows(
+  require group.settle_around(
     bill.groups,
+    group_shares,
     group_rates,
     target.units - group.total_at(bill.groups, group_rates),
   )
-  claim permitted.no_step_is_nearer(bill.items, rates, target)
+
+  spec shares = bill.group_of.map(at => group_shares[at])
+  claim every i, item in bill.items { permitted.is_within_allowance(item, rates[i], shares[i]) }
+  claim permitted.no_step_is_nearer(bill.items, shares, rates, target)
 
   prices_items(bill, group_rates, rates)
   prove every other: List<Rate> {
     every i, at in bill.group_of {
       if permitted.is_pricing(bill.items, other)
-          and permitted.differ_by_a_step(bill.items, rates, other, i) {
+          and permitted.differ_by_a_step(bill.items, rates, other, i)
+          and permitted.is_within_allowance(bill.items[i], other[i], shares[i]) {
         permitted.distance(bill.items, other, target)
           >= permitted.distance(bill.items, rates, target)
       }

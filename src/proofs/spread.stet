@@ -3,7 +3,7 @@
 part of spread
 
 // What `scaled_rate` returns, for claims to add up.
-spec fn scaled(group: Group, factor: Int) -> Rate {
+pub spec fn scaled(group: Group, factor: Int) -> Rate {
   opaque
 
   claim group.is_nearest(result, factor * group.rate.units, unit_factor)
@@ -15,7 +15,7 @@ spec fn scaled_worth(group: Group, factor: Int) -> Int {
   worth(group.quantities, scaled(group, factor))
 }
 
-spec fn scaled_total(groups: [Group], members: [Int], factor: Int) -> Int {
+pub spec fn scaled_total(groups: [Group], members: [Int], factor: Int) -> Int {
   members.sum(at => if groups.get(at) is some(group) { scaled_worth(group, factor) } else { 0 })
 }
 
@@ -45,6 +45,48 @@ proof fn multiples_differ_by_steps(lower: Int, higher: Int, step: Int) {
   require step >= 1 and lower % step == 0 and higher % step == 0
   require -step < higher - lower < 2 * step
   claim higher == lower or higher == lower + step
+}
+
+// No factor brings the members' total nearer to `wanted` than `gap`.
+spec fn no_factor_is_nearer(groups: [Group], members: [Int], wanted: Int, gap: Int) -> Bool {
+  every factor: i128 {
+    magnitude(wanted - scaled_total(groups, members, factor)) >= magnitude(gap)
+  }
+}
+
+proof fn worth_rises_with_factor(group: Group, lower: Int, higher: Int) {
+  require lower <= higher
+  claim scaled_worth(group, lower) <= scaled_worth(group, higher)
+
+  prove scaled(group, lower) <= scaled(group, higher)
+}
+
+proof fn total_rises_with_factor(groups: [Group], members: [Int], lower: Int, higher: Int) {
+  require lower <= higher
+  claim scaled_total(groups, members, lower) <= scaled_total(groups, members, higher)
+
+  prove every group in groups { scaled_worth(group, lower) <= scaled_worth(group, higher) } by {
+    worth_rises_with_factor(group, lower, higher)
+  }
+}
+
+proof fn nearest_factors_straddle(
+  groups: [Group],
+  members: [Int],
+  wanted: Int,
+  gap: Int,
+  factor: Int,
+) {
+  require magnitude(gap) <= wanted - scaled_total(groups, members, factor)
+  require magnitude(gap) <= scaled_total(groups, members, factor + 1) - wanted
+  claim no_factor_is_nearer(groups, members, wanted, gap)
+
+  prove every other: i128 {
+    magnitude(wanted - scaled_total(groups, members, other)) >= magnitude(gap)
+  } by {
+    total_rises_with_factor(groups, members, min(other, factor), factor)
+    total_rises_with_factor(groups, members, factor + 1, max(other, factor + 1))
+  }
 }
 
 proof fn factors_span_the_range(groups: [Group], members: [Int], rates: [Rate]) {
@@ -96,4 +138,19 @@ proof fn only_these_can_narrow(search: Search, moves: [Move]) {
         }
     }
   }
+}
+
+proof fn narrowing_changes_only_limits(
+  groups: [Group],
+  narrowed: [Group],
+  shares: [Rate],
+  rates: [Rate],
+  gap: Int,
+) {
+  require narrowed.size == groups.size and shares.size == groups.size
+  require every at, group in groups { narrowed[at].is_around(group, shares[at]) }
+  require are_allowed(narrowed, rates) and no_step_narrows(narrowed, rates, gap)
+  claim total_at(narrowed, shares) == total_at(groups, shares)
+  claim total_at(narrowed, rates) == total_at(groups, rates)
+  claim are_allowed(groups, rates) and settle_around(groups, shares, rates, gap)
 }
