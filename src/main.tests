@@ -10,8 +10,9 @@ import ./client
 import ./firm {
   add_dry_run, try_target, add_person, add_road, add_tender, hire, log_in, road_bill, try_login,
 }
-import ./item { Item }
+import ./item { Item, Label }
 import ./money { Money }
+import ./samples { file_of, priced }
 import ./upload
 
 with scenarios
@@ -153,6 +154,57 @@ test "a no-break space after a link doesn't unlink its item" {
     expect ed.put("{road}/bill", pasted, :text).status() == 200
     run = ed.get(add_dry_run(ed, road, "27000"))
     expect run.json_at("lines.1.rate") == "8.50" and run.json_at("lines.2.rate") == "8.50"
+  })
+}
+
+fn excavation(north_link: Label, south_link: Label) -> List<Item> {
+  [
+    Item { ..priced("B1", 1200, 8.50), floor: 8.40, link: north_link },
+    Item { ..priced("B2", 300, 8.50), link: south_link },
+    priced("C1", 40, 110),
+  ]
+}
+
+test "a mistyped link is refused, and the tender keeps its bill and its dry runs" {
+  with_server(() => {
+    ed = hire("ed", "estimator")
+    tender = add_tender(ed)
+    path = "{tender}/bill"
+    expect ed.put(path, file_of(excavation("dig", "dig\u{a0}")), :text).status() == 200
+    (before, run) = (ed.get(path).body, add_dry_run(ed, tender, "16500"))
+
+    refused = ed.put(path, file_of(excavation("dig", "dgi")), :text)
+    expect refused.status() == 422 and refused.text_at("error") == "suspect_link"
+    expect refused.text_at("field") == "B1"
+    expect refused.text_at("message") == `B1: has the link "dig", which no other item has`
+    expect ed.put(path, file_of(excavation("dig", "Dig")), :text).text_at("message")
+      == `B1: has the link "dig", which differs only in case from "Dig"`
+
+    expect ed.get(path).body == before
+    kept = ed.get(run)
+    expect List.filled_by(3, at => kept.json_at("lines.{at}.rate")) == ["8.40", "8.40", "97.50"]
+  })
+}
+
+// Uploads B1, B2 and so on with these links, and returns the ref that's refused, if any.
+fn suspect_among(by: TestClient, links: [Str]) -> Text? {
+  items = List.filled_by(links.size, at => {
+    Item { ..priced("B{at + 1}", 100, 8.50), link: Label.of(links[at]) }
+  })
+
+  reply = by.put("{add_tender(by)}/bill", file_of(items), :text)
+  if reply.status() == 200 { return none }
+  expect reply.status() == 422 and reply.text_at("error") == "suspect_link"
+  reply.text_at("field")
+}
+
+test "the first item with a suspect link is named, but a slip that's made twice is a link" {
+  with_server(() => {
+    ed = hire("ed", "estimator")
+    expect suspect_among(ed, ["dig", "dig", "Dig", "Dig"]) == "B1"
+    expect suspect_among(ed, ["dig", "dig", "", "fill"]) == "B4"
+    expect suspect_among(ed, ["dig", "dig", "dgi", "dgi"]) is none
+    expect suspect_among(ed, ["é", "é", "É", "É"]) is none
   })
 }
 
