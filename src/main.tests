@@ -208,6 +208,35 @@ test "the first item with a suspect link is named, but a slip that's made twice 
   })
 }
 
+// Spellings have the same `word` if they differ only in the case of A to Z.
+table Spelling     | text: Str | word: Int {
+  blank            | ""        | 0
+  lower            | "dig"     | 1
+  capital          | "Dig"     | 1
+  upper            | "DIG"     | 1
+  swapped          | "dgi"     | 2
+  accented         | "déblai"  | 3
+  accented_capital | "Déblai"  | 3
+  accented_upper   | "DÉBLAI"  | 4
+}
+
+test "an upload is accepted just if each link is shared, and is written one way" (
+  twice: List<Spelling>,
+  once: List<Spelling>,
+) {
+  set_time_limit(5m)
+  links = twice.first_items(3) + once.first_items(2) + twice.first_items(3) + [Spelling.blank]
+  first = links.find_where(link => {
+    alike = links.filter(other => other.word == link.word)
+    link is not :blank and (alike.size == 1 or alike.any(other => other != link))
+  })
+
+  with_server(() => {
+    named = suspect_among(hire("ed", "estimator"), links.map(link => link.text))
+    expect named == first.map(at => "B{at + 1}")
+  })
+}
+
 test "an item can be marked by the ref that it was uploaded with" {
   ref = each(" C1 ", "C1\u{a0}")
   with_server(() => {
