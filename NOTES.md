@@ -1,7 +1,7 @@
 # Notes
 
 ## Open questions
-- **Should a mistyped link be refused?** Here `Dig` and `dig` are two links, and a link may have just one item, so a slip unlinks an item with no warning. Refusing those would also stop a bill that means them.
+None.
 
 ## Rules that must always hold
 1. Each line's amount is its printed quantity times its printed rate, to the nearest cent.
@@ -24,7 +24,9 @@
 - Floors and ceilings are rounded inward to the step, and a bill is refused if that leaves an item no rate.
 - A bill is refused if a rate is already outside its own floor or ceiling, even a fixed one.
 - Linked items have to be uploaded with the same rate and step. They share the strictest of their limits, and fixing one holds them all.
-- Refs and links are compared exactly, so `Dig` isn't `dig`. Spaces of any kind, line breaks and invisible characters around them are dropped, in an upload and in a mark. Headings also ignore case.
+- Refs are compared exactly, so `a1` isn't `A1`. Spaces of any kind, line breaks and invisible characters around a ref or a link are dropped, in an upload and in a mark. Headings also ignore case.
+- `suspect_link` is an upload's last refusal, after any other fault in the file, an unknown tender and an accepted one.
+- A saved bill with a suspect link can still be shown, marked and priced, with `Dig` and `dig` as two links. Its file is refused if it's uploaded again.
 - Empty rows are skipped. A heading or a subtotal row that has no quantity or rate is refused.
 - A quantity is under a billion and a rate under ten billion. A bid has at most 15 digits, which also caps the permitted range, and so have an uploaded bill's total and cost. An adjusted line, a margin or the sum of the items may have more. A ref, a link or a unit may have 100 bytes, and a description 10,000.
 - An upload replaces the whole bill, including its marks.

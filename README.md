@@ -63,6 +63,8 @@ It's a comma-separated UTF-8 file of up to 50,000 items and 16 MiB, with these c
 | `fixed` | `yes` if the rate can't move | `no` |
 | `link` | Items with the same link share one rate | Not linked |
 
+A link that looks mistyped is refused: one that just one item has, or two that differ only in the case of the letters A to Z. The refusal is a 422 with the error `suspect_link`, and its `field` is the ref of the first such item. The same misspelling on two items still makes a link of its own, so `dig`, `dig`, `dgi` and `dgi` is accepted as two links.
+
 A blank floor is 0, and not the item's cost, so a deep cut can price an item at a loss. With no floors or ceilings, a target with a digit too few or too many is priced too. A rate that's cut to its floor is printed at that floor, so a floor that's set at cost shows the client that number, unlabelled.
 
 ## How a target is met
@@ -107,6 +109,7 @@ These are proved of every result. The range, the permitted rates and the remaind
 - An adjustment never changes a fixed rate, never passes a floor or a ceiling, and gives linked items the same rate. A rate that it changes is a multiple of its step, and isn't negative.
 - The rates take up the change. The remainder is at most half of what one step is worth of the coarsest rate that has room to move, with each of its lines rounded up to a cent. No single step within a rate's allowance would make it smaller, though several steps of one rate might, and the search always ends.
 - No rate is further from its share than its allowance. The shares are the estimator's rates scaled by one factor, to within a trillionth, as far as their steps and limits allow, and no other factor brings the total nearer to the target. Which shares are taken when several sets fit that is only tested, against a model.
+- The search for a suspect link finds the first item that has one, and nothing if none has. That the upload is then refused, and with what message, is only tested.
 - Marks change just the fields that they name, and are refused if a ref isn't in the bill. Trimming the spaces around refs and links is only tested.
 
 **Saved data, for every route**

@@ -7,6 +7,7 @@ import server/verbs { Verbs }
 import ./access { Pricer }
 import ./bill { Bill, PermittedRange }
 import ./item { Item, Work }
+import ./links { Suspect }
 import ./marks { Mark }
 import ./money { Money }
 import ./state { database, State }
@@ -81,7 +82,19 @@ fn show(_: Pricer, request: Request, id: Str) -> Response {
 
 fn replace_bill(pricer: Pricer, request: Request, id: Str, file: http.Body) -> Response {
   bill = request.compute(() => Frozen.of(checked(upload.read_items(file.bytes))))
-  database.write(request, pricer.caller, (state, _) => save(edit state, id, bill))
+  suspect = request.compute(() => links.first_suspect(bill.items))
+  database.write(request, pricer.caller, (state, _) => {
+    _ = state.open_tender(id)  // Every other refusal comes before a suspect link's.
+    if suspect is some(found) { refuse_link(found) } else { save(edit state, id, bill) }
+  })
+}
+
+data Refusal is Json { error: Text, message: Text, field: Text }
+
+// This has the shape of any other refusal, but an error.Error's message can't quote the file.
+fn refuse_link(suspect: Suspect) -> Response {
+  refusal = Refusal { error: "suspect_link", message: suspect.message(), field: suspect.ref }
+  http.json(422, json.encode(refusal))
 }
 
 data Marks is Json { items: List<Mark> }

@@ -6,6 +6,7 @@
 //   claims on `adjust.to_target`.
 // - A target in the range is refused, or its change is left as the remainder. See the same claims.
 // - Taking up the remainder drives a rate far from its share. See `permitted.keep_to_shares`.
+// - A slip in one item's link unlinks it in silence. See `links.first_suspect`.
 // - A saved dry run doesn't suit its bill. See `State.rules` and `State.is_valid`.
 // - The client gets prices that no director accepted. See `State.rules` and
 //   `State.accepted_schedule`.

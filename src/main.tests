@@ -237,6 +237,22 @@ test "an upload is accepted just if each link is shared, and is written one way"
   })
 }
 
+test "any other refusal comes before a suspect link's" {
+  with_server(() => {
+    dora = hire("dora", "director")
+    road = add_road(dora)
+    mistyped = road_bill.replace("dig\nC1", "dgi\nC1")
+    expect dora.put("{road}/bill", mistyped, :text).text_at("error") == "suspect_link"
+    expect dora.put("{road}/bill", mistyped.replace("40,110", "40,x"), :text).status() == 400
+    expect dora.put("{road}/bill", mistyped.replace("40,110", "40,90"), :text).text_at("error")
+      == "below_floor"
+    expect dora.put("/tenders/unknown/bill", mistyped, :text).status() == 404
+
+    expect dora.post("{add_dry_run(dora, road, "26000")}/accept", "").status() == 200
+    expect dora.put("{road}/bill", mistyped, :text).text_at("error") == "tender_accepted"
+  })
+}
+
 test "an item can be marked by the ref that it was uploaded with" {
   ref = each(" C1 ", "C1\u{a0}")
   with_server(() => {

@@ -91,7 +91,7 @@ pub proof fn new_state_is_valid() { claim State {}.is_valid() }
 
 pub fn State.tender(self, id: Str) -> Tender { error.found(@tenders.get(id)) }
 
-fn State.open_tender(self, id: Str) -> Tender {
+pub fn State.open_tender(self, id: Str) -> Tender {
   tender = @tender(id)
   if tender.accepted is not none {
     fail error.conflict("a director has to reopen the tender first", code: "tender_accepted")
