@@ -2,6 +2,7 @@
 import tasks
 import server/access_test { Customer }
 import server/request_search
+import server/rules
 import server/scenarios { anonymous, kill, start, TestClient }
 import server/two_worlds
 import ./adjust
@@ -13,6 +14,7 @@ import ./firm {
 import ./item { Item, Label }
 import ./money { Money }
 import ./samples { file_of, priced }
+import ./state { DryRun, Signature, Tender }
 import ./upload
 
 with scenarios
@@ -439,6 +441,57 @@ test "whatever fails, an acknowledged acceptance is kept and a retried dry run i
     expect dora.get("{road}/client-copy").contains("Bid total,,,,26000.00")
     expect try_target(retrying, road, "25000").status() == 201
     expect dora.get("{road}/dry-runs").int_at("dry_runs.size") == 2
+  })
+}
+
+// Saves what the server could before it had allowances or refused suspect links.
+fn save_old_data() {
+  with saved_state.Store = database.open() {
+    database.change(rules.no_caller(), (saved, tx) => {
+      for id in ["gate", "dig"] {
+        saved.tenders.insert(id, Tender { title: "Old", created_at: tx.now })
+      }
+
+      saved.save_items("dig", excavation("dig", "dgi"))
+      saved.save_items("gate", [priced("Dig", 1_000_000, 1), priced("Gate", 1, 500)])
+      made = Signature { by: "ed", at: tx.now }
+      run = DryRun {
+        revision: 1,
+        target: 996_500,
+        rates: [1, 0],
+        remainder: -3500,
+        margin: none,
+        made,
+      }
+
+      saved.dry_runs.insert(("gate", "old"), run)
+    })
+
+    database.close()
+  }
+}
+
+fn main_on_old_data() -> u8 {
+  save_old_data() catch _ { panic("the old data wasn't saved") }
+  main()
+}
+
+test "an old dry run keeps its rates, and an old bill with a suspect link can be used" {
+  scenarios.run(main_on_old_data, settings: firm.admin_settings, () => {
+    dora = hire("dora", "director")
+    expect dora.get("/tenders/gate/dry-runs/old").json_at("lines.1.rate") == "0.00"
+    expect dora.post("/tenders/gate/dry-runs/old/accept", "").status() == 200
+    expect dora.get(add_dry_run(dora, "/tenders/gate", "996500")).json_at("lines.1.rate")
+      == "487.55"
+    printed = client.read_and_check(dora.get("/tenders/gate/client-copy").body)
+    expect printed.lines[1].rate == 0 and printed.remainder == -3500_00
+
+    path = "/tenders/dig/bill"
+    expect dora.get(path).text_at("items.1.link") == "dgi"
+    expect dora.put(path, file_of(excavation("dig", "dgi")), :text).text_at("error")
+      == "suspect_link"
+    expect dora.patch(path, fix_concrete).status() == 200
+    expect try_target(dora, "/tenders/dig", "17000").status() == 201
   })
 }
 
