@@ -227,7 +227,6 @@ fn Search.spread_over(edit self, members: [Int]) {
     if trial.is_narrowed_by(move.cents) { trial.make(move) }
   }
 
-  proof total_rises_with_factor(@groups, members, factor, factor + 1)
   prove if is_reachable { no_factor_is_nearer(@groups, members, wanted, trial.gap) } by {
     nearest_factors_straddle(@groups, members, wanted, trial.gap, factor)
   }
@@ -268,6 +267,8 @@ fn Search.work_down(edit self) {
 
   while @gap != 0 {
     decreases magnitude(@gap)
+
+    // No round widens the gap, so the first pass's bound on the remainder still holds.
     invariant @improves_on(old self)
 
     before = @gap

@@ -42,7 +42,6 @@ proof fn shares_are_the_groups(bill: Bill, group_shares: [Rate], target: Money) 
   } by {
     prove range_list(0, bill.groups.size)[bill.group_of[i]] == bill.group_of[i]
     nearest_rate_is_scaled(bill, i, share, factor)
-    nearest_rate_is_scaled(bill, i, share, factor + 1)
   }
 
   prove every factor: i128 {

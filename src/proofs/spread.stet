@@ -57,8 +57,6 @@ spec fn no_factor_is_nearer(groups: [Group], members: [Int], wanted: Int, gap: I
 proof fn worth_rises_with_factor(group: Group, lower: Int, higher: Int) {
   require lower <= higher
   claim scaled_worth(group, lower) <= scaled_worth(group, higher)
-
-  prove scaled(group, lower) <= scaled(group, higher)
 }
 
 proof fn total_rises_with_factor(groups: [Group], members: [Int], lower: Int, higher: Int) {
