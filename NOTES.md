@@ -1,19 +1,23 @@
 # Notes
 
 ## Open questions
-None.
+- Section targets can add up to so much that no bid of 15 digits would do, so there's no lowest and highest bid to give. That's refused as `out_of_range` with no `field`, and the message says that no bid would do. Is that the wanted answer?
+- A link across parts stays at the estimator's rate, even one that isn't a multiple of its step. A bid just outside the whole bill's range can then suit every part, and it's priced. Should the whole bill's range apply too?
 
 ## Rules that must always hold
 1. Each line's amount is its printed quantity times its printed rate, to the nearest cent.
 2. The line amounts and the remainder, which is shown separately, add up to the bid exactly.
-3. A fixed rate never changes, and no rate goes below its floor or above its ceiling.
-4. Linked items have the same rate.
-5. A target outside the permitted range is refused, and any target inside it is priced.
+3. A fixed rate never changes, and no rate goes below its floor or above its ceiling, whichever sections are named.
+4. Linked items have the same rate, even in different parts. A part is a section that a dry run names, or the rest of the bill.
+5. A target outside its part's permitted range is refused, as is a bid of over 15 digits, and any other is priced. Here the rest's target is the bid less the section targets.
 6. The client gets just the prices that a director accepted.
-7. The client never sees our costs or margins.
-8. The rates take up the change, and leave a remainder of at most half a step of one of them.
+7. The client never sees our costs, margins or section targets.
+8. Each part's rates take up its change, and miss its target by at most half a step of one of them. Here the rest's target is the bid less the named sections' line amounts, or the nearer end of its range.
 9. A saved dry run that isn't stale keeps rules 2 to 5 and 8 for its tender's bill.
-10. In a new dry run, no rate is further from its share than its allowance.
+10. In a new dry run, no rate is further from its share in its part than its allowance.
+11. A named section's rates depend only on the bill and its own target.
+12. Each printed section total is the sum of its lines, and those totals and the remainder add up to the bid exactly.
+13. Either every item of a bill has a section or none has, and each section's items are together.
 
 ## Other rules
 - One server serves one firm, so every estimator and director sees every tender.
@@ -24,11 +28,14 @@ None.
 - Floors and ceilings are rounded inward to the step, and a bill is refused if that leaves an item no rate.
 - A bill is refused if a rate is already outside its own floor or ceiling, even a fixed one.
 - Linked items have to be uploaded with the same rate and step. They share the strictest of their limits, and fixing one holds them all.
-- Refs are compared exactly, so `a1` isn't `A1`. Spaces of any kind, line breaks and invisible characters around a ref or a link are dropped, in an upload and in a mark. Headings also ignore case.
+- Refs are compared exactly, so `a1` isn't `A1`. Spaces of any kind, line breaks and invisible characters around a ref, a link or a section's name are dropped, in an upload, a mark and a section target. Headings also ignore case.
+- `missing_section` and `split_section` come after a file's other faults, but for a suspect link. A section's name that's too long is a 400, as a link is.
 - `suspect_link` is an upload's last refusal, after any other fault in the file, an unknown tender and an accepted one.
 - A saved bill with a suspect link can still be shown, marked and priced, with `Dig` and `dig` as two links. Its file is refused if it's uploaded again.
 - Empty rows are skipped. A heading or a subtotal row that has no quantity or rate is refused.
 - A quantity is under a billion and a rate under ten billion. A bid has at most 15 digits, which also caps the permitted range, and so have an uploaded bill's total and cost. An adjusted line, a margin or the sum of the items may have more. A ref, a link or a unit may have 100 bytes, and a description 10,000.
+- A section target whose name is blank or too long is `unknown_section`. One that's both repeated and out of range is `repeated_section`. A dry run shows the trimmed names.
+- Only showing a bill lists its sections. The replies to an upload and to marks don't.
 - An upload replaces the whole bill, including its marks.
 - A mark whose `fixed` is null leaves that as it is. Only `false` frees a rate.
 - Any change to the bill makes its dry runs stale. They stay in the list, but can't be opened or accepted.
