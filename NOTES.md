@@ -29,7 +29,7 @@
 - A bill is refused if a rate is already outside its own floor or ceiling, even a fixed one.
 - Linked items have to be uploaded with the same rate and step. They share the strictest of their limits, and fixing one holds them all.
 - Refs are compared exactly, so `a1` isn't `A1`. Spaces of any kind, line breaks and invisible characters around a ref, a link or a section's name are dropped, in an upload, a mark and a section target. Headings also ignore case.
-- `missing_section` and `split_section` come after a file's other faults, but for a suspect link. A section's name that's too long is a 400, as a link is.
+- `missing_section` and `split_section` come after a repeated ref, and before any fault in the rates or links. A section's name that's too long is a 400, as a link is.
 - `suspect_link` is an upload's last refusal, after any other fault in the file, an unknown tender and an accepted one.
 - A saved bill with a suspect link can still be shown, marked and priced, with `Dig` and `dig` as two links. Its file is refused if it's uploaded again.
 - Empty rows are skipped. A heading or a subtotal row that has no quantity or rate is refused.

@@ -6,6 +6,7 @@ import ./group { Group, Terms }
 import ./item { has_unique_refs, Item, Label }
 import ./money { max_total, Money, Quantity, Rate }
 import ./permitted
+import ./sections
 
 pub table FaultKind | reason: Literal {
   repeated_ref      | "has the same ref as an earlier item"
@@ -14,6 +15,8 @@ pub table FaultKind | reason: Literal {
   link_differs      | "has another rate or step than the items that it's linked to"
   no_rounded_rate   | "has no multiple of its step between its floor and ceiling, or those of its links"
   too_large         | "takes the bill's total price or cost past 9,999,999,999,999.99"
+  missing_section   | "has no section, though another item has one"
+  split_section     | "returns to a section after another has begun"
 }
 
 pub data Fault { ref: Label, kind: FaultKind }
@@ -25,6 +28,7 @@ pub type Bill {
   pub readonly group_of: List<Size>,
 }
   claim has_unique_refs(@items)
+  claim sections.are_whole(@items)
   claim is_grouping(@items, @group_of, @groups.size)
   claim every i, item in @items {
     every rate: Rate {
@@ -71,6 +75,7 @@ pub fn Bill.new(take items: List<Item>) -> Bill {
   claim if succeeds { result.items == old items }
 
   check_refs(items)
+  check_sections(items)
   (all_terms, group_of) = gather(items)
   var groups = List<Group>()
   for at, terms in all_terms {
@@ -101,6 +106,16 @@ fn check_refs(items: [Item]) {
 
     if refs.has(item.work.ref) { fail Fault { ref: item.work.ref, kind: :repeated_ref } }
     refs.add(item.work.ref)
+  }
+}
+
+fn check_sections(items: [Item]) {
+  claim succeeds == sections.are_whole(items)
+
+  work = items[sections.first_misplaced(items) else return].work
+  fail Fault {
+    ref: work.ref,
+    kind: if work.section is none { :missing_section } else { :split_section },
   }
 }
 

@@ -1,4 +1,4 @@
-import ./samples { priced }
+import ./samples { in_section, priced }
 
 fn range_of(take items: List<Item>) -> (Money, Money) {
   range = Bill(items).permitted_range()
@@ -57,4 +57,19 @@ test "a fault names its item" {
 
     panic("{kind} wasn't found")
   }
+}
+
+// The items are A0, A1 and so on, in these sections.
+fn section_fault(names: [Str]) -> Fault? {
+  items = List.filled_by(names.size, at => in_section(Label.of(names[at]), priced("A{at}", 1, 5)))
+  _ = Bill(items) catch fault { return fault }
+  none
+}
+
+test "the first item that lacks a section or splits one is named" {
+  expect section_fault(["", "", "a"]) == Fault { ref: "A0", kind: :missing_section }
+  expect section_fault(["a", "", "b", "a"]) == Fault { ref: "A1", kind: :missing_section }
+  expect section_fault(["a", "b", "a", ""]) == Fault { ref: "A2", kind: :split_section }
+  expect section_fault(["a", "a", "b", "A"]) is none
+  expect section_fault(["", ""]) is none
 }

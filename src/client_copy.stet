@@ -35,7 +35,7 @@ fn sheet_of(schedule: Schedule) -> csv.Writer {
 }
 
 fn line_row(line: Line) -> List<Text> {
-  Work { ref, description, unit, quantity } = line.work
+  Work { ref, description, unit, quantity, section: _ } = line.work
   [ref, description, unit, "{quantity}", "{line.rate}", "{line.amount}"]
 }
 

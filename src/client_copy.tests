@@ -39,7 +39,7 @@ fn check_reads_back(bill: Bill, part: u8) {
   expect printed.lines.map(line => line.rate)
     == adjust.to_target(bill, target).map(rate => rate.units)
   for at, line in printed.lines {
-    Work { ref, description, unit, quantity } = bill.items[at].work
+    Work { ref, description, unit, quantity, section: _ } = bill.items[at].work
     expect line.quantity == quantity.units
 
     // The writer adds a ' wherever a spreadsheet would run or alter the text.
@@ -58,7 +58,8 @@ test "the printed digits of an adjusted bill add up to its target" (
 
 test "no text or size of number spoils the printed lines" (lines: List<(Work, Rate)>, part: u8) {
   var items = List<Item>()
-  for (work, rate) in lines.first_items(6) {
+  for (drawn, rate) in lines.first_items(6) {
+    work = Work { ..drawn, section: none }
     _ = Bill(items + [Item { work, rate }]) catch Fault { kind: :repeated_ref | :too_large, .. } {
       continue
     }

@@ -9,7 +9,7 @@ import ./adjust
 import ./bill { Bill, PermittedRange }
 import ./bills
 import ./item { Work }
-import ./money { Money, Rate }
+import ./money { Measure, Money, Rate }
 import ./permitted
 import ./schedule { Schedule }
 import ./state { database, DryRun, Signature, Tender }
@@ -107,7 +107,16 @@ fn list(_: Pricer, request: Request, id: Str) -> RunList {
   })
 }
 
-data LineView { work: Flat<Work>, old_rate: Money, rate: Money, amount: Money }
+data LineView {
+  ref: Text,
+  description: Text,
+  unit: Text,
+  quantity: Measure,
+  old_rate: Money,
+  rate: Money,
+  amount: Money,
+}
+
 data RunView is Json { summary: Flat<RunSummary>, lines: List<LineView> }
 
 fn show(_: Pricer, request: Request, id: Str, run_id: Str) -> Response {
@@ -116,8 +125,12 @@ fn show(_: Pricer, request: Request, id: Str, run_id: Str) -> Response {
     (schedule, items) = (state.schedule(id, run_id), state.items(id))
     lines = List.filled_by(items.size, at => {
       line = schedule.lines[at]
+      Work { ref, description, unit, quantity, section: _ } = line.work
       LineView {
-        work: Flat(line.work),
+        ref,
+        description,
+        unit,
+        quantity,
         old_rate: items[at].rate,
         rate: line.rate,
         amount: line.amount,

@@ -32,6 +32,16 @@ pub const road_bill = """
   P1,Provisional sum,sum,1,5000,5000,,,,yes,
   """
 
+pub const sectioned_bill = """
+  section,ref,description,unit,quantity,rate,cost,floor,ceiling,step,fixed,link
+  Prelims,A1,Site set-up,sum,1,5000,4200,4500,6000,,,
+  Prelims,A2,Provisional sum,sum,1,5000,5000,,,,yes,
+  Earthworks,B1,Excavate,m3,1200,8.50,7,7.25,10,,,dig
+  Earthworks,B2,Fill,m3,500,20,16,16,25,,,
+  Drainage,C1,Excavate,m3,300,8.50,7,7.25,10,,,dig
+  Drainage,C2,Concrete,m3,40,110,88.75,95,125,0.50,,
+  """
+
 // Returns the new tender's path.
 pub fn add_tender(by: TestClient, title: Str = "Ring road") -> Text {
   id = by.post("/tenders", json.object().put("title", title).finish()).text_at("id")
@@ -42,6 +52,13 @@ pub fn add_tender(by: TestClient, title: Str = "Ring road") -> Text {
 pub fn add_road(by: TestClient, title: Str = "Ring road") -> Text {
   tender = add_tender(by, title)
   expect by.put("{tender}/bill", road_bill, :text).status() == 200
+  tender
+}
+
+// Returns the path of a new tender that has this bill.
+pub fn add_sectioned(by: TestClient, bill: Str = sectioned_bill) -> Text {
+  tender = add_tender(by)
+  expect by.put("{tender}/bill", bill, :text).status() == 200
   tender
 }
 

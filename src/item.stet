@@ -1,4 +1,5 @@
 // One item of a bill of quantities, and which rates it may be given.
+import json { Json }
 import unicode
 import ./money { Quantity, Rate, Step }
 
@@ -15,7 +16,15 @@ pub fn trimmed(typed: Str) -> Str {
 pub fn read_label(typed: Str) -> Label? { Label.of(trimmed(typed)) }
 
 // The part of an item that the client knows already. It's printed in their copy.
-pub data Work { ref: Label, description: Description, unit: Unit, quantity: Quantity }
+pub data Work {
+  ref: Label,
+  description: Description,
+  unit: Unit,
+  quantity: Quantity,
+  section: Label? = none,
+}
+
+pub Work is Json { writes_null = true }
 
 // `cost`, `floor` and `ceiling` are for one unit, as `rate` is. Items that have the same `link`
 // share one rate.
@@ -35,6 +44,10 @@ pub spec fn Item.allows(self, rate: Rate) -> Bool {
     and (if @floor is some(floor) { floor <= rate })
     and (if @ceiling is some(ceiling) { rate <= ceiling })
     and (rate == @rate or (rate >= 0 and rate.units % @step.units == 0))
+}
+
+pub spec fn Item.is_in(self, section: Text) -> Bool {
+  @work.section is some(own) and own == section
 }
 
 pub spec fn are_linked(a: Item, b: Item) -> Bool { a.link is not none and a.link == b.link }

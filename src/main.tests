@@ -10,6 +10,7 @@ import ./bill { Bill }
 import ./client
 import ./firm {
   add_dry_run, try_target, add_person, add_road, add_tender, hire, log_in, road_bill, try_login,
+  add_sectioned, sectioned_bill,
 }
 import ./item { Item, Label }
 import ./money { Money }
@@ -388,6 +389,27 @@ test "the client copy has the accepted prices, and nothing else" {
 
     expect dora.post("{road}/reopen", "").status() == 200
     expect dora.get("{road}/client-copy").text_at("error") == "not_accepted"
+  })
+}
+
+const unsectioned_bill: Text =
+  sectioned_bill.replace("Prelims", "").replace("Earthworks", "").replace("Drainage", "")
+
+test "an upload has a section for every item or for none, and keeps each one together" {
+  with_server(() => {
+    ed = hire("ed", "estimator")
+    path = "{add_sectioned(ed)}/bill"
+    missing = ed.put(path, sectioned_bill.replace("Prelims,A1", ",A1"), :text)
+    expect missing.status() == 422 and missing.text_at("error") == "missing_section"
+    expect missing.text_at("field") == "A1"
+    split = ed.put(path, sectioned_bill.replace("Drainage,C2", "Earthworks,C2"), :text)
+    expect split.status() == 422 and split.text_at("error") == "split_section"
+    expect split.text_at("field") == "C2"
+
+    expect ed.put(path, sectioned_bill.replace(",B2", " ,B2"), :text).int_at("revision") == 1
+    expect ed.get(path).text_at("items.3.section") == "Earthworks"
+    expect ed.put(path, unsectioned_bill, :text).int_at("revision") == 2
+    expect ed.get(path).json_at("items.3.section") == "null"
   })
 }
 

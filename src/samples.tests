@@ -6,6 +6,10 @@ pub fn priced(ref: Label, quantity: Quantity, rate: Rate) -> Item {
   Item { work: Work { ref, description: "Work", unit: "m", quantity }, rate }
 }
 
+pub fn in_section(section: Label?, item: Item) -> Item {
+  Item { ..item, work: Work { ..item.work, section } }
+}
+
 pub type Small = Int where 0 <= it <= 30
 pub type Link = alone | first | second
 
@@ -52,12 +56,13 @@ fn cell(amount: Money?) -> Text {
 
 // The file that uploads these items, whose texts mustn't need quotes.
 pub fn file_of(items: [Item]) -> Text {
-  var file = "ref,description,unit,quantity,rate,cost,floor,ceiling,step,fixed,link\n"
+  var file = "ref,description,unit,quantity,rate,cost,floor,ceiling,step,fixed,link,section\n"
   for item in items {
     Item { work, rate, cost, floor, ceiling, step, is_fixed, link } = item
     fixed = if is_fixed { "yes" } else { "no" }
     file.add("{work.ref},{work.description},{work.unit},{work.quantity},{rate},")
-    file.add("{cell(cost)},{cell(floor)},{cell(ceiling)},{step},{fixed},{link else ""}\n")
+    file.add("{cell(cost)},{cell(floor)},{cell(ceiling)},{step},{fixed},{link else ""},")
+    file.add("{work.section else ""}\n")
   }
 
   file

@@ -9,6 +9,7 @@ import ./item { has_unique_refs, Item }
 import ./money { Money, Rate }
 import ./permitted
 import ./schedule { Schedule }
+import ./sections
 
 pub type Title = Text where not it.is_blank() and it.size <= 200, "must have 1 to 200 bytes"
 
@@ -64,7 +65,7 @@ spec fn State.is_valid(self) -> Bool {
 }
 
 spec fn State.tender_is_valid(self, id: Text) -> Bool {
-  (if @bills.row(id) is some(items) { has_unique_refs(items) })
+  (if @bills.row(id) is some(items) { has_unique_refs(items) and sections.are_whole(items) })
     and if @tenders.row(id) is some(tender) and tender.accepted is some(accepted) {
       @dry_runs.row((id, accepted.dry_run))?.revision == tender.revision
     }

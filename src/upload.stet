@@ -16,7 +16,7 @@ const max_quoted_bytes = 100
 fn looks_blank(cell: Str) -> Bool { trimmed(cell).is_empty() }
 
 type RefCell = Text where read_label(it) is not none, "must be 1 to 100 bytes"
-type LinkCell = Text where looks_blank(it) or read_label(it) is not none, "may have 100 bytes"
+type NameCell = Text where looks_blank(it) or read_label(it) is not none, "may have 100 bytes"
 
 data Row {
   ref: RefCell,
@@ -29,22 +29,23 @@ data Row {
   ceiling: Rate?,
   step: Step?,
   fixed: Bool?,
-  link: LinkCell?,
+  link: NameCell?,
+  section: NameCell?,
 }
 
 Row is csv.Csv
 
 const row_options = csv.RecordOptions {
-  allow_missing: ["cost", "floor", "ceiling", "step", "fixed", "link"],
+  allow_missing: ["cost", "floor", "ceiling", "step", "fixed", "link", "section"],
   trim_cells: true,
   decimal_mark: :point,
 }
 
 fn Row.into_item(take self) -> Item {
-  Row { ref, description, unit, quantity, rate, cost, floor, ceiling, step, fixed, link } =
+  Row { ref, description, unit, quantity, rate, cost, floor, ceiling, step, fixed, link, section } =
     take self
   label = read_label(ref) else panic("a RefCell has a label")
-  work = Work { ref: label, description, unit, quantity }
+  work = Work { ref: label, description, unit, quantity, section: read_label(section else "") }
   Item {
     work,
     rate,

@@ -1,4 +1,4 @@
-import ./samples { file_of, items_of, Link, priced, Sketch }
+import ./samples { file_of, in_section, items_of, Link, priced, Sketch }
 
 const header = "ref,description,unit,quantity,rate"
 
@@ -108,6 +108,18 @@ test "what can't be seen around a ref or a link makes no difference" (
   }
 
   expect read_items(file) == items
+}
+
+test "a section's name is trimmed as a link is" (padding: Padding, name: Link) {
+  section: item.Label? = if name is :alone { none } else { name.name }
+  expect read_items("{header},section\nA,Work,m,1,5,{padding.around(section else "")}")
+    == [in_section(section, priced("A", 1, 5))]
+}
+
+test "a section's name may have 100 bytes" {
+  file = "{header},section\nA,Work,m,1,5,{"é".repeat(50)}"
+  expect refusal_of("{file}\u{a0}") == "accepted"
+  expect refusal_of("{file}x") == "section: may have 100 bytes, on line 2"
 }
 
 test "numbers of any size are read exactly" (drawn: Item) {

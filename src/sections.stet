@@ -1,0 +1,35 @@
+// The sections of a bill, and which items are in each.
+import ./item { Item }
+
+// Returns the position of the first item that's missing a section, or that splits one.
+pub fn first_misplaced(items: [Item]) -> Size? {
+  claim if result is some(at) { at < items.size and is_misplaced(items, at) }
+  claim every i in 0..(result else items.size) { not is_misplaced(items, i) }
+
+  if items.all(item => item.work.section is none) { return none }
+
+  var begun = Set<Text>()
+  for at, item in items {
+    invariant every name: Text {
+      begun.has(name) == any i in 0..at { items[i].is_in(name) }
+    }
+
+    name = item.work.section else return at
+    if begun.has(name) and items[at - 1].work.section != name { return at }
+    begun.add(name)
+  }
+
+  none
+}
+
+pub spec fn is_misplaced(items: [Item], i: Int) -> Bool {
+  name = items[i].work.section else return any other in items { other.work.section is not none }
+  i > 0 and not items[i - 1].is_in(name) and any j in 0..i { items[j].is_in(name) }
+}
+
+// Every item has a section, or none has, and each section's items are together.
+pub spec fn are_whole(items: [Item]) -> Bool {
+  opaque
+
+  every i in 0..items.size { not is_misplaced(items, i) }
+}
