@@ -10,6 +10,8 @@ import ./item { Item, Work }
 import ./links { Suspect }
 import ./marks { Mark }
 import ./money { Money }
+import ./parts
+import ./sections
 import ./state { database, State }
 import ./upload
 
@@ -70,13 +72,36 @@ fn ItemView.of(item: Item) -> ItemView {
   ItemView { work: Flat(work), rate, amount, cost, floor, ceiling, step, fixed, link }
 }
 
-data BillView is Json { summary: Flat<BillSummary>, items: List<ItemView> }
+data SectionView { name: Text, total: Money, cost: Money?, permitted_range: PermittedRange }
+SectionView is Json { writes_null = true }
+
+fn section_views(bill: Bill) -> List<SectionView> {
+  sections.places_by_name(bill.items).map((name, places) => {
+    section = parts.of(bill, places)
+    SectionView {
+      name,
+      total: section.total(),
+      cost: section.cost(),
+      permitted_range: section.permitted_range(),
+    }
+  })
+}
+
+data BillView is Json {
+  summary: Flat<BillSummary>,
+  sections: List<SectionView>,
+  items: List<ItemView>,
+}
 
 fn show(_: Pricer, request: Request, id: Str) -> Response {
   database.read(request, state => {
     bill = checked(state.items(id))
     summary = BillSummary.of(bill, state.tender(id).revision)
-    http.json_of(200, BillView { summary: Flat(summary), items: bill.items.map(ItemView.of) })
+    http.json_of(200, BillView {
+      summary: Flat(summary),
+      sections: section_views(bill),
+      items: bill.items.map(ItemView.of),
+    })
   })
 }
 

@@ -3,7 +3,7 @@ import tasks
 import server/access_test { Customer }
 import server/request_search
 import server/rules
-import server/scenarios { anonymous, kill, start, TestClient }
+import server/scenarios { anonymous, kill, Reply, start, TestClient }
 import server/two_worlds
 import ./adjust
 import ./bill { Bill }
@@ -410,6 +410,30 @@ test "an upload has a section for every item or for none, and keeps each one tog
     expect ed.get(path).text_at("items.3.section") == "Earthworks"
     expect ed.put(path, unsectioned_bill, :text).int_at("revision") == 2
     expect ed.get(path).json_at("items.3.section") == "null"
+    expect ed.get(path).json_at("sections") == "[]"
+  })
+}
+
+// One field from each entry of a list in the reply, as JSON, with spaces between them.
+fn column(reply: Reply, list: Str, field: Str) -> Text {
+  List.filled_by(reply.int_at("{list}.size"), at => reply.json_at("{list}.{at}.{field}")).join(" ")
+}
+
+test "a bill shows each section's total, cost and range as a part" {
+  with_server(() => {
+    ed = hire("ed", "estimator")
+    shown = ed.get("{add_sectioned(ed)}/bill")
+    expect shown.json_at("total") == "37150.00"
+    expect shown.json_at("permitted_range") == `{"lowest":32175.00,"highest":43500.00}`
+    expect column(shown, "sections", "name") == `"Prelims" "Earthworks" "Drainage"`
+    expect column(shown, "sections", "total") == "10000.00 20200.00 6950.00"
+    expect column(shown, "sections", "cost") == "9200.00 16400.00 5650.00"
+    expect column(shown, "sections", "permitted_range.lowest") == "9500.00 18200.00 6350.00"
+    expect column(shown, "sections", "permitted_range.highest") == "11000.00 22700.00 7550.00"
+
+    partly_costed = ed.get("{add_sectioned(ed, sectioned_bill.replace("88.75", ""))}/bill")
+    expect partly_costed.json_at("cost") == "null"
+    expect column(partly_costed, "sections", "cost") == "9200.00 16400.00 null"
   })
 }
 

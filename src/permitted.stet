@@ -161,3 +161,28 @@ pub spec fn keep_to_shares(items: [Item], rates: [Rate], target: Money) -> Bool 
       and no_step_is_nearer(items, shares, rates, target)
   }
 }
+
+// Positions in the bill, in its order.
+pub spec fn are_places(items: [Item], places: [Int]) -> Bool {
+  every k, at in places {
+    0 <= at < items.size and every j in 0..k { places[j] < at }
+  }
+}
+
+pub spec fn section_places(items: [Item], name: Text) -> [Int] {
+  range_list(0, items.size).filter(i => items[i].is_in(name))
+}
+
+// The items at these places, as a bill by themselves. A link to any other item is as if fixed.
+pub spec fn part_items(items: [Item], places: [Int]) -> [Item] {
+  require are_places(items, places)
+
+  places.map(i => Item {
+    ..items[i],
+    is_fixed: items[i].is_fixed or is_linked_outside(items, places, i),
+  })
+}
+
+pub spec fn is_linked_outside(items: [Item], places: [Int], i: Int) -> Bool {
+  any j, other in items { are_linked(items[i], other) and not places.has(j) }
+}

@@ -1,5 +1,22 @@
 // The sections of a bill, and which items are in each.
 import ./item { Item }
+import ./permitted
+
+// The positions of each section's items, with the sections in the bill's order.
+pub fn places_by_name(items: [Item]) -> Map<Text, List<Int>> {
+  claim every name: Text {
+    result.has(name) == any item in items { item.is_in(name) }
+  }
+
+  claim every name, places in result { places == permitted.section_places(items, name) }
+
+  var found = Map<Text, List<Int>>()
+  for at, item in items {
+    if item.work.section is some(name) { found.get_or_insert(name, []).push(at) }
+  }
+
+  found
+}
 
 // Returns the position of the first item that's missing a section, or that splits one.
 pub fn first_misplaced(items: [Item]) -> Size? {
