@@ -27,7 +27,12 @@ fn reply(state: State, id: Str) -> Response {
 fn sheet_of(schedule: Schedule) -> csv.Writer {
   var sheet = csv.Writer.for_people(',', [:words, :words, :words])
   sheet.write_row(["ref", "description", "unit", "quantity", "rate", "amount"])
-  for line in schedule.lines { sheet.write_row(line_row(line)) }
+  for section in schedule.sections() {
+    if section.name is some(name) { sheet.write_row(heading_row(name)) }
+    for line in section.lines { sheet.write_row(line_row(line)) }
+    if section.name is some(name) { sheet.write_row(total_row("Total of {name}", section.total)) }
+  }
+
   sheet.write_row(total_row("Sum of the items", schedule.subtotal))
   sheet.write_row(total_row("Rounding remainder", schedule.remainder))
   sheet.write_row(total_row("Bid total", schedule.bid))
@@ -39,6 +44,7 @@ fn line_row(line: Line) -> List<Text> {
   [ref, description, unit, "{quantity}", "{line.rate}", "{line.amount}"]
 }
 
+fn heading_row(name: Str) -> List<Text> { ["", name, "", "", "", ""] }
 fn total_row(label: Str, amount: Money) -> List<Text> { ["", label, "", "", "", "{amount}"] }
 
 type Answer = sent(Response) | refused(error.Error)

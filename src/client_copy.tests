@@ -3,7 +3,7 @@ import ./bill { Bill, Fault }
 import ./client
 import ./item { Item }
 import ./money { Rate }
-import ./samples { items_of, priced, Sketch }
+import ./samples { in_section, items_of, priced, Sketch }
 
 test "a credit and a negative remainder are printed as numbers, and a formula as text" {
   formula = Item {
@@ -19,6 +19,27 @@ test "a credit and a negative remainder are printed as numbers, and a formula as
     "|Sum of the items||||13.02",
     "|Rounding remainder||||-0.02",
     "|Bid total||||13.00",
+  ]
+}
+
+test "a section's name is guarded as a description is, and its total may be a credit" {
+  items = [
+    in_section("=A1", priced("A", 0.5, 1)),
+    in_section("=A1", priced("B", 0.5, 1)),
+    in_section("1.10", priced("C", 2, -1)),
+  ]
+  var sheet = sheet_of(Schedule(items, [10.01, 10.01, -1], 8))
+  expect csv.rows(sheet.take_text(), ',')[1..].map(row => row.join("|")) == [
+    "|'=A1||||",
+    "A|Work|m|0.500|10.01|5.01",
+    "B|Work|m|0.500|10.01|5.01",
+    "|Total of =A1||||10.02",
+    "|'1.10||||",
+    "C|Work|m|2.000|-1.00|-2.00",
+    "|Total of 1.10||||-2.00",
+    "|Sum of the items||||8.02",
+    "|Rounding remainder||||-0.02",
+    "|Bid total||||8.00",
   ]
 }
 
@@ -39,12 +60,14 @@ fn check_reads_back(bill: Bill, part: u8) {
   expect printed.lines.map(line => line.rate)
     == adjust.to_target(bill, target).map(rate => rate.units)
   for at, line in printed.lines {
-    Work { ref, description, unit, quantity, section: _ } = bill.items[at].work
+    Work { ref, description, unit, quantity, section } = bill.items[at].work
     expect line.quantity == quantity.units
 
     // The writer adds a ' wherever a spreadsheet would run or alter the text.
     expect line.words.map(cell => cell.replace("'", ""))
       == [ref, description, unit].map(text => text.replace("'", ""))
+    expect line.section.map(cell => cell.replace("'", ""))
+      == section.map(name => name.replace("'", ""))
   }
 }
 
@@ -59,8 +82,16 @@ test "the printed digits of an adjusted bill add up to its target" (
 test "no text or size of number spoils the printed lines" (lines: List<(Work, Rate)>, part: u8) {
   var items = List<Item>()
   for (drawn, rate) in lines.first_items(6) {
-    work = Work { ..drawn, section: none }
-    _ = Bill(items + [Item { work, rate }]) catch Fault { kind: :repeated_ref | :too_large, .. } {
+    // The first line decides whether the bill has sections, and a blank one continues the last.
+    var work = copy drawn
+    if items.last() is some(last) {
+      work.section = last.work.section.map(name => drawn.section else name)
+    }
+
+    _ = Bill(items + [Item { work, rate }]) catch Fault {
+      kind: :repeated_ref | :split_section | :too_large,
+      ..,
+    } {
       continue
     }
 
@@ -74,6 +105,11 @@ test "a description can't forge a line or a total" {
   description = each("x\r\n,Bid total,,,,1.00", `x","m",1.000,1.00,1.00`, "x\n=A1;+1")
   work = Work { ref: "A", description, unit: "m", quantity: 999_999_999.999 }
   check_reads_back(Bill([Item { work, rate: 1 }, priced("B", 0.5, -0.01)]), each(0, 100, 255))
+}
+
+test "a section's name can't forge a line or a total" {
+  name = each("x\r\n,Bid total,,,,1.00", `x","m",1.000,1.00,1.00`, "x\n=A1;+1")
+  check_reads_back(Bill([in_section(name, priced("A", 3, 1))]), 100)
 }
 
 test "the costs make no difference to the bytes of the copy" (

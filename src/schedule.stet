@@ -1,5 +1,5 @@
 // A bill as it's printed: its lines, the remainder and the bid. It holds nothing internal.
-import ./item { Item, Work }
+import ./item { Item, Label, Work }
 import ./money { Money, Rate }
 import ./permitted
 
@@ -29,6 +29,26 @@ pub fn Schedule.new(items: [Item], rates: [Rate], bid: Money) -> Schedule {
   lines = List.filled_by(items.size, i => Line(items[i].work, rates[i]))
   subtotal = lines.sum(line => line.amount)
   Schedule { lines, subtotal, remainder: bid - subtotal, bid }
+}
+
+pub type Section {
+  pub readonly name: Label?,
+  pub readonly lines: [Line],
+  pub readonly total: Money,
+}
+  claim every line in @lines { line.work.section == @name }
+  claim @total == @lines.sum(line => line.amount)
+
+// The lines of a bill without sections are all in one that has no name.
+pub fn Schedule.sections(self) -> List<Section> {
+  claim result.flat_map(section => section.lines) == @lines
+  claim result.sum(section => section.total) + @remainder == @bid
+
+  @lines.chunks_by(line => line.work.section).map(lines => Section {
+    name: lines[0].work.section,
+    lines,
+    total: lines.sum(line => line.amount),
+  })
 }
 
 // Two bills for the same work print alike at the same rates, whatever their costs, limits and
