@@ -5,8 +5,10 @@ import ./adjust
 import ./bill { Bill }
 import ./item { Item }
 import ./money { Measure, Money, Rate }
-import ./samples { items_of, priced, Sketch, Small }
+import ./parts
+import ./samples { in_section, items_of, priced, Sketch, Small }
 import ./schedule { Schedule }
+import ./sections { SectionTarget }
 
 // A route gets 10 s, and a bill may have 50,000 items.
 const time_per_item = 200us
@@ -64,4 +66,19 @@ test "any bill of linked slivers is adjusted in good time" (
 
   change = Money.units(Int(part) * 2)
   expect remainder_in_good_time(items, change).abs() <= change.abs()
+}
+
+test "thousands of sections are priced in good time, though one link runs through them all" {
+  items = List.filled_by(6000, n => {
+    in_section("S{n / 2}", Item {
+      ..priced("A{n}", 1, 1),
+      link: if n % 2 == 0 { "x" } else { none },
+    })
+  })
+
+  targets = List.filled_by(3000, n => SectionTarget { section: "S{n}", target: 1.90 })
+  bill = Bill(items)
+  limits = tasks.Limits { cpu: :total(time_per_item * items.size) }
+  rates = tasks.isolated(limits: limits, () => parts.to_targets(bill, 5700, targets))
+  expect rates.chunks(2).all(pair => pair == [1, 0.90])
 }

@@ -4,7 +4,9 @@ import ./adjust
 import ./bill { Bill }
 import ./item { Item }
 import ./money { Measure, Money }
-import ./samples { items_of, priced, Sketch }
+import ./parts
+import ./samples { in_section, items_of, priced, Sketch }
+import ./sections { SectionTarget }
 
 // The items that have to share a rate with the one at `at`, including itself.
 fn partners(items: [Item], at: Int) -> List<Item> {
@@ -99,6 +101,10 @@ fn is_within_allowance(cents: Int, share: Int, step: Int) -> Bool {
 
 fn check_target(items: [Item], target: Int) {
   rates = adjust.to_target(Bill(items), Money.units(target)).map(rate => rate.units)
+  check_rates(items, rates, target)
+}
+
+fn check_rates(items: [Item], rates: [Int], target: Int) {
   (shares, remainder) = (shares_of(items, target), left_by(items, rates, target))
   expect remainder.abs() <= left_by(items, shares, target).abs()
 
@@ -222,4 +228,103 @@ test "a target between two percentages strays from them only by rounding" (
 
   // Working down moves about half a step, before and after one trade of a step for a step.
   expect strayed <= 3 * coarsest_step
+}
+
+type Zone = north | east | south | west
+
+// Some of a bill's items, with their positions in it, and their range as a bill by themselves.
+data Part { places: List<Int> = [], items: List<Item> = [], lowest: Int = 0, highest: Int = 0 }
+
+fn part_with(items: [Item], is_inside: fn(Item) -> Bool) -> Part {
+  var found = Part {}
+  for at, item in items {
+    if not is_inside(item) { continue }
+    found.places.push(at)
+    found.items.push(Item {
+      ..item,
+      is_fixed: item.is_fixed or not partners(items, at).all(is_inside),
+    })
+  }
+
+  for at, item in found.items {
+    (low, high) = ends(partners(found.items, at)) else panic("it has no rate")
+    found.lowest += amount(item, low)
+    found.highest += amount(item, high)
+  }
+
+  found.highest = min(found.highest, top_total)
+  found
+}
+
+// A target in the range, where the limits matter even if a ceiling is blank.
+fn Part.target_at(self, position: u8) -> Int {
+  @lowest + min(@items.sum(item => amount(item, 60)), @highest - @lowest) * position / 255
+}
+
+fn rates_in_parts(items: [Item], bid: Int, targets: [SectionTarget]) -> List<Int> {
+  parts.to_targets(Bill(items), Money.units(bid), targets).map(rate => rate.units)
+}
+
+fn check_parts(items: [Item], bid: Int, targets: [SectionTarget], rest: Part) {
+  rates = rates_in_parts(items, bid, targets)
+  var left = bid
+  for entry in targets {
+    section = part_with(items, item => item.work.section == entry.section)
+    own = section.places.map(at => rates[at])
+    check_rates(section.items, own, entry.target.units)
+    expect own == adjust.to_target(Bill(section.items), entry.target).map(rate => rate.units)
+    left = left_by(section.items, own, left)
+  }
+
+  check_rates(rest.items, rest.places.map(at => rates[at]), left.clamp(rest.lowest, rest.highest))
+}
+
+test "each part's range and rates agree with the model, whichever sections are named" (
+  drawn: List<(Zone, Sketch)>,
+  named: List<(Zone, u8)>,
+  position: u8,
+) {
+  zoned = drawn.first_items(8).sorted_by(pair => Int(pair.0))
+  plain = items_of(zoned.map(pair => pair.1))
+  items = List.filled_by(plain.size, at => in_section(zoned[at].0.name, plain[at]))
+  _ = Bill(items) catch bill.Fault { kind: :no_rounded_rate, .. } { return }
+
+  var targets = List<SectionTarget>()
+  for (zone, own_position) in named {
+    section = part_with(items, item => item.work.section == zone.name)
+    entry = SectionTarget {
+      section: zone.name,
+      target: Money.units(section.target_at(own_position)),
+    }
+
+    if section.items.is_empty() or targets.any(earlier => earlier.section == zone.name) {
+      expect rates_in_parts(items, 0, targets + [entry]) fails parts.FaultyTarget {
+        kind: :unknown | :repeated,
+        ..,
+      }
+
+      continue
+    }
+
+    for outside in [section.lowest - 1, section.highest + 1] {
+      faulty = SectionTarget { ..entry, target: Money.units(outside) }
+      expect rates_in_parts(items, 0, targets + [faulty]) fails parts.FaultyTarget {
+        kind: :out_of_range(_),
+        ..,
+      }
+    }
+
+    targets.push(entry)
+  }
+
+  rest = part_with(items, item => targets.all(entry => item.work.section != entry.section))
+  asked = targets.sum(entry => entry.target.units)
+  (lowest, highest) = (asked + rest.lowest, min(asked + rest.highest, top_total))
+  for bid in [lowest - 1, highest + 1] {
+    expect rates_in_parts(items, bid, targets) fails adjust.OutOfRange { .. }
+  }
+
+  for bid in [lowest, asked + rest.target_at(position), highest] {
+    check_parts(items, bid, targets, rest)
+  }
 }

@@ -1,6 +1,9 @@
 // The sections of a bill, and which items are in each.
 import ./item { Item }
+import ./money { Money }
 import ./permitted
+
+pub data SectionTarget { section: Text, target: Money }
 
 // The positions of each section's items, with the sections in the bill's order.
 pub fn places_by_name(items: [Item]) -> Map<Text, List<Int>> {
