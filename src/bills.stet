@@ -114,7 +114,7 @@ fn replace_bill(pricer: Pricer, request: Request, id: Str, file: http.Body) -> R
   })
 }
 
-data Refusal is Json { error: Text, message: Text, field: Text }
+pub data Refusal is Json { error: Text, message: Text, field: Text }
 
 // This has the shape of any other refusal, but an error.Error's message can't quote the file.
 fn refuse_link(suspect: Suspect) -> Response {

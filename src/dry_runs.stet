@@ -10,12 +10,20 @@ import ./bill { Bill, PermittedRange }
 import ./bills
 import ./item { Work }
 import ./money { Measure, Money, Rate }
+import ./parts
 import ./permitted
 import ./schedule { Schedule }
+import ./sections { SectionTarget }
 import ./state { database, DryRun, Signature, Tender }
 
+// Enough to name every section of the largest bill, even if JSON escapes each byte of each name.
+const max_request_bytes = 32 << 20
+
 pub fn add_routes(edit router: http.Router<Text>) {
-  router.write("POST /tenders/:id/dry-runs", create)
+  router.with(http.Options { max_body: max_request_bytes }, group => {
+    group.write("POST /tenders/:id/dry-runs", create)
+  })
+
   router.read("GET /tenders/:id/dry-runs", list)
   router.read("GET /tenders/:id/dry-runs/:run_id", show)
 }
@@ -27,6 +35,7 @@ data RunSummary {
   status: Status,
   revision: Int,
   target: Money,
+  section_targets: List<SectionTarget>,
   subtotal: Money,
   remainder: Money,
   margin: Money?,
@@ -36,7 +45,7 @@ data RunSummary {
 RunSummary is Json { writes_null = true }
 
 fn RunSummary.of(id: Str, run: DryRun, tender: Tender) -> RunSummary {
-  DryRun { revision, target, remainder, margin, made, .. } = run
+  DryRun { revision, target, section_targets, remainder, margin, made, .. } = run
   status: Status = if tender.has_accepted(id) {
     :accepted
   } else if run.is_stale(tender) {
@@ -45,45 +54,76 @@ fn RunSummary.of(id: Str, run: DryRun, tender: Tender) -> RunSummary {
     :current
   }
 
-  RunSummary { id, status, revision, target, subtotal: target - remainder, remainder, margin, made }
+  RunSummary {
+    id,
+    status,
+    revision,
+    target,
+    section_targets,
+    subtotal: target - remainder,
+    remainder,
+    margin,
+    made,
+  }
 }
 
 // A search's answer, with the bill that it was for. Its claims carry what's known of the answer
 // into the change that saves it.
-type Outcome { bill: Bill, target: Money, rates: List<Rate>, remainder: Money, margin: Money? }
+type Outcome {
+  bill: Bill,
+  target: Money,
+  section_targets: List<SectionTarget>,
+  rates: List<Rate>,
+  remainder: Money,
+  margin: Money?,
+}
   claim adjust.keeps_rules(@bill.items, @rates)
   claim permitted.is_adjustment(@bill.items, @rates, @target)
   claim permitted.keep_to_shares(@bill.items, @rates, @target)
   claim permitted.total_at(@bill.items, @rates) + @remainder.units == @target.units
 
-fn try_target(take bill: Bill, target: Money) -> Outcome {
-  claim if succeeds { result.target == target }
-
-  rates = adjust.to_target(bill, target) catch refused {
-    PermittedRange { lowest, highest } = refused.range
-    fail error.new(422, "the target must be from {lowest} to {highest}", code: "out_of_range")
+fn try_target(
+  take bill: Bill,
+  target: Money,
+  take section_targets: List<SectionTarget>,
+) -> Outcome {
+  claim if succeeds {
+    result.target == target and result.section_targets == old section_targets
   }
 
+  rates = parts.to_targets(bill, target, section_targets)
   remainder = Schedule(bill.items, rates, target).remainder
   margin = bill.cost().map(cost => target - cost)
-  Outcome { bill, target, rates, remainder, margin }
+  Outcome { bill, target, section_targets, rates, remainder, margin }
 }
 
 fn Outcome.dry_run(self, revision: Int, take made: Signature) -> DryRun {
   claim result.prices(@bill.items) and result.target == @target
   claim permitted.keep_to_shares(@bill.items, result.rates, result.target)
 
-  Outcome { target, rates, remainder, margin, .. } = self
-  DryRun { revision, target, rates, remainder, margin, made }
+  Outcome { target, section_targets, rates, remainder, margin, .. } = self
+  DryRun { revision, target, section_targets, rates, remainder, margin, made }
 }
 
-data NewRun is Json { target: Money }
+data NewRun is Json { target: Money, section_targets: List<SectionTarget> = [] }
 
 // The search runs before the change, so that it doesn't hold up other people's writes.
 fn create(pricer: Pricer, request: Request, id: Str, new: NewRun) -> Response {
   (revision, outcome) = database.read(request, state => {
-    (state.tender(id).revision, try_target(bills.checked(state.items(id)), new.target))
-  })
+    trimmed = new.section_targets.map(entry => entry.trimmed())
+    (state.tender(id).revision, try_target(bills.checked(state.items(id)), new.target, trimmed))
+  }) catch failure {
+    fail match failure {
+      parts.FaultyTarget(faulty) => return refuse_section(faulty)
+      adjust.OutOfRange(refused) => out_of_range(refused.range)
+      parts.NoBidWouldDo(_) => error.new(
+        422,
+        "no bid of 15 digits would do for these section targets",
+        code: "out_of_range",
+      )
+      error.Error(other) => other
+    }
+  }
 
   database.write(request, pricer.caller, (state, tx) => {
     run = outcome.dry_run(revision, Signature.of(tx))
@@ -91,6 +131,23 @@ fn create(pricer: Pricer, request: Request, id: Str, new: NewRun) -> Response {
     state.add_dry_run(id, run_id, run, outcome.bill.items)
     Created(RunSummary.of(run_id, run, state.tender(id))).respond()
   })
+}
+
+fn out_of_range(range: PermittedRange) -> error.Error {
+  PermittedRange { lowest, highest } = range
+  error.new(422, "the target must be from {lowest} to {highest}", code: "out_of_range")
+}
+
+// An error.Error would leave out the `field` of a blank name.
+fn refuse_section(faulty: parts.FaultyTarget) -> Response {
+  (code, message) = match faulty.kind {
+    :unknown => ("unknown_section", "the bill has no section of that name")
+    :repeated => ("repeated_section", "{faulty.section}: has more than one target")
+    :out_of_range(range) =>
+      ("out_of_range", "{faulty.section}: {out_of_range(range).public_message()}")
+  }
+
+  http.json(422, json.encode(bills.Refusal { error: code, message, field: faulty.section }))
 }
 
 data RunList is Json { dry_runs: List<RunSummary> }

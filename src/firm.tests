@@ -1,6 +1,7 @@
 // Helpers for scenes, which set up a firm's people and tenders through the API.
 import json
 import server/scenarios { Reply, TestClient, anonymous, as_user }
+import ./money { Money }
 
 pub const admin_settings: List<Str> = ["ADMIN_NAME=root", "ADMIN_PASSWORD=root's password"]
 
@@ -64,6 +65,12 @@ pub fn add_sectioned(by: TestClient, bill: Str = sectioned_bill) -> Text {
 
 pub fn try_target(by: TestClient, tender: Str, target: Str) -> Reply {
   by.post("{tender}/dry-runs", `{"target":` + target + "}")
+}
+
+pub fn try_sections(by: TestClient, tender: Str, bid: Money, named: [(Str, Money)]) -> Reply {
+  entries =
+    named.map(((name, target)) => json.object().put("section", name).put("target", target).finish())
+  try_target(by, tender, "{bid},\"section_targets\":[{entries.join(",")}]")
 }
 
 // Returns the new dry run's path.

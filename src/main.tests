@@ -10,11 +10,11 @@ import ./bill { Bill }
 import ./client
 import ./firm {
   add_dry_run, try_target, add_person, add_road, add_tender, hire, log_in, road_bill, try_login,
-  add_sectioned, sectioned_bill,
+  add_sectioned, sectioned_bill, try_sections,
 }
 import ./item { Item, Label }
 import ./money { Money }
-import ./samples { file_of, priced }
+import ./samples { file_of, in_section, priced }
 import ./state { DryRun, Signature, Tender }
 import ./upload
 
@@ -437,6 +437,126 @@ test "a bill shows each section's total, cost and range as a part" {
   })
 }
 
+fn open_run(by: TestClient, tender: Str, made: Reply) -> Reply {
+  by.get("{tender}/dry-runs/{made.text_at("id")}")
+}
+
+test "a named section is priced to its own target, and the client copy has each section's total" {
+  with_server(() => {
+    dora = hire("dora", "director")
+    tender = add_sectioned(dora)
+    run = open_run(dora, tender, try_sections(dora, tender, 35_680, [("Earthworks", 19_200)]))
+    expect column(run, "lines", "rate") == "4750.00 5000.00 8.50 18.00 8.50 104.50"
+    expect run.json_at("remainder") == "0.00"
+
+    expect dora.post("{tender}/dry-runs/{run.text_at("id")}/accept", "").status() == 200
+    expect dora.get("{tender}/client-copy").body.lines() == [
+      "ref,description,unit,quantity,rate,amount",
+      ",Prelims,,,,",
+      "A1,Site set-up,sum,1.000,4750.00,4750.00",
+      "A2,Provisional sum,sum,1.000,5000.00,5000.00",
+      ",Total of Prelims,,,,9750.00",
+      ",Earthworks,,,,",
+      "B1,Excavate,m3,1200.000,8.50,10200.00",
+      "B2,Fill,m3,500.000,18.00,9000.00",
+      ",Total of Earthworks,,,,19200.00",
+      ",Drainage,,,,",
+      "C1,Excavate,m3,300.000,8.50,2550.00",
+      "C2,Concrete,m3,40.000,104.50,4180.00",
+      ",Total of Drainage,,,,6730.00",
+      ",Sum of the items,,,,35680.00",
+      ",Rounding remainder,,,,0.00",
+      ",Bid total,,,,35680.00",
+    ]
+  })
+}
+
+test "a link moves if all of its items are in the rest" {
+  with_server(() => {
+    ed = hire("ed", "estimator")
+    tender = add_sectioned(ed)
+    named = open_run(ed, tender, try_sections(ed, tender, 34_435, [("Prelims", 10_000)]))
+    expect column(named, "lines", "rate") == "5000.00 5000.00 7.65 18.00 7.65 99.00"
+
+    for made in [try_sections(ed, tender, 33_935, []), try_target(ed, tender, "33935")] {
+      expect made.json_at("section_targets") == "[]"
+      expect column(open_run(ed, tender, made), "lines", "rate")
+        == "4500.00 5000.00 7.65 18.00 7.65 99.00"
+    }
+  })
+}
+
+test "a dry run shows its section targets in the order given, even once it's stale" {
+  with_server(() => {
+    ed = hire("ed", "estimator")
+    tender = add_sectioned(ed)
+    expect try_sections(ed, tender, 34_435, [("Prelims", 10_000)]).status() == 201
+    made = try_sections(ed, tender, 36_000, [(" Drainage\u{a0}", 7000), ("Prelims", 9800)])
+    both = `[{"section":"Drainage","target":7000.00},{"section":"Prelims","target":9800.00}]`
+    expect made.json_at("section_targets") == both
+    expect open_run(ed, tender, made).json_at("section_targets") == both
+
+    expect ed.patch("{tender}/bill", `{"items":[{"ref":"B2","fixed":true}]}`).status() == 200
+    kill()
+    start([])
+    listed = ed.get("{tender}/dry-runs")
+    expect column(listed, "dry_runs", "status") == `"stale" "stale"`
+    expect listed.json_at("dry_runs.0.section_targets") == both
+    expect listed.json_at("dry_runs.1.section_targets")
+      == `[{"section":"Prelims","target":10000.00}]`
+  })
+}
+
+fn refusal(reply: Reply) -> Text {
+  "{reply.status()} {reply.text_at("error")} {reply.text_at("field")}"
+}
+
+test "a faulty section target or bid is refused, and isn't saved" {
+  with_server(() => {
+    ed = hire("ed", "estimator")
+    tender = add_sectioned(ed)
+    low = try_sections(ed, tender, 35_680, [("Earthworks", 18_199.99)])
+    expect refusal(low) == "422 out_of_range Earthworks"
+    expect low.text_at("message") == "Earthworks: the target must be from 18200.00 to 22700.00"
+
+    for name in ["earthworks", "x".repeat(101)] {
+      expect refusal(try_sections(ed, tender, 35_680, [("{name} ", 19_200)]))
+        == "422 unknown_section {name}"
+    }
+
+    expect refusal(try_sections(ed, tender, 35_680, [(" ", 19_200)])) == "422 unknown_section "
+
+    earthworks: (Str, Money) = ("Earthworks", 19_200)
+    expect refusal(try_sections(ed, tender, 35_680, [earthworks, earthworks]))
+      == "422 repeated_section Earthworks"
+    expect refusal(try_sections(ed, add_sectioned(ed, unsectioned_bill), 35_680, [earthworks]))
+      == "422 unknown_section Earthworks"
+
+    short = try_sections(ed, tender, 35_049.99, [earthworks])
+    expect short.status() == 422
+    expect short.body
+      == `{"error":"out_of_range","message":"the target must be from 35050.00 to 37750.00"}`
+    expect ed.get("{tender}/dry-runs").int_at("dry_runs.size") == 0
+
+    lowest = open_run(ed, tender, try_sections(ed, tender, 35_050, [earthworks]))
+    expect column(lowest, "lines", "rate") == "4500.00 5000.00 8.50 18.00 8.50 95.00"
+  })
+}
+
+test "section targets that no bid could cover are out of range" {
+  with_server(() => {
+    ed = hire("ed", "estimator")
+    tender = add_sectioned(ed, file_of([
+      in_section("a", priced("A", 5000, 1)),
+      in_section("b", priced("B", 5000, 1)),
+    ]))
+    refused = try_sections(ed, tender, money.max_total + 1, [("a", money.max_total), ("b", 1)])
+    expect refused.status() == 422
+    expect refused.body
+      == `{"error":"out_of_range","message":"no bid of 15 digits would do for these section targets"}`
+  })
+}
+
 // The road bill, but with costs that any permitted bid would fall short of.
 const costly_road_bill: Text = road_bill.replace("8.50,7,", "8.50,17,")
 
@@ -634,6 +754,7 @@ fn set_up_team(name: Str) -> Customer {
   (open, agreed) = (add_road(estimator, name), add_road(estimator, name))
   _ = estimator.patch("{open}/bill", fix_concrete)
   _ = add_dry_run(estimator, open, "26000")
+  _ = try_sections(estimator, add_sectioned(estimator), 35_680, [("Earthworks", 19_200)])
   _ = director.post("{add_dry_run(estimator, agreed, "26000")}/accept", "")
   Customer {
     people: [director, estimator],

@@ -9,7 +9,7 @@ import ./item { has_unique_refs, Item }
 import ./money { Money, Rate }
 import ./permitted
 import ./schedule { Schedule }
-import ./sections
+import ./sections { SectionTarget }
 
 pub type Title = Text where not it.is_blank() and it.size <= 200, "must have 1 to 200 bytes"
 
@@ -39,6 +39,7 @@ pub data DryRun {
   remainder: Money,
   margin: Money?,
   made: Signature,
+  section_targets: List<SectionTarget> = [],
 }
 
 // The dry run is a right answer for a bill that has these items.
