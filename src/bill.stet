@@ -201,15 +201,18 @@ fn misfit(item: Item, terms: Terms) -> FaultKind? {
   none
 }
 
+pub fn Bill.total(self) -> Money { total_of(@items) }
+pub fn Bill.cost(self) -> Money? { cost_of(@items) }
+
 // The total at the estimator's own rates.
-pub fn Bill.total(self) -> Money {
-  money.from_cents(@items.sum(item => money.cents(item.work.quantity, item.rate)))
+pub fn total_of(items: [Item]) -> Money {
+  money.from_cents(items.sum(item => money.cents(item.work.quantity, item.rate)))
 }
 
 // Returns none unless every item has a cost, since a partial sum would overstate the margin.
-pub fn Bill.cost(self) -> Money? {
+pub fn cost_of(items: [Item]) -> Money? {
   var cost: i128 = 0
-  for item in @items { cost += money.cents(item.work.quantity, try item.cost) }
+  for item in items { cost += money.cents(item.work.quantity, try item.cost) }
   money.from_cents(cost)
 }
 

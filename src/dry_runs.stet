@@ -6,9 +6,9 @@ import server/http { Created, Reply, Request, Response }
 import server/verbs { Verbs }
 import ./access { Pricer }
 import ./adjust
-import ./bill { Bill, PermittedRange }
+import ./bill { Bill, cost_of, PermittedRange, total_of }
 import ./bills
-import ./item { Work }
+import ./item { Item, Work }
 import ./money { Measure, Money, Rate }
 import ./parts
 import ./permitted
@@ -174,7 +174,26 @@ data LineView {
   amount: Money,
 }
 
-data RunView is Json { summary: Flat<RunSummary>, lines: List<LineView> }
+data SectionView { name: Text, old_total: Money, total: Money, margin: Money? }
+SectionView is Json { writes_null = true }
+
+fn section_views(items: [Item], schedule: Schedule) -> List<SectionView> {
+  sections.places_by_name(items).map((name, places) => {
+    (own, total) = (places.map(at => items[at]), places.sum(at => schedule.lines[at].amount))
+    SectionView {
+      name,
+      old_total: total_of(own),
+      total,
+      margin: cost_of(own).map(cost => total - cost),
+    }
+  })
+}
+
+data RunView is Json {
+  summary: Flat<RunSummary>,
+  sections: List<SectionView>,
+  lines: List<LineView>,
+}
 
 fn show(_: Pricer, request: Request, id: Str, run_id: Str) -> Response {
   database.read(request, state => {
@@ -194,6 +213,10 @@ fn show(_: Pricer, request: Request, id: Str, run_id: Str) -> Response {
       }
     })
 
-    http.json_of(200, RunView { summary: Flat(summary), lines })
+    http.json_of(200, RunView {
+      summary: Flat(summary),
+      sections: section_views(items, schedule),
+      lines,
+    })
   })
 }

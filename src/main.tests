@@ -448,6 +448,10 @@ test "a named section is priced to its own target, and the client copy has each 
     run = open_run(dora, tender, try_sections(dora, tender, 35_680, [("Earthworks", 19_200)]))
     expect column(run, "lines", "rate") == "4750.00 5000.00 8.50 18.00 8.50 104.50"
     expect run.json_at("remainder") == "0.00"
+    expect column(run, "sections", "name") == `"Prelims" "Earthworks" "Drainage"`
+    expect column(run, "sections", "old_total") == "10000.00 20200.00 6950.00"
+    expect column(run, "sections", "total") == "9750.00 19200.00 6730.00"
+    expect column(run, "sections", "margin") == "550.00 2800.00 1080.00"
 
     expect dora.post("{tender}/dry-runs/{run.text_at("id")}/accept", "").status() == 200
     expect dora.get("{tender}/client-copy").body.lines() == [
@@ -468,6 +472,16 @@ test "a named section is priced to its own target, and the client copy has each 
       ",Rounding remainder,,,,0.00",
       ",Bid total,,,,35680.00",
     ]
+  })
+}
+
+test "a section has a margin if all of its own items have a cost" {
+  with_server(() => {
+    ed = hire("ed", "estimator")
+    tender = add_sectioned(ed, sectioned_bill.replace("88.75", ""))
+    expect column(ed.get(add_dry_run(ed, tender, "33935")), "sections", "margin")
+      == "300.00 1780.00 null"
+    expect ed.get(add_dry_run(ed, add_road(ed), "26000")).json_at("sections") == "[]"
   })
 }
 
