@@ -1,5 +1,6 @@
 // Takes the largest allowed bill through the built server, kills it, and then checks the client
-// copy's arithmetic from its printed digits, as the client would.
+// copy's arithmetic from its printed digits, as the client would. It does the same for the largest
+// bills with sections.
 import csv
 import exec
 import json { Json }
@@ -7,11 +8,15 @@ import settings
 import unix
 import web
 
+type Money = Decimal(2)
+
 data Login is Json { name: Text, password: Text }
 data Session is Json { token: Text }
 data Saved is Json { id: Text }
 data Mark { ref: Text, fixed: Bool }
 data Marks is Json { items: List<Mark> }
+data SectionTarget { section: Text, target: Money }
+data NewRun is Json { target: Int, section_targets: List<SectionTarget> }
 
 const item_count = 50_000
 const target = 24_500_000_000  // A cut of about 4%, which takes many rates to their floors.
@@ -116,16 +121,81 @@ fn check_client_copy(sheet: Str) {
   if sum != target * 100 or totals != [sum, 0, sum] { panic("the lines don't add up to the bid") }
 }
 
+// Each name is as long as it may be.
+fn section_name(index: Int) -> Text { "{index}".pad_start(100, 'S') }
+
+// Every item is 1 at 1.00, and every section is named, with a cut of a tenth. Returns the id of the
+// accepted tender.
+fn prepare_sections(api: web.Client, section_size: Int) -> Text {
+  tender = api.post_json<Saved>("/tenders", `{"title":"Estate"}`).id
+  var file = "section,ref,description,unit,quantity,rate\n"
+  for index in 0..item_count {
+    file.add("{section_name(index / section_size)},I{index},Work,m,1,1\n")
+  }
+
+  _ = api.request("/tenders/{tender}/bill", web.Request {
+    method: "PUT",
+    body: :bytes("text/csv", file),
+  })
+
+  section_targets = List.filled_by(item_count / section_size, index => {
+    SectionTarget { section: section_name(index), target: Money.units(90 * section_size) }
+  })
+
+  body = json.encode(NewRun { target: 45_000, section_targets })
+  large_reply = web.Request { max_body: 64 << 20 }
+  made = api.request("/tenders/{tender}/dry-runs", web.Request {
+    ..large_reply,
+    method: "POST",
+    body: :bytes("application/json", body),
+  })
+
+  run = json.decode<Saved>(made.full_body()).id
+  _ = api.request("/tenders/{tender}/bill", large_reply)
+  _ = api.request("/tenders/{tender}/dry-runs/{run}", large_reply)
+  _ = api.post("/tenders/{tender}/dry-runs/{run}/accept", :empty)
+  tender
+}
+
+fn check_sections(sheet: Str, section_size: Int) {
+  rows = csv.rows(sheet, ',')
+  if rows.size != 1 + item_count + item_count / section_size * 2 + 3 { panic("rows are missing") }
+  for index in 0..item_count / section_size {
+    section = rows[1 + index * (section_size + 2)..][..section_size + 2]
+    if section[0][1] != section_name(index) { panic("section {index} has the wrong name") }
+    if section[1..section_size + 1].any(line => line[4] != "0.90") {
+      panic("section {index} has a wrong rate")
+    }
+
+    if digits(section[section_size + 1][5]) != 90 * section_size {
+      panic("section {index} has the wrong total")
+    }
+  }
+
+  if rows.last_items(3).map(row => row[5]) != ["45000.00", "0.00", "45000.00"] {
+    panic("the sections don't add up to the bid")
+  }
+}
+
 fn main() {
   var server = start()
   director = `{"name":"dora","password":"a long password","role":"director"}`
   _ = log_in("root").post_json<Saved>("/people", director)
   api = log_in("dora")
   tender = prepare_bid(api)
+  sectioned = [10, 1].map(size => (prepare_sections(api, size), size))
 
   _ = exec.stop(server, :kill, 0s)
   server = start()
   check_client_copy(api.get("/tenders/{tender}/client-copy").full_body().utf8_lossy())
+  for (id, size) in sectioned {
+    check_sections(
+      api.request("/tenders/{id}/client-copy", web.Request { max_body: 64 << 20 })
+        .full_body()
+        .utf8_lossy(),
+      size,
+    )
+  }
 
   // On Windows, :term is a kill.
   stopped = exec.stop(server, :term, 10s)
