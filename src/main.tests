@@ -675,6 +675,29 @@ test "an old dry run keeps its rates, and an old bill with a suspect link can be
   })
 }
 
+test "an old tender has no sections and prints as it did, until it's given some" {
+  scenarios.run(main_on_old_data, settings: firm.admin_settings, () => {
+    (dora, tender) = (hire("dora", "director"), "/tenders/gate")
+    expect dora.post("{tender}/dry-runs/old/accept", "").status() == 200
+    expect dora.get("{tender}/client-copy").body
+      == [
+        "\u{feff}ref,description,unit,quantity,rate,amount",
+        "Dig,Work,m,1000000.000,1.00,1000000.00",
+        "Gate,Work,m,1.000,0.00,0.00",
+        ",Sum of the items,,,,1000000.00",
+        `"","Rounding remainder","","","","-3500.00"`,
+        ",Bid total,,,,996500.00\r\n",
+      ].join("\r\n")
+    expect dora.get("{tender}/bill").json_at("sections") == "[]"
+    expect dora.get("{tender}/dry-runs/old").json_at("section_targets") == "[]"
+
+    expect dora.post("{tender}/reopen", "").status() == 200
+    expect dora.put("{tender}/bill", sectioned_bill, :text).status() == 200
+    run = open_run(dora, tender, try_sections(dora, tender, 35_680, [("Earthworks", 19_200)]))
+    expect column(run, "lines", "rate") == "4750.00 5000.00 8.50 18.00 8.50 104.50"
+  })
+}
+
 type Choice = Int where 0 <= it <= 4
 type Action = upload | toggle_fixed(Choice) | dry_run(Choice) | accept(Choice) | reopen | crash
 type Actions = List<Action> where it.size <= 12
