@@ -1,7 +1,7 @@
 // Prices a bill in parts: each section that has a target, and then the rest. A part is adjusted as
 // a bill by itself.
 import ./adjust { OutOfRange }
-import ./bill { Bill, PermittedRange }
+import ./bill { Bill, counts_show_outside_links, PermittedRange }
 import ./item { Item }
 import ./money { max_total, Money, Rate }
 import ./permitted
@@ -13,13 +13,24 @@ pub fn of(whole: Bill, places: [Int]) -> Bill {
   claim result.items == permitted.part_items(whole.items, places)
 
   var inside = Map<Int, Int>()
-  for at in places { inside.increment(whole.group_of[at]) }
+  for done, at in places {
+    invariant every group: Int {
+      (inside.get(group) else 0) == places[..done].count(i => whole.group_of[i] == group)
+    }
 
-  items = places.map(at => {
+    inside.increment(whole.group_of[at])
+  }
+
+  var items = List<Item>()
+  for done, at in places {
+    invariant items.size == done
+    invariant every k, item in items { item == permitted.part_item(whole.items, places, places[k]) }
+
+    proof counts_show_outside_links(whole, places, at)
     (item, group) = (whole.items[at], whole.group_of[at])
     is_linked_outside = inside[group] < whole.groups[group].quantities.size
-    Item { ..item, is_fixed: item.is_fixed or is_linked_outside }
-  })
+    items.push(Item { ..item, is_fixed: item.is_fixed or is_linked_outside })
+  }
 
   Bill(items) catch _ { panic("a part of a sound bill is sound") }
 }

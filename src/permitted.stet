@@ -170,17 +170,27 @@ pub spec fn are_places(items: [Item], places: [Int]) -> Bool {
 }
 
 pub spec fn section_places(items: [Item], name: Text) -> [Int] {
+  opaque
+
+  claim are_places(items, result)
+  claim every i, item in items { result.has(i) == item.is_in(name) }
+
   range_list(0, items.size).filter(i => items[i].is_in(name))
 }
 
 // The items at these places, as a bill by themselves. A link to any other item is as if fixed.
 pub spec fn part_items(items: [Item], places: [Int]) -> [Item] {
-  require are_places(items, places)
+  opaque
 
-  places.map(i => Item {
-    ..items[i],
-    is_fixed: items[i].is_fixed or is_linked_outside(items, places, i),
-  })
+  require are_places(items, places)
+  claim result.size == places.size
+  claim every k, item in result { item == part_item(items, places, places[k]) }
+
+  places.map(i => part_item(items, places, i))
+}
+
+pub spec fn part_item(items: [Item], places: [Int], i: Int) -> Item {
+  Item { ..items[i], is_fixed: items[i].is_fixed or is_linked_outside(items, places, i) }
 }
 
 pub spec fn is_linked_outside(items: [Item], places: [Int], i: Int) -> Bool {

@@ -44,11 +44,21 @@ pub fn Schedule.sections(self) -> List<Section> {
   claim result.flat_map(section => section.lines) == @lines
   claim result.sum(section => section.total) + @remainder == @bid
 
-  @lines.chunks_by(line => line.work.section).map(lines => Section {
-    name: lines[0].work.section,
-    lines,
-    total: lines.sum(line => line.amount),
-  })
+  runs = @lines.chunks_by(line => line.work.section)
+  var found = List<Section>()
+  for done, lines in runs {
+    invariant found.flat_map(section => section.lines) == runs[..done].flat_map(run => run)
+    invariant found.sum(section => section.total)
+      == runs[..done].flat_map(run => run).sum(line => line.amount)
+
+    found.push(Section {
+      name: lines[0].work.section,
+      lines,
+      total: lines.sum(line => line.amount),
+    })
+  }
+
+  found
 }
 
 // Two bills for the same work print alike at the same rates, whatever their costs, limits and

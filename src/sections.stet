@@ -22,6 +22,14 @@ pub fn places_by_name(items: [Item]) -> Map<Text, List<Int>> {
 
   var found = Map<Text, List<Int>>()
   for at, item in items {
+    invariant every name: Text {
+      found.has(name) == any i in 0..at { items[i].is_in(name) }
+    }
+
+    invariant every name: Text {
+      (found.get(name) else []) == range_list(0, at).filter(i => items[i].is_in(name))
+    }
+
     if item.work.section is some(name) { found.get_or_insert(name, []).push(at) }
   }
 

@@ -193,3 +193,32 @@ pub proof fn steps_are_the_groups(
     group.one_rate_changes(bill.groups, group_rates, at, other[i])
   }
 }
+
+proof fn counts_members(items: [Item], group_of: [Size], at: Int, places: [Int], count: Int) {
+  require 0 <= count <= items.size and group_of.size == items.size
+  require permitted.are_places(items, places) and every i in places { i < count }
+  decreases count
+
+  spec inside = places.count(i => group_of[i] == at)
+  claim inside <= quantities_in(items, group_of, at, count).size
+  claim (inside < quantities_in(items, group_of, at, count).size)
+    == any j in 0..count { group_of[j] == at and not places.has(j) }
+
+  if count > 0 {
+    if places.last() == count - 1 {
+      counts_members(items, group_of, at, places[..places.size - 1], count - 1)
+    } else {
+      counts_members(items, group_of, at, places, count - 1)
+    }
+  }
+}
+
+// A link leaves a part just if the part has fewer of its items than the bill has.
+pub proof fn counts_show_outside_links(bill: Bill, places: [Int], i: Int) {
+  require permitted.are_places(bill.items, places) and places.has(i)
+  claim permitted.is_linked_outside(bill.items, places, i)
+    == (places.count(j => bill.group_of[j] == bill.group_of[i])
+      < bill.groups[bill.group_of[i]].quantities.size)
+
+  counts_members(bill.items, bill.group_of, bill.group_of[i], places, bill.items.size)
+}
