@@ -29,6 +29,7 @@ pub type Bill {
 }
   claim has_unique_refs(@items)
   claim sections.are_whole(@items)
+  claim every item in @items { item.allows(item.rate) }
   claim is_grouping(@items, @group_of, @groups.size)
   claim every i, item in @items {
     every rate: Rate {
@@ -135,7 +136,7 @@ fn Bill.check_size(self) {
 fn gather(items: [Item]) -> (List<Terms>, List<Size>) {
   claim if succeeds { is_grouping(items, result.1, result.0.size) }
   claim if succeeds {
-    every i, item in items { result.0[result.1[i]].cover(item) }
+    every i, item in items { result.0[result.1[i]].cover(item) and item.allows(item.rate) }
   }
 
   claim if succeeds {
@@ -151,6 +152,7 @@ fn gather(items: [Item]) -> (List<Terms>, List<Size>) {
   var all_terms = List<Terms>(), group_of = List<Size>(), group_of_link = Map<Text, Size>()
   for done, item in items {
     invariant group_of.size == done
+    invariant every i in 0..done { items[i].allows(items[i].rate) }
     invariant every k in group_of { k < all_terms.size }
 
     // Each group's terms and quantities are those of its items so far.

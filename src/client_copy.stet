@@ -1,5 +1,5 @@
 // The priced bill that goes to the client. It's made from a Schedule alone, which has no costs,
-// margins, limits or earlier rates.
+// margins, section targets, limits or earlier rates.
 import csv
 import error
 import server/http { Request, Response }
@@ -9,6 +9,7 @@ import ./access { Director }
 import ./item { Item, Work }
 import ./money { Money }
 import ./schedule { Line, Schedule }
+import ./sections { SectionTarget }
 import ./state { database, DryRun, State }
 
 pub fn add_routes(edit router: http.Router<Text>) {
@@ -53,8 +54,9 @@ fn answer(state: State, id: Str) -> Answer {
   :sent(reply(state, id) catch refusal { return :refused(refusal) })
 }
 
-// Changing all of a bill but its work, and a dry run's margin, makes no difference to any client
-// copy's bytes, headers or refusal. Nothing calls this, since it's only here to be proved.
+// Changing all of a bill but its work, and a dry run's margin and section targets, makes no
+// difference to any client copy's bytes, headers or refusal. Nothing calls this, since it's only
+// here to be proved.
 pub fn reveals_nothing_internal(
   edit state: State,
   asked_id: Str,
@@ -62,6 +64,7 @@ pub fn reveals_nothing_internal(
   run_id: Str,
   other_items: List<Item>,
   other_margin: Money?,
+  other_targets: List<SectionTarget>,
 ) -> ProofOnly<Bool> fails nothing {
   claim result
 
@@ -73,7 +76,11 @@ pub fn reveals_nothing_internal(
   }
 
   if state.dry_runs.get((id, run_id)) is some(run) {
-    state.dry_runs.put((id, run_id), DryRun { ..run, margin: other_margin })
+    state.dry_runs.put((id, run_id), DryRun {
+      ..run,
+      margin: other_margin,
+      section_targets: other_targets,
+    })
   }
 
   after = answer(state, asked_id)

@@ -78,8 +78,8 @@ type Outcome {
   margin: Money?,
 }
   claim adjust.keeps_rules(@bill.items, @rates)
-  claim permitted.is_adjustment(@bill.items, @rates, @target)
-  claim permitted.keep_to_shares(@bill.items, @rates, @target)
+  claim permitted.parts_are_adjusted(@bill.items, @rates, @target, @section_targets)
+  claim permitted.parts_keep_to_shares(@bill.items, @rates, @target, @section_targets)
   claim permitted.total_at(@bill.items, @rates) + @remainder.units == @target.units
 
 fn try_target(
@@ -99,7 +99,10 @@ fn try_target(
 
 fn Outcome.dry_run(self, revision: Int, take made: Signature) -> DryRun {
   claim result.prices(@bill.items) and result.target == @target
-  claim permitted.keep_to_shares(@bill.items, result.rates, result.target)
+  claim result.section_targets == @section_targets
+  claim permitted.parts_keep_to_shares(
+    @bill.items, result.rates, result.target, result.section_targets,
+  )
 
   Outcome { target, section_targets, rates, remainder, margin, .. } = self
   DryRun { revision, target, section_targets, rates, remainder, margin, made }

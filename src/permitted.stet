@@ -2,6 +2,7 @@
 // definitions, so they speak of items alone, and mustn't use groups or any of the code's helpers.
 import ./item { are_linked, Item }
 import ./money { magnitude, Money, Rate }
+import ./sections { SectionTarget }
 
 pub spec fn share_rate(items: [Item], i: Int, j: Int) -> Bool {
   i == j or are_linked(items[i], items[j])
@@ -46,6 +47,8 @@ pub spec fn distance(items: [Item], rates: [Rate], target: Money) -> Int {
 
 // Some permitted rates come to no more than the target, and some to no less.
 pub spec fn is_in_range(items: [Item], target: Money) -> Bool {
+  opaque
+
   target <= 9_999_999_999_999.99
     and (any rates: List<Rate> {
       is_pricing(items, rates) and total_at(items, rates) <= target.units
@@ -195,4 +198,131 @@ pub spec fn part_item(items: [Item], places: [Int], i: Int) -> Item {
 
 pub spec fn is_linked_outside(items: [Item], places: [Int], i: Int) -> Bool {
   any j, other in items { are_linked(items[i], other) and not places.has(j) }
+}
+
+pub spec fn is_named(item: Item, targets: [SectionTarget]) -> Bool {
+  any entry in targets { item.is_in(entry.section) }
+}
+
+pub spec fn rest_places(items: [Item], targets: [SectionTarget]) -> [Int] {
+  opaque
+
+  claim are_places(items, result)
+  claim every i, item in items { result.has(i) != is_named(item, targets) }
+
+  range_list(0, items.size).filter(i => not is_named(items[i], targets))
+}
+
+pub spec fn section_items(items: [Item], name: Text) -> [Item] {
+  part_items(items, section_places(items, name))
+}
+
+pub spec fn rest_items(items: [Item], targets: [SectionTarget]) -> [Item] {
+  part_items(items, rest_places(items, targets))
+}
+
+pub spec fn rates_at(rates: [Rate], places: [Int]) -> [Rate] {
+  opaque
+
+  require every i in places { 0 <= i < rates.size }
+  claim result.size == places.size and every k, rate in result { rate == rates[places[k]] }
+
+  places.map(i => rates[i])
+}
+
+// Each target is for a section of the bill, is its only one, and is in its range.
+pub spec fn suit_sections(items: [Item], targets: [SectionTarget]) -> Bool {
+  every k, entry in targets {
+    (any item in items { item.is_in(entry.section) })
+      and (every j in 0..k { targets[j].section != entry.section })
+      and is_in_range(section_items(items, entry.section), entry.target)
+  }
+}
+
+pub spec fn may_bid(items: [Item], bid: Money, targets: [SectionTarget]) -> Bool {
+  bid <= 9_999_999_999_999.99 and any left: Money {
+    left.units == bid.units - targets.sum(entry => entry.target.units)
+      and is_in_range(rest_items(items, targets), left)
+  }
+}
+
+// The sum of the named sections' line amounts, in cents.
+pub spec fn named_total(items: [Item], rates: [Rate], targets: [SectionTarget]) -> Int {
+  range_list(0, items.size).sum(i => if is_named(items[i], targets) {
+    money.amount(items[i].work.quantity, rates[i])
+  } else {
+    0
+  })
+}
+
+pub spec fn is_nearest_in_range(items: [Item], target: Money, cents: Int) -> Bool {
+  is_in_range(items, target) and every other: Money {
+    if is_in_range(items, other) {
+      magnitude(target.units - cents) <= magnitude(other.units - cents)
+    }
+  }
+}
+
+// What `is_adjustment` asks of a bill, this asks of each part.
+pub spec fn parts_are_adjusted(
+  items: [Item],
+  rates: [Rate],
+  bid: Money,
+  targets: [SectionTarget],
+) -> Bool {
+  opaque
+
+  rates.size == items.size
+    and suit_sections(items, targets)
+    and may_bid(items, bid, targets)
+    and (every entry in targets {
+      places = section_places(items, entry.section)
+      is_adjustment(part_items(items, places), rates_at(rates, places), entry.target)
+    })
+    and any target: Money {
+      (rest, places) = (rest_items(items, targets), rest_places(items, targets))
+      is_nearest_in_range(rest, target, bid.units - named_total(items, rates, targets))
+        and is_adjustment(rest, rates_at(rates, places), target)
+    }
+}
+
+// The same for `keep_to_shares`.
+pub spec fn parts_keep_to_shares(
+  items: [Item],
+  rates: [Rate],
+  bid: Money,
+  targets: [SectionTarget],
+) -> Bool {
+  opaque
+
+  rates.size == items.size
+    and (every entry in targets {
+      places = section_places(items, entry.section)
+      keep_to_shares(part_items(items, places), rates_at(rates, places), entry.target)
+    })
+    and any target: Money {
+      (rest, places) = (rest_items(items, targets), rest_places(items, targets))
+      is_nearest_in_range(rest, target, bid.units - named_total(items, rates, targets))
+        and keep_to_shares(rest, rates_at(rates, places), target)
+    }
+}
+
+// With no section named, the rules for parts are just those for a whole bill.
+pub proof fn whole_bill_is_the_rest(items: [Item], rates: [Rate], bid: Money) {
+  require rates.size == items.size
+  claim may_bid(items, bid, []) == is_in_range(items, bid)
+  claim parts_are_adjusted(items, rates, bid, []) == is_adjustment(items, rates, bid)
+  claim if is_in_range(items, bid) {
+    parts_keep_to_shares(items, rates, bid, []) == keep_to_shares(items, rates, bid)
+  }
+
+  prove rest_places(items, []) == range_list(0, items.size)
+  prove rest_items(items, []) == items
+  prove rates_at(rates, rest_places(items, [])) == rates
+  prove named_total(items, rates, []) == 0
+  prove every target: Money {
+    if is_in_range(items, bid) {
+      is_nearest_in_range(items, target, bid.units) == (target == bid)
+    }
+  }
 }

@@ -1,4 +1,6 @@
 // A bill as it's printed: its lines, the remainder and the bid. It holds nothing internal.
+part proofs/schedule
+
 import ./item { Item, Label, Work }
 import ./money { Money, Rate }
 import ./permitted
@@ -42,11 +44,15 @@ pub type Section {
 // The lines of a bill without sections are all in one that has no name.
 pub fn Schedule.sections(self) -> List<Section> {
   claim result.flat_map(section => section.lines) == @lines
+  claim every k in 1..result.size { result[k - 1].name != result[k].name }
   claim result.sum(section => section.total) + @remainder == @bid
 
   runs = @lines.chunks_by(line => line.work.section)
+  proof neighbors_differ(@lines)
   var found = List<Section>()
   for done, lines in runs {
+    invariant found.size == done
+      and every k, section in found { section.name == runs[k][0].work.section }
     invariant found.flat_map(section => section.lines) == runs[..done].flat_map(run => run)
     invariant found.sum(section => section.total)
       == runs[..done].flat_map(run => run).sum(line => line.amount)

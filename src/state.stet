@@ -31,7 +31,7 @@ pub data Tender {
   accepted: Acceptance? = none,
 }
 
-// A target, and the rate that it gave each item in one revision of the bill.
+// A bid and any section targets, and the rate that they gave each item in one revision of the bill.
 pub data DryRun {
   revision: Int,
   target: Money,
@@ -45,7 +45,7 @@ pub data DryRun {
 // The dry run is a right answer for a bill that has these items.
 pub spec fn DryRun.prices(self, items: [Item]) -> Bool {
   adjust.keeps_rules(items, @rates)
-    and permitted.is_adjustment(items, @rates, @target)
+    and permitted.parts_are_adjusted(items, @rates, @target, @section_targets)
     and permitted.total_at(items, @rates) + @remainder.units == @target.units
 }
 
@@ -84,7 +84,8 @@ spec fn State.dry_run_is_valid(self, key: (Text, Text)) -> Bool {
 spec fn State.new_runs_keep_to_shares(self, before: State) -> Bool {
   every key: (Text, Text) {
     if before.dry_runs.row(key) is none and @dry_runs.row(key) is some(run) {
-      @bills.row(key.0) is some(items) and permitted.keep_to_shares(items, run.rates, run.target)
+      @bills.row(key.0) is some(items)
+        and permitted.parts_keep_to_shares(items, run.rates, run.target, run.section_targets)
     }
   }
 }
@@ -180,7 +181,10 @@ pub fn State.accepted_schedule(self, id: Str) -> Schedule {
     rates = result.lines.map(line => line.rate)
     @bills.row(id) is some(items)
       and adjust.keeps_rules(items, rates)
-      and permitted.is_adjustment(items, rates, result.bid)
+      and sections.are_whole(items)
+      and @tenders.row(id)?.accepted is some(acceptance)
+      and @dry_runs.row((id, acceptance.dry_run)) is some(run)
+      and permitted.parts_are_adjusted(items, rates, result.bid, run.section_targets)
   }
 
   claim if @is_valid() and @tenders.row(id)?.accepted is not none { succeeds }
