@@ -4,7 +4,7 @@ part proofs/parts
 
 import ./adjust { keeps_rules, OutOfRange }
 import ./bill { Bill, counts_show_outside_links, PermittedRange }
-import ./item { are_linked, Item }
+import ./item { Item }
 import ./money { max_total, Money, Rate }
 import ./permitted { rates_at, rest_places, section_places }
 import ./sections { SectionTarget }
@@ -156,7 +156,6 @@ fn price_rest(whole: Bill, bid: Money, targets: [SectionTarget], edit rates: Lis
   // The rest takes up the named sections' rounding, as far as its range allows.
   left = (bid.units - named_cents).clamp(range.lowest.units, range.highest.units)
   target = money.from_cents(left)
-  prove permitted.is_nearest_in_range(its_items, target, bid.units - named_cents)
   put_rates(edit rates, places, adjust.to_target(rest, target))
   prove is_answer(its_items, rates_at(rates, its_places), target)
   proof part_keeps_whole_rules(whole.items, old rates, rates, places)
@@ -212,10 +211,5 @@ fn put_rates(edit rates: List<Rate>, places: [Int], own: [Rate]) {
 
   claim differ_only_at(old rates, rates, places) and rates_at(rates, places) == own
 
-  for k, at in places {
-    invariant differ_only_at(old rates, rates, places)
-    invariant every j in 0..k { rates[places[j]] == own[j] }
-
-    rates[at] = own[k]
-  }
+  for k, at in places { rates[at] = own[k] }
 }

@@ -37,22 +37,6 @@ proof fn part_keeps_whole_rules(whole: [Item], before: [Rate], after: [Rate], pl
   require every i in places { before[i] == whole[i].rate }
   require keeps_rules(permitted.part_items(whole, places), rates_at(after, places))
   claim keeps_rules(whole, after)
-
-  (items, own) = (permitted.part_items(whole, places), rates_at(after, places))
-  prove every k, i in places {
-    own[k] == after[i]
-      and items[k].allows(own[k])
-      and whole[i].allows(after[i])
-      and if permitted.is_linked_outside(whole, places, i) { after[i] == before[i] }
-  }
-
-  prove every k, i in places {
-    every m, j in places {
-      if are_linked(whole[i], whole[j]) {
-        are_linked(items[k], items[m]) and own[k] == own[m] and after[i] == after[j]
-      }
-    }
-  }
 }
 
 spec fn rest_is_unpriced(items: [Item], rates: [Rate], targets: [SectionTarget]) -> Bool {
