@@ -3,6 +3,7 @@
 ## Open questions
 - Section targets can add up to so much that no bid of 15 digits would do, so there's no lowest and highest bid to give. That's refused as `out_of_range` with no `field`, and the message says that no bid would do. Is that the wanted answer?
 - A link across parts stays at the estimator's rate, even one that isn't a multiple of its step. A bid just outside the whole bill's range can then suit every part, and it's priced. Should the whole bill's range apply too?
+- The list of dry runs shows every section target, so it can outgrow a request's memory, as README.md says. Should it be paged, as the list of tenders is?
 
 ## Rules that must always hold
 1. Each line's amount is its printed quantity times its printed rate, to the nearest cent.
@@ -34,7 +35,7 @@
 - A saved bill with a suspect link can still be shown, marked and priced, with `Dig` and `dig` as two links. Its file is refused if it's uploaded again.
 - Empty rows are skipped. A heading or a subtotal row that has no quantity or rate is refused.
 - A quantity is under a billion and a rate under ten billion. A bid has at most 15 digits, which also caps the permitted range, and so have an uploaded bill's total and cost. An adjusted line, a margin or the sum of the items may have more. A ref, a link or a unit may have 100 bytes, and a description 10,000.
-- A section target whose name is blank or too long is `unknown_section`. One that's both repeated and out of range is `repeated_section`. A dry run shows the trimmed names.
+- A section target whose name is blank or too long is `unknown_section`. One that's both repeated and out of range is `repeated_section`. A dry run shows the trimmed names. A `section_targets` of null is a 400.
 - Only showing a bill lists its sections. The replies to an upload and to marks don't.
 - An upload replaces the whole bill, including its marks.
 - A mark whose `fixed` is null leaves that as it is. Only `false` frees a rate.

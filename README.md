@@ -62,6 +62,7 @@ It's a comma-separated UTF-8 file of up to 50,000 items and 16 MiB, with these c
 | `step` | The rate is rounded to a multiple of this | 0.01 |
 | `fixed` | `yes` if the rate can't move | `no` |
 | `link` | Items with the same link share one rate | Not linked |
+| `section` | The name of the item's section, of up to 100 bytes | Refused if any other item has one |
 
 A link that looks mistyped is refused: one that just one item has, or two that differ only in the case of the letters A to Z. The refusal is a 422 with the error `suspect_link`, and its `field` is the ref of the first such item. The same misspelling on two items still makes a link of its own, so `dig`, `dig`, `dgi` and `dgi` is accepted as two links.
 
@@ -74,7 +75,56 @@ A blank floor is 0, and not the item's cost, so a deep cut can price an item at 
 3. What rounding leaves is spread again over the rates that are fine enough to take it. Last, single steps are tried, and then one rate a step up against another a step down. All of that together leaves a rate within its *allowance* of its share, which is 2% of the share, rounded down to whole steps, but at least one step. It may end on either side, even against the direction of the change, but never past a floor or a ceiling. Linked items have one share and one allowance.
 4. Whatever is still left is the *remainder*, which may be negative. No single step within a rate's allowance would make it smaller, though a combination of many might.
 
-On a short bill with one huge quantity, the remainder can run to thousands. With 1,000,000 m3 at 1.00 and one gate at 500.00, a cent on the first rate is worth 10,000.00. For a target of 996,500, the gate's share is 497.50 and its allowance 9.95, so it's priced at 487.55, and the remainder is -3,987.55.
+Check a dry run for two things, with or without sections:
+- **A share of one step may be priced at nil, or doubled,** since an allowance is at least one step. A floor and a ceiling prevent that.
+- **A remainder can pass thousands,** and even reach millions, if one quantity is huge. With 1,000,000 m3 at 1.00 and one gate at 500.00, a cent on the first rate is worth 10,000.00. For a target of 996,500, the gate's share is 497.50 and its allowance 9.95, so it's priced at 487.55, and the remainder is -3,987.55.
+
+## Sections
+
+If any item has a section, they all need one, and each section's items have to be together. Otherwise the upload gets a 422 with `missing_section` or `split_section`, whose `field` is the ref of the first such item. Names are trimmed, and then compared exactly. A dry run can give any sections their own targets, beside the `target` for the whole bid:
+
+```sh
+tender=/tenders/$(api /tenders --json '{"title":"Bypass"}' | field id)
+api $tender/bill -X PUT -H 'Content-Type: text/csv' --data-binary @- <<END
+section,ref,description,unit,quantity,rate,cost,floor,ceiling,step,fixed,link
+Prelims,A1,Site set-up,sum,1,5000,4200,4500,6000,,,
+Prelims,A2,Provisional sum,sum,1,5000,5000,,,,yes,
+Earthworks,B1,Excavate,m3,1200,8.50,7,7.25,10,,,dig
+Earthworks,B2,Fill,m3,500,20,16,16,25,,,
+Drainage,C1,Excavate,m3,300,8.50,7,7.25,10,,,dig
+Drainage,C2,Concrete,m3,40,110,88.75,95,125,0.50,,
+END
+
+targets='{"target":35680,"section_targets":[{"section":"Earthworks","target":19200}]}'
+run=$tender/dry-runs/$(api $tender/dry-runs --json "$targets" | field id)
+api $run/accept -X POST
+api $tender/client-copy
+```
+
+```csv
+ref,description,unit,quantity,rate,amount
+,Prelims,,,,
+A1,Site set-up,sum,1.000,4750.00,4750.00
+A2,Provisional sum,sum,1.000,5000.00,5000.00
+,Total of Prelims,,,,9750.00
+,Earthworks,,,,
+B1,Excavate,m3,1200.000,8.50,10200.00
+B2,Fill,m3,500.000,18.00,9000.00
+,Total of Earthworks,,,,19200.00
+,Drainage,,,,
+C1,Excavate,m3,300.000,8.50,2550.00
+C2,Concrete,m3,40.000,104.50,4180.00
+,Total of Drainage,,,,6730.00
+,Sum of the items,,,,35680.00
+,Rounding remainder,,,,0.00
+,Bid total,,,,35680.00
+```
+
+- Each named section is a *part*, and all the other items are one more, *the rest*. A part meets its target by the four steps above, as a bill of just its items. With no section named, the whole bill is the rest.
+- A link with items in two or more parts stays at the estimator's rate, as `dig` does here.
+- The rest is priced last, to the bid less the named sections' line amounts, or to the nearer end of its range. So it takes up their rounding if it can, and a section's printed total may differ from its target. There's one remainder, which is the bid less all the line amounts.
+
+The first faulty section target gets a 422 whose `field` is its name: `unknown_section`, `repeated_section` or `out_of_range`. Next, the bid less the section targets has to be in the rest's range, which is 0 to 0 if every section is named, and the bid may have 15 digits. If not, it's `out_of_range` with no `field`, and the message gives the lowest and the highest bid that would do.
 
 ## Routes
 
@@ -85,10 +135,10 @@ On a short bill with one huge quantity, the remainder can run to thousands. With
 | `GET`, `POST /people`, `DELETE /people/:id` | Admin | A person has a `name`, a `password` and a `role`, which is `estimator` or `director` |
 | `GET`, `POST /tenders` | Estimator, director | A tender has a `title`. The list takes `limit`, and `from`, which is the last page's `next` |
 | `GET`, `DELETE /tenders/:id` | Estimator, director | Shows what's accepted, or deletes the tender |
-| `GET`, `PUT /tenders/:id/bill` | Estimator, director | Shows or replaces the bill, and gives its total, cost and permitted range |
+| `GET`, `PUT /tenders/:id/bill` | Estimator, director | Shows or replaces the bill, and gives its total, cost and permitted range. Showing it also gives `sections`, each with its `name`, `total`, `cost` and `permitted_range` as a part |
 | `PATCH /tenders/:id/bill` | Estimator, director | Takes `items`, each with a `ref` and any of `fixed`, `floor` and `ceiling`. A null removes a limit |
-| `GET`, `POST /tenders/:id/dry-runs` | Estimator, director | Lists the dry runs, or tries a `target`, and gives the remainder and the margin |
-| `GET /tenders/:id/dry-runs/:run_id` | Estimator, director | Shows each line's old rate, new rate and amount |
+| `GET`, `POST /tenders/:id/dry-runs` | Estimator, director | Lists the dry runs, or tries a `target` and any `section_targets`, in a request of up to 32 MiB. It gives those, the remainder and the margin |
+| `GET /tenders/:id/dry-runs/:run_id` | Estimator, director | Shows each line's old rate, new rate and amount, and `sections`, each with its `name`, `old_total`, `total` and `margin` |
 | `POST /tenders/:id/dry-runs/:run_id/accept` | Director | Accepts the dry run, and locks the tender |
 | `POST /tenders/:id/reopen` | Director | Withdraws the acceptance |
 | `GET /tenders/:id/client-copy` | Director | Exports the accepted prices as CSV |
@@ -96,7 +146,7 @@ On a short bill with one huge quantity, the remainder can run to thousands. With
 
 A refusal looks like `{"error":"out_of_range","message":"the target must be from 24175.00 to 31000.00"}`. Its status is 400 for input that can't be read, 422 for a target or a bill that breaks a rule, and 409 if the tender is in the wrong state.
 
-Dry runs are kept until their tender is deleted, even stale ones. Each takes about 200 KB on the largest bill, so a server with 256 MB fails that bill's dry runs with a 500 after a few hundred.
+Dry runs are kept until their tender is deleted, even stale ones. Each takes about 200 KB on the largest bill, so a server with 256 MB fails that bill's dry runs with a 500 after a few hundred. Section targets add to that, and the list of dry runs has them all, so it fails with a 507 once a tender's come to about 100 MB. That takes hundreds of dry runs that each name 5,000 sections, but only about 20 that name 50,000 by the longest names.
 
 The client copy's digits are exact, but Excel shows the `'` before a ref like `1.10`, reads one like `DEC1` as a date, and can hide cents from 100,000,000.00 up.
 
@@ -104,23 +154,32 @@ The client copy's digits are exact, but Excel shows the `'` before a ref like `1
 
 These are proved of every result. The range, the permitted rates and the remainder are judged by src/permitted.stet, which states the rules in terms of the items alone.
 
-**Adjusting**
+**Adjusting a bill, or one part of it**
 - A target is refused exactly when all the permitted ways to price the bill come to more, or all come to less, or it has over 15 digits. The range that's worked out for a bill has just the other targets.
 - An adjustment never changes a fixed rate, never passes a floor or a ceiling, and gives linked items the same rate. A rate that it changes is a multiple of its step, and isn't negative.
 - The rates take up the change. The remainder is at most half of what one step is worth of the coarsest rate that has room to move, with each of its lines rounded up to a cent. No single step within a rate's allowance would make it smaller, though several steps of one rate might, and the search always ends.
 - No rate is further from its share than its allowance. The shares are the estimator's rates scaled by one factor, to within a trillionth, as far as their steps and limits allow, and no other factor brings the total nearer to the target. Which shares are taken when several sets fit that is only tested, against a model.
 - The search for a suspect link finds the first item that has one, and nothing if none has. That the upload is then refused, and with what message, is only tested.
-- Marks change just the fields that they name, and are refused if a ref isn't in the bill. Trimming the spaces around refs and links is only tested.
+- Marks change just the fields that they name, and are refused if a ref isn't in the bill. Trimming the spaces around refs, links and section names is only tested.
+
+**Sections**
+- In a saved bill, every item has a section or none has, and each section's items are together. The search for an item that breaks that finds the first. Which refusal it then gets is only tested.
+- A part has just its own items, unchanged but that a link to any other item is as if fixed. That those always make a sound bill is checked on every call, and tested.
+- Pricing is refused exactly when a section target is unknown, repeated or out of its range, or the bid less those targets is out of the rest's range, or the bid is above 9,999,999,999,999.99. Which fault is named, and the range in the message, are only tested.
+- Each named section is adjusted to its target as is said above. So is the rest, to the amount in its range that's nearest to the bid less the named sections' line amounts.
+- A named section gets the rates that adjusting it alone would give, so they don't depend on the bid or on other section targets. With no section named, the rates are those of adjusting the whole bill.
+- Fixed rates, floors, ceilings and links hold across the whole bill, whichever sections are named.
 
 **Saved data, for every route**
-- A dry run that isn't stale is such an adjustment of its tender's bill: its target is in the range, its rates are permitted, and its remainder is as small as is said above. The saved remainder is exactly what those rates leave of the target.
+- A dry run that isn't stale is such an adjustment of each part of its tender's bill: the part's target is in its range, its rates are permitted, and they come as near as is said above. The saved remainder is exactly what all the rates leave of the bid.
 - A new dry run's rates are within their allowances. One that was saved before there were allowances keeps the rates that it had.
 - No route edits a dry run, changes an accepted tender's bill, or accepts a dry run of an earlier revision of the bill.
 
 **The client copy**
 - Each line's amount is its quantity times its rate, to the nearest cent, and the amounts and the remainder add up to the bid.
+- Each section's total is the sum of its lines, and those totals and the remainder add up to the bid.
 - There are prices to export exactly when a dry run is accepted. They have its rates, target and remainder, and so keep the bill's fixed rates, limits and links.
-- Given the accepted rates, nothing in the reply or its refusal depends on a cost, a margin, a limit or an earlier rate. That costs don't affect the rates themselves is only tested, on drawn bills. Limits do affect them: a rate that's cut to its floor is printed at that floor.
+- Given the accepted rates, nothing in the reply or its refusal depends on a cost, a margin, a section target, a limit or an earlier rate. That costs don't affect the rates themselves is only tested, on drawn bills. Limits do affect them: a rate that's cut to its floor is printed at that floor.
 
 **Where the proofs stop.** They trust the store to keep its rows, and start from an empty one, so data that an earlier version saved isn't checked again. They don't say that a request finishes in time, or without overflowing.
 
@@ -131,5 +190,5 @@ These are proved of every result. The range, the permitted rates and the remaind
 - Writing the CSV. Drawn copies are read back, and their arithmetic is redone from the printed digits.
 - That the routes accept valid requests, pass on the target or the dry run that was named, and show what was worked out. Drawn histories of a tender are compared with a model.
 - That a search finishes in time. Drawn bills get their share of a route's CPU limit.
-- A bill's total, its cost and a dry run's margin.
+- A bill's total, its cost and a dry run's margin, and the `sections` that are shown with either.
 - Who may use each route, that no reply to the admin or a stranger reveals a cost, and what survives races and crashes. The admin can still add a director and sign in as them, so has to be trusted.

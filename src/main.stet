@@ -1,17 +1,21 @@
 // Spreads a last-minute change in a construction bid across the unit rates of its bill.
 //
 // What must never happen, and what stops it:
-// - The printed lines don't add up to the bid. See the claims on Line and Schedule.
+// - The printed lines don't add up to the bid. See the claims on Line, Schedule and
+//   `Schedule.sections`.
 // - A rate ignores a mark, a limit or a link, or a target that's out of range is priced. See the
 //   claims on `adjust.to_target`.
 // - A target in the range is refused, or its change is left as the remainder. See the same claims.
 // - Taking up the remainder drives a rate far from its share. See `permitted.keep_to_shares`.
+// - A named section's rates depend on the bid or another section's target, or pricing in parts
+//   breaks a link. See the claims on `parts.to_targets`.
+// - A section is printed in two pieces, or an item outside any. See `sections.are_whole`.
 // - A slip in one item's link unlinks it in silence. See `links.first_suspect`.
 // - A saved dry run doesn't suit its bill. See `State.rules` and `State.is_valid`.
 // - The client gets prices that no director accepted. See `State.rules` and
 //   `State.accepted_schedule`.
-// - The client sees a cost or a margin. Their copy is written from a Schedule, which has neither.
-//   See `client_copy.reveals_nothing_internal`.
+// - The client sees a cost, a margin or a section target. Their copy is written from a Schedule,
+//   which has none. See `client_copy.reveals_nothing_internal`.
 
 import cores
 import settings
