@@ -1,9 +1,8 @@
 # Notes
 
 ## Open questions
-- Section targets can add up to so much that no bid of 15 digits would do, so there's no lowest and highest bid to give. That's refused as `out_of_range` with no `field`, and the message says that no bid would do. Is that the wanted answer?
-- A link across parts stays at the estimator's rate, even one that isn't a multiple of its step. A bid just outside the whole bill's range can then suit every part, and it's priced. Should the whole bill's range apply too?
-- The list of dry runs shows every section target, so it can outgrow a request's memory, as README.md says. Should it be paged, as the list of tenders is?
+- A balancing item in a named section would make that section's rates depend on the bid and the other targets, against rule 11. So it's `cannot_balance`, and a dry run that names every section can't be balanced. Should rule 11 give way there?
+- An item that's fixed, a credit, nil, linked or in a named section is `cannot_balance` even when nothing is left over, as one whose quantity isn't 1 is. Should a remainder of 0.00 let it through?
 
 ## Rules that must always hold
 1. Each line's amount is its printed quantity times its printed rate, to the nearest cent.
@@ -13,19 +12,21 @@
 5. A target outside its part's permitted range is refused, as is a bid of over 15 digits, and any other is priced. Here the rest's target is the bid less the section targets.
 6. The client gets just the prices that a director accepted.
 7. The client never sees our costs, margins or section targets.
-8. Each part's rates take up its change, and miss its target by at most half a step of one of them. Here the rest's target is the bid less the named sections' line amounts, or the nearer end of its range.
-9. A saved dry run that isn't stale keeps rules 2 to 5 and 8 for its tender's bill.
-10. In a new dry run, no rate is further from its share in its part than its allowance.
+8. Before any balancing, each part's rates take up its change, and miss its target by at most half a step of one of them. Here the rest's target is the bid less the named sections' line amounts, or the nearer end of its range.
+9. A saved dry run that isn't stale keeps rules 2 to 5, 8 and 14 for its tender's bill.
+10. In a new dry run, no rate is further from its share in its part than its allowance, but for the remainder that's added to a balancing item.
 11. A named section's rates depend only on the bill and its own target.
 12. Each printed section total is the sum of its lines, and those totals and the remainder add up to the bid exactly.
 13. Either every item of a bill has a section or none has, and each section's items are together.
+14. With a balancing item, the printed line amounts alone add up to the bid exactly.
+15. Every other item's rate is just what it would be without a balancing item.
 
 ## Other rules
 - One server serves one firm, so every estimator and director sees every tender.
 - Half a cent is rounded away from zero.
 - A credit (a negative rate), a nil rate and a rate with no quantity stay as they are, as if fixed. An item with no quantity does follow one that it's linked to.
 - Where the common factor puts several rates halfway between two steps, each share is rounded up in the bill's order, if that brings the total nearer. The factor is 1 if scaling comes no nearer than that.
-- A fixed rate isn't rounded to its step. A movable one always is, even if the target is the present total. That can leave the present total outside the permitted range.
+- A fixed rate isn't rounded to its step. A movable one always is before any balancing, even if the target is the present total. That can leave the present total outside the permitted range.
 - Floors and ceilings are rounded inward to the step, and a bill is refused if that leaves an item no rate.
 - A bill is refused if a rate is already outside its own floor or ceiling, even a fixed one.
 - Linked items have to be uploaded with the same rate and step. They share the strictest of their limits, and fixing one holds them all.
@@ -36,6 +37,10 @@
 - Empty rows are skipped. A heading or a subtotal row that has no quantity or rate is refused.
 - A quantity is under a billion and a rate under ten billion. A bid has at most 15 digits, which also caps the permitted range, and so have an uploaded bill's total and cost. An adjusted line, a margin or the sum of the items may have more. A ref, a link or a unit may have 100 bytes, and a description 10,000.
 - A section target whose name is blank or too long is `unknown_section`. One that's both repeated and out of range is `repeated_section`. A dry run shows the trimmed names. A `section_targets` of null is a 400.
+- Section targets that leave no bid of 15 digits are `out_of_range` with no `field`, and the message says that no bid would do.
+- Only the parts' ranges apply. A link across parts stays at the estimator's rate, even off its step, so a bid just outside the whole bill's range may be priced.
+- A balancing item may end anywhere from its floor to its ceiling as they were given, not as rounded to its step. It may end at nil, but not below, even if its floor is negative.
+- In a saved bill with a suspect link, an item whose link no other item has can be the balancing item.
 - Only showing a bill lists its sections. The replies to an upload and to marks don't.
 - An upload replaces the whole bill, including its marks.
 - A mark whose `fixed` is null leaves that as it is. Only `false` frees a rate.
