@@ -1,6 +1,7 @@
 // Compares adjustment with a plain model, which tries every rate a cent at a time. The model is
 // written from README.md's words, and has to stay independent of the code.
 import ./adjust
+import ./balance
 import ./bill { Bill }
 import ./item { Item }
 import ./money { Measure, Money }
@@ -327,4 +328,56 @@ test "each part's range and rates agree with the model, whichever sections are n
   for bid in [lowest, asked + rest.target_at(position), highest] {
     check_parts(items, bid, targets, rest)
   }
+}
+
+fn may_end_at(items: [Item], targets: [SectionTarget], at: Int, cents: Int) -> Bool {
+  item = items[at]
+  item.work.quantity == 1
+    and partners(items, at).size == 1
+    and not is_held([item])
+    and targets.all(entry => item.work.section != entry.section)
+    and may_have([Item { ..item, step: 0.01 }], cents)
+}
+
+// Tries each item as the balancing item.
+fn check_balancing(items: [Item], bid: Int, targets: [SectionTarget]) {
+  before = parts.to_targets(Bill(items), Money.units(bid), targets)
+  left = left_by(items, before.map(rate => rate.units), bid)
+  for at, item in items {
+    var rates = copy before
+    is_allowed = may_end_at(items, targets, at, before[at].units + left)
+    _ = balance.add_remainder(
+      items,
+      targets,
+      item.work.ref,
+      Money.units(left),
+      edit rates,
+    ) catch balance.CannotBalance(_) {
+      expect not is_allowed
+      continue
+    }
+
+    expect is_allowed and left_by(items, rates.map(rate => rate.units), bid) == 0
+    expect rates[..at] == before[..at] and rates[at + 1..] == before[at + 1..]
+  }
+}
+
+test "which items can take the remainder, and at what rate, agrees with the model" (
+  sketches: List<Sketch>,
+  is_named: Bool,
+  positions: (u8, u8),
+) {
+  // Every other item is a lump sum, and the bulk item's coarse rate leaves a remainder.
+  var items: List<Item> = [in_section("north", priced("Bulk", 25, 0.30))]
+  for at, drawn in items_of(sketches.first_items(8)) {
+    var item = in_section(if at < 2 { "north" } else { "south" }, drawn)
+    if at % 2 == 0 { item.work.quantity = 1 }
+    items.push(item)
+  }
+
+  _ = Bill(items) catch bill.Fault { kind: :no_rounded_rate, .. } { return }
+  asked = part_with(items, item => is_named and item.work.section == "north").target_at(positions.0)
+  rest = part_with(items, item => not is_named or item.work.section != "north")
+  north = SectionTarget { section: "north", target: Money.units(asked) }
+  check_balancing(items, asked + rest.target_at(positions.1), if is_named { [north] } else { [] })
 }
