@@ -1,22 +1,23 @@
 // A second look at rates that are about to be saved. It reads the items themselves, and not their
 // groups, so that it shares no mistake with the adjustment.
-import ./adjust { keeps_rules }
-import ./item { are_linked, Item }
+import ./adjust { keeps_rules_with }
+import ./item { are_linked, Item, Label }
 import ./money { Money, Rate }
 import ./permitted
 
-pub fn respects_items(items: [Item], rates: [Rate]) -> Bool {
-  claim result == keeps_rules(items, rates)
+pub fn respects_items(items: [Item], rates: [Rate], balancing_item: Label?) -> Bool {
+  claim result == keeps_rules_with(items, rates, balancing_item)
 
   rates.size == items.size
-    and (every i, item in items { respects_item(item, rates[i]) })
+    and (every i, item in items { respects_item(item, rates[i], balancing_item) })
     and keeps_links(items, rates)
 }
 
-fn respects_item(item: Item, rate: Rate) -> Bool {
+fn respects_item(item: Item, rate: Rate, balancing_item: Label?) -> Bool {
   if item.floor is some(floor) and rate < floor { return false }
   if item.ceiling is some(ceiling) and rate > ceiling { return false }
-  rate == item.rate or (not item.is_fixed and rate >= 0 and rate.units % item.step.units == 0)
+  suits_step = rate.units % item.step.units == 0 or balancing_item == item.work.ref
+  rate == item.rate or (not item.is_fixed and rate >= 0 and suits_step)
 }
 
 fn keeps_links(items: [Item], rates: [Rate]) -> Bool {

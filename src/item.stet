@@ -40,10 +40,14 @@ pub data Item {
 }
 
 pub spec fn Item.allows(self, rate: Rate) -> Bool {
+  @allows_unrounded(rate) and (rate == @rate or rate.units % @step.units == 0)
+}
+
+pub spec fn Item.allows_unrounded(self, rate: Rate) -> Bool {
   (if @is_fixed { rate == @rate })
     and (if @floor is some(floor) { floor <= rate })
     and (if @ceiling is some(ceiling) { rate <= ceiling })
-    and (rate == @rate or (rate >= 0 and rate.units % @step.units == 0))
+    and (rate == @rate or rate >= 0)
 }
 
 pub spec fn Item.is_in(self, section: Text) -> Bool {

@@ -5,7 +5,7 @@ import server/store
 import ./access
 import ./adjust
 import ./audit
-import ./item { has_unique_refs, Item }
+import ./item { has_unique_refs, Item, Label }
 import ./money { Money, Rate }
 import ./permitted
 import ./schedule { Schedule }
@@ -32,6 +32,7 @@ pub data Tender {
 }
 
 // A bid and any section targets, and the rate that they gave each item in one revision of the bill.
+// The rates and the remainder are those after any balancing.
 pub data DryRun {
   revision: Int,
   target: Money,
@@ -40,6 +41,7 @@ pub data DryRun {
   margin: Money?,
   made: Signature,
   section_targets: List<SectionTarget> = [],
+  balancing_item: Label? = none,
 }
 
 // The dry run is a right answer for a bill that has these items.
@@ -250,7 +252,8 @@ pub State is saved_state.Stored {
     respected = dry_runs.all_changes(before.dry_runs, ((id, _), _, now) => {
       run = now else return true
       tenders.get(id)?.revision == run.revision
-        and bills.read(id, items => audit.respects_items(items, run.rates)) == true
+        and bills.read(id, items => audit.respects_items(items, run.rates, run.balancing_item))
+          == true
     })
 
     kept_respected = tx.keeps_rule(
@@ -266,6 +269,14 @@ pub State is saved_state.Stored {
 
     kept_exact = tx.keeps_rule("a new dry run's amounts and remainder add up to its target", exact)
     proved require kept_exact
+
+    balanced = dry_runs.all_changes(before.dry_runs, (_, _, now) => {
+      run = now else return true
+      run.balancing_item is none or run.remainder == 0
+    })
+
+    kept_balanced = tx.keeps_rule("a new dry run with a balancing item has no remainder", balanced)
+    proved require kept_balanced
 
     if not tx.skips_proof {
       proved require if before.is_valid() { after.is_valid() }

@@ -119,6 +119,35 @@ test "a new dry run's amounts and remainder add up to its target" {
   expect broken_by_saving(DryRun { ..sound_run, rates: [5, 5, 5, 5] }) == rule
 }
 
+const balanced_run = DryRun {
+  ..sound_run,
+  rates: [5, 4.2, 2.8, 2.8],
+  remainder: 0,
+  balancing_item: "B",
+}
+
+test "a balancing item is excused from its step, and from nothing else" {
+  rule = "a new dry run keeps the current bill's fixed rates, limits and links"
+  unsound: List<(Label, List<Rate>)> = [
+    ("A", [5, 4.2, 2.8, 2.8]),  // Another item is off its step.
+    ("A", [5.2, 4, 2.8, 2.8]),  // It's fixed.
+    ("B", [5, 3.9, 3.1, 3.1]),  // It's under its floor.
+    ("B", [5, 6.1, 0.9, 0.9]),  // It's over its ceiling.
+    ("C", [5, 4, 3.2, 2.8]),    // It leaves its link.
+  ]
+
+  for (balancing_item, rates) in unsound {
+    expect broken_by_saving(DryRun { ..balanced_run, rates, balancing_item }) == rule
+  }
+
+  expect broken_by_saving(balanced_run) is none
+}
+
+test "a new dry run with a balancing item has no remainder" {
+  expect broken_by_saving(DryRun { ..sound_run, balancing_item: "B" })
+    == "a new dry run with a balancing item has no remainder"
+}
+
 test "a dry run that was worked out for other items is stale" {
   var state = two_tenders()
   run = state.dry_run("open", "run")
