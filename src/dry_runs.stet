@@ -6,9 +6,10 @@ import server/http { Created, Reply, Request, Response }
 import server/verbs { Verbs }
 import ./access { Pricer }
 import ./adjust
+import ./balance
 import ./bill { Bill, cost_of, PermittedRange, total_of }
 import ./bills
-import ./item { Item, Work }
+import ./item { Item, Label, trimmed, Work }
 import ./money { Measure, Money, Rate }
 import ./parts
 import ./permitted
@@ -36,6 +37,7 @@ data RunSummary {
   revision: Int,
   target: Money,
   section_targets: List<SectionTarget>,
+  balancing_item: Label?,
   subtotal: Money,
   remainder: Money,
   margin: Money?,
@@ -45,7 +47,7 @@ data RunSummary {
 RunSummary is Json { writes_null = true }
 
 fn RunSummary.of(id: Str, run: DryRun, tender: Tender) -> RunSummary {
-  DryRun { revision, target, section_targets, remainder, margin, made, .. } = run
+  DryRun { revision, target, section_targets, balancing_item, remainder, margin, made, .. } = run
   status: Status = if tender.has_accepted(id) {
     :accepted
   } else if run.is_stale(tender) {
@@ -60,6 +62,7 @@ fn RunSummary.of(id: Str, run: DryRun, tender: Tender) -> RunSummary {
     revision,
     target,
     section_targets,
+    balancing_item,
     subtotal: target - remainder,
     remainder,
     margin,
@@ -73,6 +76,7 @@ type Outcome {
   bill: Bill,
   target: Money,
   section_targets: List<SectionTarget>,
+  balancing_item: Label?,
   rates: List<Rate>,
   remainder: Money,
   margin: Money?,
@@ -86,15 +90,22 @@ fn try_target(
   take bill: Bill,
   target: Money,
   take section_targets: List<SectionTarget>,
+  balancing_ref: Text?,
 ) -> Outcome {
   claim if succeeds {
     result.target == target and result.section_targets == old section_targets
   }
 
-  rates = parts.to_targets(bill, target, section_targets)
-  remainder = Schedule(bill.items, rates, target).remainder
+  var rates = parts.to_targets(bill, target, section_targets)
+  var remainder = Schedule(bill.items, rates, target).remainder
+  var balancing_item: Label? = none
+  if balancing_ref is some(ref) {
+    balancing_item = balance.add_remainder(bill.items, section_targets, ref, remainder, edit rates)
+    remainder = 0
+  }
+
   margin = bill.cost().map(cost => target - cost)
-  Outcome { bill, target, section_targets, rates, remainder, margin }
+  Outcome { bill, target, section_targets, balancing_item, rates, remainder, margin }
 }
 
 fn Outcome.dry_run(self, revision: Int, take made: Signature) -> DryRun {
@@ -104,17 +115,23 @@ fn Outcome.dry_run(self, revision: Int, take made: Signature) -> DryRun {
     @bill.items, result.rates, result.target, result.section_targets,
   )
 
-  Outcome { target, section_targets, rates, remainder, margin, .. } = self
-  DryRun { revision, target, section_targets, rates, remainder, margin, made }
+  Outcome { target, section_targets, balancing_item, rates, remainder, margin, .. } = self
+  DryRun { revision, target, section_targets, balancing_item, rates, remainder, margin, made }
 }
 
-data NewRun is Json { target: Money, section_targets: List<SectionTarget> = [] }
+data NewRun is Json {
+  target: Money,
+  section_targets: List<SectionTarget> = [],
+  // Not a Label, since a blank or overlong ref is unknown, not a 400.
+  balancing_item: Text? = none,
+}
 
 // The search runs before the change, so that it doesn't hold up other people's writes.
 fn create(pricer: Pricer, request: Request, id: Str, new: NewRun) -> Response {
   (revision, outcome) = database.read(request, state => {
-    trimmed = new.section_targets.map(entry => entry.trimmed())
-    (state.tender(id).revision, try_target(bills.checked(state.items(id)), new.target, trimmed))
+    named = new.section_targets.map(entry => entry.trimmed())
+    ref = new.balancing_item.map(typed => copy trimmed(typed))
+    (state.tender(id).revision, try_target(bills.checked(state.items(id)), new.target, named, ref))
   }) catch failure {
     fail match failure {
       parts.FaultyTarget(faulty) => return refuse_section(faulty)
@@ -123,6 +140,13 @@ fn create(pricer: Pricer, request: Request, id: Str, new: NewRun) -> Response {
         422,
         "no bid of 15 digits would do for these section targets",
         code: "out_of_range",
+      )
+      balance.UnknownRef(unknown) =>
+        return refuse("unknown_ref", "the bill has no item with that ref", unknown.ref)
+      balance.CannotBalance(refused) => return refuse(
+        "cannot_balance",
+        "{refused.ref}: can't take the remainder, since {refused.obstacle.reason}",
+        refused.ref,
       )
       error.Error(other) => other
     }
@@ -141,7 +165,6 @@ fn out_of_range(range: PermittedRange) -> error.Error {
   error.new(422, "the target must be from {lowest} to {highest}", code: "out_of_range")
 }
 
-// An error.Error would leave out the `field` of a blank name.
 fn refuse_section(faulty: parts.FaultyTarget) -> Response {
   (code, message) = match faulty.kind {
     :unknown => ("unknown_section", "the bill has no section of that name")
@@ -150,7 +173,12 @@ fn refuse_section(faulty: parts.FaultyTarget) -> Response {
       ("out_of_range", "{faulty.section}: {out_of_range(range).public_message()}")
   }
 
-  http.json(422, json.encode(bills.Refusal { error: code, message, field: faulty.section }))
+  refuse(code, message, faulty.section)
+}
+
+// An error.Error would leave out a `field` that's blank.
+fn refuse(code: Str, message: Str, field: Str) -> Response {
+  http.json(422, json.encode(bills.Refusal { error: code, message, field }))
 }
 
 data RunList is Json { dry_runs: List<RunSummary> }

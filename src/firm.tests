@@ -2,6 +2,7 @@
 import json
 import server/scenarios { Reply, TestClient, anonymous, as_user }
 import ./money { Money }
+import ./sections { SectionTarget }
 
 pub const admin_settings: List<Str> = ["ADMIN_NAME=root", "ADMIN_PASSWORD=root's password"]
 
@@ -43,6 +44,13 @@ pub const sectioned_bill = """
   Drainage,C2,Concrete,m3,40,110,88.75,95,125,0.50,,
   """
 
+pub const coarse_bill = """
+  ref,description,unit,quantity,rate,cost,step
+  A1,Site set-up,sum,1,20000,16000,100
+  B1,Excavate,m3,1200,8.50,7,0.05
+  C1,Concrete,m3,40,110,88.75,0.50
+  """
+
 // Returns the new tender's path.
 pub fn add_tender(by: TestClient, title: Str = "Ring road") -> Text {
   id = by.post("/tenders", json.object().put("title", title).finish()).text_at("id")
@@ -71,6 +79,18 @@ pub fn try_sections(by: TestClient, tender: Str, bid: Money, named: [(Str, Money
   entries =
     named.map(((name, target)) => json.object().put("section", name).put("target", target).finish())
   try_target(by, tender, "{bid},\"section_targets\":[{entries.join(",")}]")
+}
+
+pub fn try_balancing(
+  by: TestClient,
+  tender: Str,
+  bid: Money,
+  ref: Str,
+  named: [(Str, Money)] = [],
+) -> Reply {
+  targets = named.map(((section, target)) => SectionTarget { section, target })
+  body = json.object().put("target", bid).put("section_targets", targets).put("balancing_item", ref)
+  by.post("{tender}/dry-runs", body.finish())
 }
 
 // Returns the new dry run's path.

@@ -10,7 +10,7 @@ import ./bill { Bill }
 import ./client
 import ./firm {
   add_dry_run, try_target, add_person, add_road, add_tender, hire, log_in, road_bill, try_login,
-  add_sectioned, sectioned_bill, try_sections,
+  add_sectioned, sectioned_bill, try_sections, coarse_bill, try_balancing,
 }
 import ./item { Item, Label }
 import ./money { Money }
@@ -571,6 +571,152 @@ test "section targets that no bid could cover are out of range" {
   })
 }
 
+test "a balancing item takes the remainder, and the client copy doesn't mark it" {
+  with_server(() => {
+    dora = hire("dora", "director")
+    tender = add_sectioned(dora, coarse_bill)
+    for body in [`{"target":31147.25}`, `{"target":31147.25,"balancing_item":null}`] {
+      plain = open_run(dora, tender, dora.post("{tender}/dry-runs", body))
+      expect column(plain, "lines", "rate") == "18000.00 7.65 99.00"
+      expect plain.json_at("remainder") == "7.25" and plain.json_at("balancing_item") == "null"
+      expect plain.json_at("margin") == "3197.25"
+    }
+
+    run = open_run(dora, tender, try_balancing(dora, tender, 31_147.25, "A1"))
+    expect column(run, "lines", "rate") == "18007.25 7.65 99.00"
+    expect run.json_at("subtotal") == "31147.25" and run.json_at("remainder") == "0.00"
+    expect run.json_at("margin") == "3197.25"
+
+    expect dora.post("{tender}/dry-runs/{run.text_at("id")}/accept", "").status() == 200
+    sheet = dora.get("{tender}/client-copy").body
+    expect sheet.lines() == [
+      "ref,description,unit,quantity,rate,amount",
+      "A1,Site set-up,sum,1.000,18007.25,18007.25",
+      "B1,Excavate,m3,1200.000,7.65,9180.00",
+      "C1,Concrete,m3,40.000,99.00,3960.00",
+      ",Sum of the items,,,,31147.25",
+      ",Rounding remainder,,,,0.00",
+      ",Bid total,,,,31147.25",
+    ]
+
+    kill()
+    start([])
+    expect dora.get("{tender}/client-copy").body == sheet
+  })
+}
+
+test "a balancing item takes a negative remainder, or one of nothing" {
+  with_server(() => {
+    ed = hire("ed", "estimator")
+    tender = add_sectioned(ed, coarse_bill)
+    cases: List<(Money, Str)> = [(31_133.01, "17993.01"), (31_140, "18000.00")]
+    for (bid, rate) in cases {
+      run = open_run(ed, tender, try_balancing(ed, tender, bid, "A1"))
+      expect column(run, "lines", "rate") == "{rate} 7.65 99.00"
+      expect run.json_at("remainder") == "0.00" and run.text_at("balancing_item") == "A1"
+    }
+  })
+}
+
+test "a dry run shows its trimmed balancing item even once it's stale, and leaves the bill alone" {
+  typed = each("A1 ", "\u{200b}A1\u{a0}", "A1{" ".repeat(100)}")
+  with_server(() => {
+    ed = hire("ed", "estimator")
+    tender = add_sectioned(ed, coarse_bill)
+    made = try_balancing(ed, tender, 31_147.25, typed)
+    expect made.text_at("balancing_item") == "A1"
+    expect column(open_run(ed, tender, made), "lines", "rate") == "18007.25 7.65 99.00"
+
+    expect ed.patch("{tender}/bill", fix_concrete).status() == 200
+    (listed, shown) = (ed.get("{tender}/dry-runs"), ed.get("{tender}/bill"))
+    expect listed.text_at("dry_runs.0.status") == "stale"
+    expect listed.text_at("dry_runs.0.balancing_item") == "A1"
+    expect listed.json_at("dry_runs.0.remainder") == "0.00"
+    expect shown.json_at("items.0.rate") == "20000.00" and shown.json_at("items.0.step") == "100.00"
+  })
+}
+
+test "an unknown or unsuitable balancing item is refused last, and nothing is saved" {
+  with_server(() => {
+    ed = hire("ed", "estimator")
+    tender = add_sectioned(ed, coarse_bill)
+    for ref in ["a1", "", "x".repeat(101)] {
+      expect refusal(try_balancing(ed, tender, 31_147.25, ref)) == "422 unknown_ref {ref}"
+      expect refusal(try_balancing(ed, tender, 31_147.25, " {ref} ")) == "422 unknown_ref {ref}"
+    }
+
+    refused = try_balancing(ed, tender, 31_147.25, "C1")
+    expect refusal(refused) == "422 cannot_balance C1"
+    expect refused.text_at("message")
+      == "C1: can't take the remainder, since its quantity isn't exactly 1"
+    expect refusal(try_balancing(ed, tender, 31_140, "C1 ")) == "422 cannot_balance C1"
+
+    expect try_balancing(ed, tender, -1, "a1").text_at("error") == "out_of_range"
+    expect refusal(try_balancing(ed, tender, 31_140, "C1", [("Roads", 1)]))
+      == "422 unknown_section Roads"
+    expect try_balancing(ed, add_tender(ed), 31_140, "").text_at("error") == "no_bill"
+
+    expect ed.patch("{tender}/bill", `{"items":[{"ref":"A1","floor":17993.01}]}`).status() == 200
+    expect try_balancing(ed, tender, 31_133, "A1").text_at("message")
+      == "A1: can't take the remainder, since its rate would go below its floor"
+    expect ed.get("{tender}/dry-runs").int_at("dry_runs.size") == 0
+    expect try_balancing(ed, tender, 31_133.01, "A1").status() == 201
+  })
+}
+
+test "a balancing item that's fixed at the same time is refused, or its dry run is stale" {
+  with_server(() => {
+    ed = hire("ed", "estimator")
+    tender = add_sectioned(ed, coarse_bill)
+    replies = simulate(only: [], () => tasks.map_index(2, i => match i {
+      0 => try_balancing(ed, tender, 31_147.25, "A1")
+      else => ed.patch("{tender}/bill", `{"items":[{"ref":"A1","fixed":true}]}`)
+    }))
+
+    run = if replies[0].status() == 201 { open_run(ed, tender, replies[0]) } else { replies[0] }
+    expect run.text_at("error") is "cannot_balance" | "stale_dry_run"
+  })
+}
+
+const hall_bill = """
+  section,ref,description,unit,quantity,rate,cost,step
+  Earthworks,Dig,Excavate,m3,1000000,1,0.80,
+  Buildings,Hall,Sports hall,sum,1,50000,40000,
+  """
+
+test "a section's total and margin include the remainder that its balancing item took" {
+  with_server(() => {
+    dora = hire("dora", "director")
+    tender = add_sectioned(dora, hall_bill)
+    plain = dora.get(add_dry_run(dora, tender, "1046500"))
+    expect column(plain, "lines", "rate") == "1.00 48755.00"
+    expect plain.json_at("remainder") == "-2255.00"
+
+    run = open_run(dora, tender, try_balancing(dora, tender, 1_046_500, "Hall"))
+    expect column(run, "lines", "rate") == "1.00 46500.00" and run.json_at("remainder") == "0.00"
+    expect column(run, "sections", "total") == "1000000.00 46500.00"
+    expect column(run, "sections", "margin") == "200000.00 6500.00"
+    expect dora.post("{tender}/dry-runs/{run.text_at("id")}/accept", "").status() == 200
+    expect dora.get("{tender}/client-copy").contains(",Total of Buildings,,,,46500.00")
+  })
+}
+
+test "a balancing item may be in the rest, but not in a named section" {
+  with_server(() => {
+    ed = hire("ed", "estimator")
+    tender = add_sectioned(ed, hall_bill.replace("40000,", "40000,1000"))
+    earthworks: (Str, Money) = ("Earthworks", 996_500)
+    plain = open_run(ed, tender, try_sections(ed, tender, 1_046_300, [earthworks]))
+    expect column(plain, "lines", "rate") == "1.00 46000.00"
+    expect plain.json_at("remainder") == "300.00"
+
+    run = open_run(ed, tender, try_balancing(ed, tender, 1_046_300, "Hall", [earthworks]))
+    expect column(run, "lines", "rate") == "1.00 46300.00" and run.json_at("remainder") == "0.00"
+    expect refusal(try_balancing(ed, tender, 1_046_300, "Hall", [("Buildings ", 46_000)]))
+      == "422 cannot_balance Hall"
+  })
+}
+
 // The road bill, but with costs that any permitted bid would fall short of.
 const costly_road_bill: Text = road_bill.replace("8.50,7,", "8.50,17,")
 
@@ -690,6 +836,7 @@ test "an old tender has no sections and prints as it did, until it's given some"
       ].join("\r\n")
     expect dora.get("{tender}/bill").json_at("sections") == "[]"
     expect dora.get("{tender}/dry-runs/old").json_at("section_targets") == "[]"
+    expect dora.get("{tender}/dry-runs/old").json_at("balancing_item") == "null"
 
     expect dora.post("{tender}/reopen", "").status() == 200
     expect dora.put("{tender}/bill", sectioned_bill, :text).status() == 200
@@ -791,6 +938,7 @@ fn set_up_team(name: Str) -> Customer {
   (open, agreed) = (add_road(estimator, name), add_road(estimator, name))
   _ = estimator.patch("{open}/bill", fix_concrete)
   _ = add_dry_run(estimator, open, "26000")
+  _ = try_balancing(estimator, add_sectioned(estimator, coarse_bill), 31_147.25, "A1")
   _ = try_sections(estimator, add_sectioned(estimator), 35_680, [("Earthworks", 19_200)])
   _ = director.post("{add_dry_run(estimator, agreed, "26000")}/accept", "")
   Customer {
