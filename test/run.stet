@@ -1,6 +1,6 @@
 // Takes the largest allowed bill through the built server, kills it, and then checks the client
 // copy's arithmetic from its printed digits, as the client would. It does the same for the largest
-// bills with sections.
+// bills with sections, and for one with a balancing item.
 import csv
 import exec
 import json { Json }
@@ -177,6 +177,32 @@ fn check_sections(sheet: Str, section_size: Int) {
   }
 }
 
+// Every item is 1 at 100.00 with a step of 1.00, so only balancing can take up the bid's odd cents.
+// Returns the id of the accepted tender.
+fn prepare_balanced(api: web.Client) -> Text {
+  tender = api.post_json<Saved>("/tenders", `{"title":"Depot"}`).id
+  var file = "ref,description,unit,quantity,rate,step\n"
+  for index in 0..item_count { file.add("I{index},Work,sum,1,100,1\n") }
+
+  _ = api.request("/tenders/{tender}/bill", web.Request {
+    method: "PUT",
+    body: :bytes("text/csv", file),
+  })
+
+  body = `{"target":4500000.37,"balancing_item":"I49999"}`
+  run = api.post_json<Saved>("/tenders/{tender}/dry-runs", body).id
+  _ = api.post("/tenders/{tender}/dry-runs/{run}/accept", :empty)
+  tender
+}
+
+fn check_balanced(sheet: Str) {
+  amounts = csv.rows(sheet, ',')[1..].map(row => row[5])
+  if amounts[..item_count - 1].any(amount => amount != "90.00") { panic("another item has moved") }
+  if amounts[item_count - 1..] != ["90.37", "4500000.37", "0.00", "4500000.37"] {
+    panic("the last item didn't take the remainder")
+  }
+}
+
 fn main() {
   var server = start()
   director = `{"name":"dora","password":"a long password","role":"director"}`
@@ -184,10 +210,12 @@ fn main() {
   api = log_in("dora")
   tender = prepare_bid(api)
   sectioned = [10, 1].map(size => (prepare_sections(api, size), size))
+  balanced = prepare_balanced(api)
 
   _ = exec.stop(server, :kill, 0s)
   server = start()
   check_client_copy(api.get("/tenders/{tender}/client-copy").full_body().utf8_lossy())
+  check_balanced(api.get("/tenders/{balanced}/client-copy").full_body().utf8_lossy())
   for (id, size) in sectioned {
     check_sections(
       api.request("/tenders/{id}/client-copy", web.Request { max_body: 64 << 20 })
