@@ -1,6 +1,8 @@
 // Puts a priced bill's remainder on one lump sum, which is its balancing item.
-import ./item { Item, Label }
+import ./adjust { keeps_rules, keeps_rules_with }
+import ./item { has_unique_refs, Item, Label }
 import ./money { Money, Rate }
+import ./permitted { may_balance, total_at }
 import ./sections { SectionTarget }
 
 pub table Obstacle | reason: Literal {
@@ -27,6 +29,25 @@ pub fn add_remainder(
   edit rates: List<Rate>,
 ) -> Label {
   require rates.size == items.size
+  proved require has_unique_refs(items)
+  claim succeeds == any i, item in items {
+    item.work.ref == ref and may_balance(items, targets, i, (old rates)[i].units + remainder.units)
+  }
+
+  claim (fails UnknownRef) == every item in items { item.work.ref != ref }
+  claim rates.size == items.size
+  claim if succeeds {
+    result == ref and every i, item in items {
+      rates[i].units
+        == (old rates)[i].units + if item.work.ref == ref { remainder.units } else { 0 }
+    }
+  }
+
+  claim if succeeds {
+    total_at(items, rates) == total_at(items, old rates) + remainder.units
+  }
+
+  claim if succeeds and keeps_rules(items, old rates) { keeps_rules_with(items, rates, result) }
 
   at = items.find_where(item => item.work.ref == ref) else fail UnknownRef { ref }
   (item, rate) = (items[at], rates[at] + remainder)

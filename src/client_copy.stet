@@ -6,7 +6,7 @@ import server/http { Request, Response }
 import server/sheets
 import server/verbs { Verbs }
 import ./access { Director }
-import ./item { Item, Work }
+import ./item { Item, Label, Work }
 import ./money { Money }
 import ./schedule { Line, Schedule }
 import ./sections { SectionTarget }
@@ -54,9 +54,9 @@ fn answer(state: State, id: Str) -> Answer {
   :sent(reply(state, id) catch refusal { return :refused(refusal) })
 }
 
-// Changing all of a bill but its work, and a dry run's margin and section targets, makes no
-// difference to any client copy's bytes, headers or refusal. Nothing calls this, since it's only
-// here to be proved.
+// Changing all of a bill but its work, and a dry run's margin, section targets and balancing item,
+// makes no difference to any client copy's bytes, headers or refusal. Nothing calls this, since
+// it's only here to be proved.
 pub fn reveals_nothing_internal(
   edit state: State,
   asked_id: Str,
@@ -65,6 +65,7 @@ pub fn reveals_nothing_internal(
   other_items: List<Item>,
   other_margin: Money?,
   other_targets: List<SectionTarget>,
+  other_balancing_item: Label?,
 ) -> ProofOnly<Bool> fails nothing {
   claim result
 
@@ -80,6 +81,7 @@ pub fn reveals_nothing_internal(
       ..run,
       margin: other_margin,
       section_targets: other_targets,
+      balancing_item: other_balancing_item,
     })
   }
 

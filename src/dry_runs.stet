@@ -81,9 +81,14 @@ type Outcome {
   remainder: Money,
   margin: Money?,
 }
-  claim adjust.keeps_rules(@bill.items, @rates)
-  claim permitted.parts_are_adjusted(@bill.items, @rates, @target, @section_targets)
-  claim permitted.parts_keep_to_shares(@bill.items, @rates, @target, @section_targets)
+  claim adjust.keeps_rules_with(@bill.items, @rates, @balancing_item)
+  claim any unbalanced: List<Rate> {
+    permitted.parts_are_adjusted(@bill.items, unbalanced, @target, @section_targets)
+      and permitted.parts_keep_to_shares(@bill.items, unbalanced, @target, @section_targets)
+      and permitted.is_balancing(
+        @bill.items, unbalanced, @rates, @target, @section_targets, @balancing_item,
+      )
+  }
   claim permitted.total_at(@bill.items, @rates) + @remainder.units == @target.units
 
 fn try_target(
@@ -93,7 +98,20 @@ fn try_target(
   balancing_ref: Text?,
 ) -> Outcome {
   claim if succeeds {
-    result.target == target and result.section_targets == old section_targets
+    result.target == target
+      and result.section_targets == old section_targets
+      and result.balancing_item == balancing_ref
+  }
+
+  // Every other item's rate is just what it would be without a balancing item, and so is every
+  // rate in a named section.
+  claim if succeeds {
+    without = parts.to_targets(old bill, target, old section_targets)
+    every i, item in (old bill).items {
+      if balancing_ref != item.work.ref or permitted.is_named(item, old section_targets) {
+        result.rates[i] == without[i]
+      }
+    }
   }
 
   var rates = parts.to_targets(bill, target, section_targets)
@@ -110,10 +128,8 @@ fn try_target(
 
 fn Outcome.dry_run(self, revision: Int, take made: Signature) -> DryRun {
   claim result.prices(@bill.items) and result.target == @target
-  claim result.section_targets == @section_targets
-  claim permitted.parts_keep_to_shares(
-    @bill.items, result.rates, result.target, result.section_targets,
-  )
+  claim result.section_targets == @section_targets and result.balancing_item == @balancing_item
+  claim result.rates == @rates and result.keeps_to_shares(@bill.items)
 
   Outcome { target, section_targets, balancing_item, rates, remainder, margin, .. } = self
   DryRun { revision, target, section_targets, balancing_item, rates, remainder, margin, made }

@@ -1,6 +1,6 @@
 // Which rates a bill permits, as README.md and NOTES.md word it. The claims judge the code by these
 // definitions, so they speak of items alone, and mustn't use groups or any of the code's helpers.
-import ./item { are_linked, Item }
+import ./item { are_linked, Item, Label }
 import ./money { magnitude, Money, Rate }
 import ./sections { SectionTarget }
 
@@ -304,6 +304,40 @@ pub spec fn parts_keep_to_shares(
       (rest, places) = (rest_items(items, targets), rest_places(items, targets))
       is_nearest_in_range(rest, target, bid.units - named_total(items, rates, targets))
         and keep_to_shares(rest, rates_at(rates, places), target)
+    }
+}
+
+// As the balancing item, item `i` may end at this many cents.
+pub spec fn may_balance(items: [Item], targets: [SectionTarget], i: Int, cents: Int) -> Bool {
+  items[i].work.quantity == 1
+    and not is_held(items, i)
+    and (every j in 0..items.size { j == i or not share_rate(items, i, j) })
+    and not is_named(items[i], targets)
+    and 0 <= cents <= 9_999_999_999_99
+    and (if items[i].floor is some(floor) { floor.units <= cents })
+    and if items[i].ceiling is some(ceiling) { cents <= ceiling.units }
+}
+
+// `after` is `before`, but that a balancing item, if there is one, brings the lines to the bid.
+pub spec fn is_balancing(
+  items: [Item],
+  before: [Rate],
+  after: [Rate],
+  bid: Money,
+  targets: [SectionTarget],
+  balancing_item: Label?,
+) -> Bool {
+  ref = balancing_item else return after == before
+  before.size == items.size
+    and after.size == items.size
+    and total_at(items, after) == bid.units
+    and (any item in items { item.work.ref == ref })
+    and every i, item in items {
+      if item.work.ref == ref {
+        may_balance(items, targets, i, after[i].units)
+      } else {
+        after[i] == before[i]
+      }
     }
 }
 

@@ -46,9 +46,24 @@ pub data DryRun {
 
 // The dry run is a right answer for a bill that has these items.
 pub spec fn DryRun.prices(self, items: [Item]) -> Bool {
-  adjust.keeps_rules(items, @rates)
-    and permitted.parts_are_adjusted(items, @rates, @target, @section_targets)
+  adjust.keeps_rules_with(items, @rates, @balancing_item)
+    and (any unbalanced: List<Rate> { @comes_from(items, unbalanced) })
     and permitted.total_at(items, @rates) + @remainder.units == @target.units
+}
+
+// These rates adjust each part to its target, and any balancing then makes them the dry run's.
+pub spec fn DryRun.comes_from(self, items: [Item], unbalanced: [Rate]) -> Bool {
+  permitted.parts_are_adjusted(items, unbalanced, @target, @section_targets)
+    and permitted.is_balancing(
+      items, unbalanced, @rates, @target, @section_targets, @balancing_item,
+    )
+}
+
+pub spec fn DryRun.keeps_to_shares(self, items: [Item]) -> Bool {
+  any unbalanced: List<Rate> {
+    @comes_from(items, unbalanced)
+      and permitted.parts_keep_to_shares(items, unbalanced, @target, @section_targets)
+  }
 }
 
 // A bill has its tender's id, and a dry run's key is its tender's id and then its own.
@@ -86,8 +101,7 @@ spec fn State.dry_run_is_valid(self, key: (Text, Text)) -> Bool {
 spec fn State.new_runs_keep_to_shares(self, before: State) -> Bool {
   every key: (Text, Text) {
     if before.dry_runs.row(key) is none and @dry_runs.row(key) is some(run) {
-      @bills.row(key.0) is some(items)
-        and permitted.parts_keep_to_shares(items, run.rates, run.target, run.section_targets)
+      @bills.row(key.0) is some(items) and run.keeps_to_shares(items)
     }
   }
 }
@@ -182,11 +196,12 @@ pub fn State.accepted_schedule(self, id: Str) -> Schedule {
   claim if succeeds and @is_valid() {
     rates = result.lines.map(line => line.rate)
     @bills.row(id) is some(items)
-      and adjust.keeps_rules(items, rates)
       and sections.are_whole(items)
       and @tenders.row(id)?.accepted is some(acceptance)
       and @dry_runs.row((id, acceptance.dry_run)) is some(run)
-      and permitted.parts_are_adjusted(items, rates, result.bid, run.section_targets)
+      and adjust.keeps_rules_with(items, rates, run.balancing_item)
+      and run.prices(items)
+      and if run.balancing_item is not none { result.lines.sum(line => line.amount) == result.bid }
   }
 
   claim if @is_valid() and @tenders.row(id)?.accepted is not none { succeeds }
