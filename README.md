@@ -126,6 +126,43 @@ C2,Concrete,m3,40.000,104.50,4180.00
 
 The first faulty section target gets a 422 whose `field` is its name: `unknown_section`, `repeated_section` or `out_of_range`. Next, the bid less the section targets has to be in the rest's range, which is 0 to 0 if every section is named, and the bid may have 15 digits. If not, it's `out_of_range` with no `field`, and the message gives the lowest and the highest bid that would do.
 
+## A balancing item
+
+If the client's form has no line for a remainder, give a dry run the ref of a lump sum as its `balancing_item`. The bill is priced just as it would be without one. The whole remainder, of either sign, is then added to that item's rate, whatever its step and its allowance.
+
+```sh
+tender=/tenders/$(api /tenders --json '{"title":"Depot"}' | field id)
+api $tender/bill -X PUT -H 'Content-Type: text/csv' --data-binary @- <<END
+ref,description,unit,quantity,rate,cost,step
+A1,Site set-up,sum,1,20000,16000,100
+B1,Excavate,m3,1200,8.50,7,0.05
+C1,Concrete,m3,40,110,88.75,0.50
+END
+
+balanced='{"target":31147.25,"balancing_item":"A1"}'
+run=$tender/dry-runs/$(api $tender/dry-runs --json "$balanced" | field id)
+api $run/accept -X POST
+api $tender/client-copy
+```
+
+A1 would have been 18,000.00, with a remainder of 7.25:
+
+```csv
+ref,description,unit,quantity,rate,amount
+A1,Site set-up,sum,1.000,18007.25,18007.25
+B1,Excavate,m3,1200.000,7.65,9180.00
+C1,Concrete,m3,40.000,99.00,3960.00
+,Sum of the items,,,,31147.25
+,Rounding remainder,,,,0.00
+,Bid total,,,,31147.25
+```
+
+A dry run always shows its `balancing_item`, or null, and its subtotal and its sections' totals and margins include the move. A remainder can be large, so give the item a floor and a ceiling if it mustn't move far.
+
+After any other refusal, a ref that isn't in the bill gets a 422 with `unknown_ref`, and an item that can't take the remainder gets one with `cannot_balance` and the reason. The `field` is the trimmed ref. An item can't take it if:
+- Its quantity isn't exactly 1, or it's fixed, a credit, nil, linked to another item, or in a section that the dry run gives a target. These are refused even if nothing is left over.
+- Its rate would go below its floor, above its ceiling, below nil, or past 9,999,999,999.99.
+
 ## Routes
 
 | Route | Who | What it does |
@@ -137,7 +174,7 @@ The first faulty section target gets a 422 whose `field` is its name: `unknown_s
 | `GET`, `DELETE /tenders/:id` | Estimator, director | Shows what's accepted, or deletes the tender |
 | `GET`, `PUT /tenders/:id/bill` | Estimator, director | Shows or replaces the bill, and gives its total, cost and permitted range. Showing it also gives `sections`, each with its `name`, `total`, `cost` and `permitted_range` as a part |
 | `PATCH /tenders/:id/bill` | Estimator, director | Takes `items`, each with a `ref` and any of `fixed`, `floor` and `ceiling`. A null removes a limit |
-| `GET`, `POST /tenders/:id/dry-runs` | Estimator, director | Lists the dry runs, or tries a `target` and any `section_targets`, in a request of up to 32 MiB. It gives those, the remainder and the margin |
+| `GET`, `POST /tenders/:id/dry-runs` | Estimator, director | Lists the dry runs, or tries a `target` with any `section_targets` and `balancing_item`, in a request of up to 32 MiB. It gives those, the remainder and the margin |
 | `GET /tenders/:id/dry-runs/:run_id` | Estimator, director | Shows each line's old rate, new rate and amount, and `sections`, each with its `name`, `old_total`, `total` and `margin` |
 | `POST /tenders/:id/dry-runs/:run_id/accept` | Director | Accepts the dry run, and locks the tender |
 | `POST /tenders/:id/reopen` | Director | Withdraws the acceptance |
@@ -154,7 +191,7 @@ The client copy's digits are exact, but Excel shows the `'` before a ref like `1
 
 These are proved of every result. The range, the permitted rates and the remainder are judged by src/permitted.stet, which states the rules in terms of the items alone.
 
-**Adjusting a bill, or one part of it**
+**Adjusting a bill, or one part of it, before any balancing**
 - A target is refused exactly when all the permitted ways to price the bill come to more, or all come to less, or it has over 15 digits. The range that's worked out for a bill has just the other targets.
 - An adjustment never changes a fixed rate, never passes a floor or a ceiling, and gives linked items the same rate. A rate that it changes is a multiple of its step, and isn't negative.
 - The rates take up the change. The remainder is at most half of what one step is worth of the coarsest rate that has room to move, with each of its lines rounded up to a cent. No single step within a rate's allowance would make it smaller, though several steps of one rate might, and the search always ends.
@@ -170,20 +207,26 @@ These are proved of every result. The range, the permitted rates and the remaind
 - A named section gets the rates that adjusting it alone would give, so they don't depend on the bid or on other section targets. With no section named, the rates are those of adjusting the whole bill.
 - Fixed rates, floors, ceilings and links hold across the whole bill, whichever sections are named.
 
+**A balancing item**
+- The line amounts alone add up to the bid exactly, in the saved dry run and in the client copy.
+- Every other item's rate is just what it would be without one, and so is every rate in a named section.
+- Fixed rates, floors, ceilings and links still hold, and no rate becomes negative.
+- Balancing is refused exactly when the ref isn't in the bill or the item can't take the remainder, as listed above. Trimming the ref, the order of refusals and what the reply says are only tested.
+
 **Saved data, for every route**
-- A dry run that isn't stale is such an adjustment of each part of its tender's bill: the part's target is in its range, its rates are permitted, and they come as near as is said above. The saved remainder is exactly what all the rates leave of the bid.
-- A new dry run's rates are within their allowances. One that was saved before there were allowances keeps the rates that it had.
+- A dry run that isn't stale is such an adjustment of each part of its tender's bill: the part's target is in its range, its rates are permitted, and they come as near as is said above. Only a balancing item's rate may then differ. The saved remainder is exactly what all the rates leave of the bid.
+- A new dry run's rates are within their allowances before any balancing. One that was saved before there were allowances keeps the rates that it had.
 - No route edits a dry run, changes an accepted tender's bill, or accepts a dry run of an earlier revision of the bill.
 
 **The client copy**
 - Each line's amount is its quantity times its rate, to the nearest cent, and the amounts and the remainder add up to the bid.
 - Each section's total is the sum of its lines, and those totals and the remainder add up to the bid.
 - There are prices to export exactly when a dry run is accepted. They have its rates, target and remainder, and so keep the bill's fixed rates, limits and links.
-- Given the accepted rates, nothing in the reply or its refusal depends on a cost, a margin, a section target, a limit or an earlier rate. That costs don't affect the rates themselves is only tested, on drawn bills. Limits do affect them: a rate that's cut to its floor is printed at that floor.
+- Given the accepted rates, nothing in the reply or its refusal depends on a cost, a margin, a section target, which item was the balancing one, a limit or an earlier rate. That costs don't affect the rates themselves is only tested, on drawn bills. Limits do affect them: a rate that's cut to its floor is printed at that floor.
 
 **Where the proofs stop.** They trust the store to keep its rows, and start from an empty one, so data that an earlier version saved isn't checked again. They don't say that a request finishes in time, or without overflowing.
 
-**Checked at every change, and tested:** that only a director accepts or reopens. A new dry run's fixed rates, limits, links and remainder are checked then too, as well as proved.
+**Checked at every change, and tested:** that only a director accepts or reopens. A new dry run's fixed rates, limits, links and remainder are checked then too, as well as proved, and so is that a balancing item leaves no remainder.
 
 **Only tested:**
 - Reading the uploaded file and the requests, and that a sound bill isn't refused.

@@ -6,9 +6,11 @@
 // - A rate ignores a mark, a limit or a link, or a target that's out of range is priced. See the
 //   claims on `adjust.to_target`.
 // - A target in the range is refused, or its change is left as the remainder. See the same claims.
-// - Taking up the remainder drives a rate far from its share. See `permitted.keep_to_shares`.
+// - Working down the remainder drives a rate far from its share. See `permitted.keep_to_shares`.
 // - A named section's rates depend on the bid or another section's target, or pricing in parts
 //   breaks a link. See the claims on `parts.to_targets`.
+// - Balancing leaves a remainder, moves another rate, or moves one that has to stay. See the claims
+//   on `balance.add_remainder` and `dry_runs.try_target`, and `permitted.is_balancing`.
 // - A section is printed in two pieces, or an item outside any. See `sections.are_whole`.
 // - A slip in one item's link unlinks it in silence. See `links.first_suspect`.
 // - A saved dry run doesn't suit its bill. See `State.rules` and `State.is_valid`.
