@@ -191,19 +191,22 @@ The client copy's digits are exact, but Excel shows the `'` before a ref like `1
 
 These are proved of every result. The range, the permitted rates and the remainder are judged by src/permitted.stet, which states the rules in terms of the items alone.
 
-**Adjusting a bill, or one part of it, before any balancing**
-- A target is refused exactly when all the permitted ways to price the bill come to more, or all come to less, or it has over 15 digits. The range that's worked out for a bill has just the other targets.
-- An adjustment never changes a fixed rate, never passes a floor or a ceiling, and gives linked items the same rate. A rate that it changes is a multiple of its step, and isn't negative.
-- The rates take up the change. The remainder is at most half of what one step is worth of the coarsest rate that has room to move, with each of its lines rounded up to a cent. No single step within a rate's allowance would make it smaller, though several steps of one rate might, and the search always ends.
-- No rate is further from its share than its allowance. The shares are the estimator's rates scaled by one factor, to within a trillionth, as far as their steps and limits allow, and no other factor brings the total nearer to the target. Which shares are taken when several sets fit that is only tested, against a model.
+**Uploading and marking a bill**
+- In a saved bill, every item has a section or none has, and each section's items are together. If an upload breaks that rule, the first item at fault is found. Which refusal it then gets is only tested.
 - The search for a suspect link finds the first item that has one, and nothing if none has. That the upload is then refused, and with what message, is only tested.
 - Marks change just the fields that they name, and are refused if a ref isn't in the bill. Trimming the spaces around refs, links and section names is only tested.
 
-**Sections**
-- In a saved bill, every item has a section or none has, and each section's items are together. The search for an item that breaks that finds the first. Which refusal it then gets is only tested.
-- A part has just its own items, unchanged but that a link to any other item is as if fixed. That those always make a sound bill is checked on every call, and tested.
+**Adjusting a bill, or one part of it, before any balancing**
+- The permitted range runs from the lowest total that permitted rates can give to the highest, and stops at 15 digits. A target is refused exactly when it's outside that range.
+- An adjustment never changes a fixed rate, never passes a floor or a ceiling, and gives linked items the same rate. A rate that it changes is a multiple of its step, and isn't negative.
+- The rates miss the target by at most half of what the most valuable step is worth, among the rates that have room to move. A step's worth is rounded up to a cent on each of its lines.
+- No single step within a rate's allowance would come nearer, though several steps might. The search always ends.
+- No rate is further from its share than its allowance. The shares are the estimator's rates scaled by one factor, to within a trillionth, as far as their steps and limits allow, and no other factor brings the total nearer to the target. Which shares are taken when several sets fit that is only tested, against a model.
+
+**Pricing by sections, before any balancing**
+- A part has just its own items, and one that's linked to an item outside the part counts as fixed. That they always make a sound bill is checked on every call, and tested.
 - Pricing is refused exactly when a section target is unknown, repeated or out of its range, or the bid less those targets is out of the rest's range, or the bid is above 9,999,999,999,999.99. Which fault is named, and the range in the message, are only tested.
-- Each named section is adjusted to its target as is said above. So is the rest, to the amount in its range that's nearest to the bid less the named sections' line amounts.
+- Each named section is adjusted to its target as is said above. So is the rest, to the amount in its range that's nearest to the bid less the named sections' line amounts. The limit of half a step is for each part, and not for the bid's remainder, in which several parts' misses can add up.
 - A named section gets the rates that adjusting it alone would give, so they don't depend on the bid or on other section targets. With no section named, the rates are those of adjusting the whole bill.
 - Fixed rates, floors, ceilings and links hold across the whole bill, whichever sections are named.
 
@@ -214,15 +217,18 @@ These are proved of every result. The range, the permitted rates and the remaind
 - Balancing is refused exactly when the ref isn't in the bill or the item can't take the remainder, as listed above. Trimming the ref, the order of refusals and what the reply says are only tested.
 
 **Saved data, for every route**
-- A dry run that isn't stale is such an adjustment of each part of its tender's bill: the part's target is in its range, its rates are permitted, and they come as near as is said above. Only a balancing item's rate may then differ. The saved remainder is exactly what all the rates leave of the bid.
+- A dry run that isn't stale suits its tender's present bill: each part's target is in its range, its rates are permitted, and they come as near as is said above. Only a balancing item's rate has moved after that. The saved remainder is exactly what all the rates leave of the bid.
 - A new dry run's rates are within their allowances before any balancing. One that was saved before there were allowances keeps the rates that it had.
 - No route edits a dry run, changes an accepted tender's bill, or accepts a dry run of an earlier revision of the bill.
 
-**The client copy**
+**The client copy's figures, before they're written as CSV**
 - Each line's amount is its quantity times its rate, to the nearest cent, and the amounts and the remainder add up to the bid.
 - Each section's total is the sum of its lines, and those totals and the remainder add up to the bid.
 - There are prices to export exactly when a dry run is accepted. They have its rates, target and remainder, and so keep the bill's fixed rates, limits and links.
-- Given the accepted rates, nothing in the reply or its refusal depends on a cost, a margin, a section target, which item was the balancing one, a limit or an earlier rate. That costs don't affect the rates themselves is only tested, on drawn bills. Limits do affect them: a rate that's cut to its floor is printed at that floor.
+
+**What the client can see**
+- Except through the accepted rates, nothing in the client copy or its refusal depends on a cost, a margin, a section target, which item was the balancing one, a limit or an earlier rate.
+- The rates themselves can give some of that away. A rate that's cut to its floor is printed at that floor, a named section's total often equals its target, and a balancing item may be the one rate that isn't round. That costs don't affect the rates is only tested, on drawn bills.
 
 **Where the proofs stop.** They trust the store to keep its rows, and start from an empty one, so data that an earlier version saved isn't checked again. They don't say that a request finishes in time, or without overflowing.
 
@@ -231,7 +237,7 @@ These are proved of every result. The range, the permitted rates and the remaind
 **Only tested:**
 - Reading the uploaded file and the requests, and that a sound bill isn't refused.
 - Writing the CSV. Drawn copies are read back, and their arithmetic is redone from the printed digits.
-- That the routes accept valid requests, pass on the target or the dry run that was named, and show what was worked out. Drawn histories of a tender are compared with a model.
+- That the routes accept valid requests, save the bill and the marks that were sent, use the bid, section targets, balancing item or dry run that was named, and show what was worked out. Drawn histories of a tender are compared with a model.
 - That a search finishes in time. Drawn bills get their share of a route's CPU limit.
 - A bill's total, its cost and a dry run's margin, and the `sections` that are shown with either.
 - Who may use each route, that no reply to the admin or a stranger reveals a cost, and what survives races and crashes. The admin can still add a director and sign in as them, so has to be trusted.
