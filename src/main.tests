@@ -52,6 +52,77 @@ test "a new password replaces the one that the admin chose" {
   })
 }
 
+fn restart_with_admin(name: Str, password: Str) {
+  start(["ADMIN_NAME={name}", "ADMIN_PASSWORD={password}"])
+}
+
+// The names of the admins in the list of people.
+fn admins(by: TestClient) -> List<Text> {
+  listed = by.get("/people")
+  people = List.filled_by(listed.int_at("people.size"), at => "people.{at}")
+  people
+    .filter(person => listed.text_at("{person}.role") == "admin")
+    .map(person => listed.text_at("{person}.name"))
+}
+
+test "a new admin shuts out the earlier one for good, and nothing else changes" {
+  with_server(() => {
+    (root, ed, dora) = (log_in("root"), hire("ed", "estimator"), hire("dora", "director"))
+    road = add_road(ed)
+    expect dora.post("{add_dry_run(ed, road, "26000")}/accept", "").status() == 200
+    sheet = dora.get("{road}/client-copy").body
+
+    for name in ["root2", "root2", "root"] {
+      restart_with_admin(name, "{name}'s password")
+      expect try_login("root", "root's password").status() == 401
+      expect add_person(root, "eve", "director").status() == 401
+      expect admins(log_in("root2")) == ["root2"]
+      expect ed.get(road).status() == 200
+      expect dora.get("{road}/client-copy").body == sheet
+    }
+  })
+}
+
+test "a start that adds no admin removes none" {
+  with_server(() => {
+    _ = hire("dora", "director")
+    for (name, password) in [
+      ("root", "a new password"),
+      ("dora", "a new password"),
+      ("weak", "x"),
+    ] {
+      restart_with_admin(name, password)
+      expect admins(log_in("root")) == ["root"]
+      expect try_login(name, password).status() == 401
+    }
+  })
+}
+
+// Saves the admin in EARLIER_NAME as the server did when it kept every admin.
+fn save_earlier_admin() {
+  with saved_state.Store = database.open() {
+    members.add_admin_from_env("EARLIER_NAME", "ADMIN_PASSWORD", database, Role.admin.rank)
+    database.close()
+  }
+}
+
+fn main_with_earlier_admin() -> u8 {
+  save_earlier_admin() catch _ { panic("the earlier admin wasn't saved") }
+  main()
+}
+
+test "two admins in old data both stay, until a new one is added" {
+  scenarios.run(main_with_earlier_admin, settings: firm.admin_settings, () => {
+    start(["EARLIER_NAME=root2", "ADMIN_NAME=root2", "ADMIN_PASSWORD=root2's password"])
+    earlier = [log_in("root"), log_in("root2")]
+    expect admins(earlier[0]) == ["root", "root2"]
+
+    restart_with_admin("root3", "root3's password")
+    expect admins(log_in("root3")) == ["root3"]
+    expect earlier.all(admin => admin.get("/people").status() == 401)
+  })
+}
+
 test "a tender needs a title, and an estimator or a director" {
   with_server(() => {
     ed = hire("ed", "estimator")
