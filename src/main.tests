@@ -3,7 +3,7 @@ import tasks
 import server/access_test { Customer }
 import server/request_search
 import server/rules
-import server/scenarios { anonymous, kill, Reply, start, TestClient }
+import server/scenarios { anonymous, as_user, kill, Reply, start, TestClient }
 import server/two_worlds
 import ./adjust
 import ./bill { Bill }
@@ -120,6 +120,57 @@ test "two admins in old data both stay, until a new one is added" {
     restart_with_admin("root3", "root3's password")
     expect admins(log_in("root3")) == ["root3"]
     expect earlier.all(admin => admin.get("/people").status() == 401)
+  })
+}
+
+type AdminName = root | second | third | dora
+type AdminPassword = usual | other | weak
+data Restart { admin: AdminName, password: AdminPassword }
+type Restarts = List<Restart> where it.size <= 5
+
+test "after any restarts, just the last admin to be added can get in" (restarts: Restarts) {
+  set_time_limit(5m)
+  with_server(() => {
+    dora = hire("dora", "director")
+    var used = Set.of([AdminName.root, AdminName.dora])
+    var logins: List<(Text, Text)> = [("root", "root's password")]
+    var sessions: List<TestClient> = [log_in("root")], latest = logins[0]
+    for restart in restarts {
+      name: Text = restart.admin.name
+      password: Text = match restart.password {
+        :usual => "{name}'s password"
+        :other => "some other password"
+        :weak => "x"
+      }
+
+      restart_with_admin(name, password)
+      logins.push_unique((name, password))
+      if restart.password is not :weak and not used.has(restart.admin) {
+        used.add(restart.admin)
+        latest = (name, password)
+        sessions.push(as_user(name).with_login(try_login(name, password)))
+      }
+
+      for login in logins {
+        expect try_login(login.0, login.1).status() == if login == latest { 200 } else { 401 }
+      }
+
+      for at, session in sessions {
+        expect session.get("/people").status() == if at == sessions.size - 1 { 200 } else { 401 }
+      }
+
+      expect dora.get("/tenders").status() == 200
+    }
+  })
+}
+
+test "whatever fails while an admin is replaced, the new one ends up as the only one" {
+  set_time_limit(5m)
+  with_server(() => {
+    root = log_in("root")
+    simulate(() => restart_with_admin("root2", "root2's password"))
+    expect admins(log_in("root2")) == ["root2"]
+    expect root.get("/people").status() == 401
   })
 }
 
