@@ -47,6 +47,18 @@ P1,Provisional sum,sum,1.000,5000.00,5000.00
 ,Bid total,,,,26000.00
 ```
 
+## Replacing the admin
+
+Restart the server with an `ADMIN_NAME` that no admin has had before, and that nobody has now:
+
+    ADMIN_NAME=root2 ADMIN_PASSWORD='a new long password' tmp/main
+
+That adds the new admin, removes every earlier one and ends their sessions, all in one change. Estimators, directors and tenders stay as they are.
+
+**Then sign in as the new admin, and check the list of people** with `GET /people`. Anyone whom the old admin added is still there, and a director sees every cost. Remove those you don't know, and have the others change any password that the old admin chose.
+
+If the name has been used, the password is refused or the change can't be saved, the server still starts, but adds and removes nobody. A new `ADMIN_PASSWORD` alone changes nothing.
+
 ## The bill
 
 It's a comma-separated UTF-8 file of up to 50,000 items and 16 MiB, with these columns in any order. Any other column is refused, in case it's a misspelling.
@@ -240,4 +252,5 @@ These are proved of every result. The range, the permitted rates and the remaind
 - That the routes accept valid requests, save the bill and the marks that were sent, use the bid, section targets, balancing item or dry run that was named, and show what was worked out. Drawn histories of a tender are compared with a model.
 - That a search finishes in time. Drawn bills get their share of a route's CPU limit.
 - A bill's total, its cost and a dry run's margin, and the `sections` that are shown with either.
+- That a new admin shuts out the earlier ones, and that there's always an admin. Drawn restarts are compared with a model.
 - Who may use each route, that no reply to the admin or a stranger reveals a cost, and what survives races and crashes. The admin can still add a director and sign in as them, so has to be trusted.

@@ -8,5 +8,7 @@ limits src/main.stet
   may edit ($DATA or data) including $MORE_DATA
   // Any other route has to name one of the callers in src/access.stet.
   only src/accounts may use http.SignedIn.admit, http.Anyone.admit
+  // This can remove anyone, and is just for replacing the admin.
+  only src/accounts may use members.allowed_by_app
   // The proof that the stored data stays valid has to cover every change.
   nobody may use saved_state.Tx.skip_proof

@@ -20,6 +20,24 @@ pub fn add_routes(edit router: http.Router<Text>) {
   })
 }
 
+// Adds the admin that the settings name, if that name is new. Every earlier admin is removed in the
+// same change, so a start that adds nobody removes nobody.
+pub fn appoint_admin() {
+  members.add_admin_from_env_with(
+    "ADMIN_NAME",
+    "ADMIN_PASSWORD",
+    database,
+    Role.admin.rank,
+    (draft, added) => {
+      for member in draft.tx.members.list().items {
+        if member.role == Role.admin.rank and member.id != added.id {
+          members.remove_account(edit draft.tx, member.id, members.allowed_by_app(), database)
+        }
+      }
+    },
+  )
+}
+
 data Person is Json { id: Text, name: Text, role: Role }
 
 fn Person.of(member: Member) -> Person {

@@ -18,6 +18,7 @@
 //   `State.accepted_schedule`.
 // - The client sees a cost, a margin or a section target. Their copy is written from a Schedule,
 //   which has none. See `client_copy.reveals_nothing_internal`.
+// - An admin who was replaced can still get in, or no admin is left. See `accounts.appoint_admin`.
 
 import cores
 import settings
@@ -68,7 +69,7 @@ fn main() {
   // Check the settings first, since opening the data may upgrade it, and that can't be undone.
   http_config.validate(host)
   with saved_state.Store = database.open() {
-    members.add_admin_from_env("ADMIN_NAME", "ADMIN_PASSWORD", database, Role.admin.rank)
+    accounts.appoint_admin()
     cores.each(config.core_count(port), _ => {
       http.serve(
         host,

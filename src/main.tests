@@ -124,7 +124,13 @@ test "two admins in old data both stay, until a new one is added" {
 }
 
 type AdminName = root | second | third | dora
-type AdminPassword = usual | other | weak
+
+table AdminPassword | text: Str {
+  first             | "root's password"
+  other             | "some other password"
+  weak              | "x"
+}
+
 data Restart { admin: AdminName, password: AdminPassword }
 type Restarts = List<Restart> where it.size <= 5
 
@@ -136,13 +142,7 @@ test "after any restarts, just the last admin to be added can get in" (restarts:
     var logins: List<(Text, Text)> = [("root", "root's password")]
     var sessions: List<TestClient> = [log_in("root")], latest = logins[0]
     for restart in restarts {
-      name: Text = restart.admin.name
-      password: Text = match restart.password {
-        :usual => "{name}'s password"
-        :other => "some other password"
-        :weak => "x"
-      }
-
+      (name, password) = ("{restart.admin}", copy restart.password.text)
       restart_with_admin(name, password)
       logins.push_unique((name, password))
       if restart.password is not :weak and not used.has(restart.admin) {
@@ -164,11 +164,17 @@ test "after any restarts, just the last admin to be added can get in" (restarts:
   })
 }
 
-test "whatever fails while an admin is replaced, the new one ends up as the only one" {
+test "whatever fails while an admin is replaced, there is just one, and another start finishes it" {
   set_time_limit(5m)
   with_server(() => {
     root = log_in("root")
     simulate(() => restart_with_admin("root2", "root2's password"))
+    was_added = try_login("root2", "root2's password").status() == 200
+    only = if was_added { "root2" } else { "root" }
+    expect admins(log_in(only)) == [only]
+    expect root.get("/people").status() == if was_added { 401 } else { 200 }
+
+    start([])
     expect admins(log_in("root2")) == ["root2"]
     expect root.get("/people").status() == 401
   })
