@@ -384,6 +384,71 @@ test "any other refusal comes before a suspect link's" {
   })
 }
 
+const strip = Item { ..priced("Strip", 100_000, 0.40), step: 1 }
+const hall = Item { ..priced("Hall", 1, 200_000), step: 1 }
+
+test "a step above its rate is refused, and the tender keeps its bill and its dry runs" {
+  with_server(() => {
+    ed = hire("ed", "estimator")
+    road = add_road(ed)
+    path = "{road}/bill"
+    (before, run) = (ed.get(path).body, add_dry_run(ed, road, "26000"))
+    unsound = [
+      strip,
+      Item { ..strip, rate: 0.99 },
+      Item { ..strip, is_fixed: true },
+      Item { ..priced("Strip", 0, 0.40), step: 1 },
+    ]
+
+    for first in unsound {
+      refused = ed.put(path, file_of([first, hall]), :text)
+      expect refused.status() == 422 and refused.text_at("error") == "step_too_large"
+      expect refused.text_at("field") == "Strip"
+      expect refused.text_at("message")
+        == "Strip: has a rate of {first.rate}, which is less than its step of 1.00"
+    }
+
+    expect ed.get(path).body == before and ed.get(run).text_at("status") == "current"
+  })
+}
+
+test "a rate of one step, a nil rate, a credit and a blank step are accepted" {
+  with_server(() => {
+    ed = hire("ed", "estimator")
+    for rate in ["1.00", "0.00", "-0.40"] {
+      file = file_of([strip, hall]).replace("0.40", rate)
+      expect ed.put("{add_tender(ed)}/bill", file, :text).status() == 200
+    }
+
+    tender = add_sectioned(ed, file_of([strip, hall]).replace("0.40,,,,1.00", "0.40,,,,"))
+    run = ed.get(add_dry_run(ed, tender, "240000"))
+    expect column(run, "lines", "rate") == "0.40 200000.00" and run.json_at("remainder") == "0.00"
+  })
+}
+
+test "any other refusal comes before a step's" {
+  with_server(() => {
+    dora = hire("dora", "director")
+    road = add_road(dora)
+    (path, file) = ("{road}/bill", file_of([strip, hall]))
+    cases: List<(List<Item>, Str)> = [
+      ([strip, Item { ..hall, link: "x" }], "422 suspect_link Hall"),
+      ([strip, Item { ..hall, ceiling: 5 }], "422 above_ceiling Hall"),
+      ([Item { ..strip, floor: 0.30, ceiling: 0.50 }, hall], "422 no_rounded_rate Strip"),
+    ]
+
+    for (items, expected) in cases {
+      expect refusal(dora.put(path, file_of(items), :text)) == expected
+    }
+
+    expect dora.put(path, "{file}D1,x", :text).status() == 400
+    expect dora.put("/tenders/unknown/bill", file, :text).status() == 404
+
+    expect dora.post("{add_dry_run(dora, road, "26000")}/accept", "").status() == 200
+    expect dora.put(path, file, :text).text_at("error") == "tender_accepted"
+  })
+}
+
 test "an item can be marked by the ref that it was uploaded with" {
   ref = each(" C1 ", "C1\u{a0}")
   with_server(() => {
@@ -898,15 +963,16 @@ test "whatever fails, an acknowledged acceptance is kept and a retried dry run i
   })
 }
 
-// Saves what the server could before it had allowances or refused suspect links.
+// Saves what the server could before it had allowances or refused suspect links and large steps.
 fn save_old_data() {
   with saved_state.Store = database.open() {
     database.change(rules.no_caller(), (saved, tx) => {
-      for id in ["gate", "dig"] {
+      for id in ["gate", "dig", "strip"] {
         saved.tenders.insert(id, Tender { title: "Old", created_at: tx.now })
       }
 
       saved.save_items("dig", excavation("dig", "dgi"))
+      saved.save_items("strip", [strip, hall])
       saved.save_items("gate", [priced("Dig", 1_000_000, 1), priced("Gate", 1, 500)])
       made = Signature { by: "ed", at: tx.now }
       run = DryRun {
@@ -946,6 +1012,15 @@ test "an old dry run keeps its rates, and an old bill with a suspect link can be
       == "suspect_link"
     expect dora.patch(path, fix_concrete).status() == 200
     expect try_target(dora, "/tenders/dig", "17000").status() == 201
+  })
+}
+
+test "an old bill with a step above its rate is shown, marked and priced as it was" {
+  scenarios.run(main_on_old_data, settings: firm.admin_settings, () => {
+    (ed, tender) = (hire("ed", "estimator"), "/tenders/strip")
+    expect column(ed.get("{tender}/bill"), "items", "rate") == "0.40 200000.00"
+    expect ed.patch("{tender}/bill", `{"items":[{"ref":"Hall","floor":100000}]}`).status() == 200
+    expect column(ed.get(add_dry_run(ed, tender, "240000")), "lines", "rate") == "0.00 240000.00"
   })
 }
 
