@@ -426,6 +426,34 @@ test "a rate of one step, a nil rate, a credit and a blank step are accepted" {
   })
 }
 
+type FewCents = Int where -2 <= it <= 9
+type StepCents = Int where 1 <= it <= 5
+data Stepped { rate: FewCents, step: StepCents, has_quantity: Bool, is_fixed: Bool }
+type SteppedBill = List<Stepped> where 1 <= it.size <= 5
+
+test "an upload is accepted just if rounding down to its step would wipe out no price" (
+  bills: [SteppedBill; 8],
+) {
+  set_time_limit(5m)
+  with_server(() => {
+    ed = hire("ed", "estimator")
+    path = "{add_tender(ed)}/bill"
+    for drawn in bills {
+      items = List.filled_by(drawn.size, at => {
+        Stepped { rate, step, has_quantity, is_fixed } = drawn[at]
+        plain = priced("A{at}", if has_quantity { 100 } else { 0 }, Money.units(rate))
+        Item { ..plain, step: Money.units(step), is_fixed }
+      })
+
+      reply = ed.put(path, file_of(items), :text)
+      match drawn.find_where(own => own.rate > 0 and own.rate / own.step == 0) {
+        some(at) => expect refusal(reply) == "422 step_too_large A{at}"
+        none => expect reply.status() == 200
+      }
+    }
+  })
+}
+
 test "any other refusal comes before a step's" {
   with_server(() => {
     dora = hire("dora", "director")
