@@ -33,8 +33,9 @@
 - Linked items have to be uploaded with the same rate and step. They share the strictest of their limits, and fixing one holds them all.
 - Refs are compared exactly, so `a1` isn't `A1`. Spaces of any kind, line breaks and invisible characters around a ref, a link or a section's name are dropped, in an upload, a mark and a section target. Headings also ignore case.
 - `missing_section` and `split_section` come after a repeated ref, and before any fault in the rates or links. A section's name that's too long is a 400, as a link is.
-- `suspect_link` is an upload's last refusal, after any other fault in the file, an unknown tender and an accepted one.
+- `suspect_link` and then `step_too_large` are an upload's last refusals, after any other fault in the file, an unknown tender and an accepted one.
 - A saved bill with a suspect link can still be shown, marked and priced, with `Dig` and `dig` as two links. Its file is refused if it's uploaded again.
+- So can a saved bill with a rate that's less than its step, though that rate may be priced at nil. Its file is refused too.
 - Empty rows are skipped. A heading or a subtotal row that has no quantity or rate is refused.
 - A quantity is under a billion and a rate under ten billion. A bid has at most 15 digits, which also caps the permitted range, and so have an uploaded bill's total and cost. An adjusted line, a margin or the sum of the items may have more. A ref, a link or a unit may have 100 bytes, and a description 10,000.
 - A section target whose name is blank or too long is `unknown_section`. One that's both repeated and out of range is `repeated_section`. A dry run shows the trimmed names. A `section_targets` of null is a 400.

@@ -78,6 +78,8 @@ It's a comma-separated UTF-8 file of up to 50,000 items and 16 MiB, with these c
 
 A link that looks mistyped is refused: one that just one item has, or two that differ only in the case of the letters A to Z. The refusal is a 422 with the error `suspect_link`, and its `field` is the ref of the first such item. The same misspelling on two items still makes a link of its own, so `dig`, `dig`, `dgi` and `dgi` is accepted as two links.
 
+A rate that's above nil but less than its step is refused too, since rounding could wipe it out. That's so even if the item is fixed or has no quantity. It's a 422 with the error `step_too_large`, whose `field` is the first such ref, and whose message gives the rate and the step.
+
 A blank floor is 0, and not the item's cost, so a deep cut can price an item at a loss. With no floors or ceilings, a target with a digit too few or too many is priced too. A rate that's cut to its floor is printed at that floor, so a floor that's set at cost shows the client that number, unlabelled.
 
 ## How a target is met
@@ -206,6 +208,7 @@ These are proved of every result. The range, the permitted rates and the remaind
 **Uploading and marking a bill**
 - In a saved bill, every item has a section or none has, and each section's items are together. If an upload breaks that rule, the first item at fault is found. Which refusal it then gets is only tested.
 - The search for a suspect link finds the first item that has one, and nothing if none has. That the upload is then refused, and with what message, is only tested.
+- The check of an upload's steps passes exactly when no rate above nil is less than its step. That the upload is otherwise refused, and which item is named, is only tested.
 - Marks change just the fields that they name, and are refused if a ref isn't in the bill. Trimming the spaces around refs, links and section names is only tested.
 
 **Adjusting a bill, or one part of it, before any balancing**

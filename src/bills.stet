@@ -7,7 +7,7 @@ import server/verbs { Verbs }
 import ./access { Pricer }
 import ./bill { Bill, PermittedRange }
 import ./item { Item, Work }
-import ./links { Suspect }
+import ./links
 import ./marks { Mark }
 import ./money { Money }
 import ./parts
@@ -107,19 +107,35 @@ fn show(_: Pricer, request: Request, id: Str) -> Response {
 
 fn replace_bill(pricer: Pricer, request: Request, id: Str, file: http.Body) -> Response {
   bill = request.compute(() => Frozen.of(checked(upload.read_items(file.bytes))))
-  suspect = request.compute(() => links.first_suspect(bill.items))
+  slip = request.compute(() => link_refusal(bill.items) else step_refusal(bill.items))
   database.write(request, pricer.caller, (state, _) => {
-    _ = state.open_tender(id)  // Every other refusal comes before a suspect link's.
-    if suspect is some(found) { refuse_link(found) } else { save(edit state, id, bill) }
+    _ = state.open_tender(id)  // Every other refusal comes before a slip's.
+    if slip is some(refusal) { return http.json(422, json.encode(refusal)) }
+    save(edit state, id, bill)
   })
 }
 
+// This has the shape of any other refusal, but an error.Error's message can't quote the file.
 pub data Refusal is Json { error: Text, message: Text, field: Text }
 
-// This has the shape of any other refusal, but an error.Error's message can't quote the file.
-fn refuse_link(suspect: Suspect) -> Response {
-  refusal = Refusal { error: "suspect_link", message: suspect.message(), field: suspect.ref }
-  http.json(422, json.encode(refusal))
+fn link_refusal(items: [Item]) -> Refusal? {
+  suspect = try links.first_suspect(items)
+  Refusal { error: "suspect_link", message: suspect.message(), field: suspect.ref }
+}
+
+// This isn't one of a Bill's faults, since a saved bill that has such a step must still be usable.
+fn step_refusal(items: [Item]) -> Refusal? {
+  // A bill passes just if no price would become nil by being rounded down to its step.
+  claim (result is none) == every item in items {
+    if item.rate > 0 { item.rate.units / item.step.units > 0 }
+  }
+
+  item = try items.first_where(other => 0 < other.rate < other.step)
+  Refusal {
+    error: "step_too_large",
+    message: "{item.work.ref}: has a rate of {item.rate}, which is less than its step of {item.step}",
+    field: item.work.ref,
+  }
 }
 
 data Marks is Json { items: List<Mark> }

@@ -13,6 +13,7 @@
 //   on `balance.add_remainder` and `dry_runs.try_target`, and `permitted.is_balancing`.
 // - A section is printed in two pieces, or an item outside any. See `sections.are_whole`.
 // - A slip in one item's link unlinks it in silence. See `links.first_suspect`.
+// - An upload has a step that would round its rate to nil. See `bills.step_refusal`.
 // - A saved dry run doesn't suit its bill. See `State.rules` and `State.is_valid`.
 // - The client gets prices that no director accepted. See `State.rules` and
 //   `State.accepted_schedule`.
