@@ -4,51 +4,15 @@
 import csv
 import exec
 import json { Json }
-import settings
 import unix
 import web
+import ./built { item_count, large_reply, Saved, section_name, start }
 
-type Money = Decimal(2)
-
-data Login is Json { name: Text, password: Text }
-data Session is Json { token: Text }
-data Saved is Json { id: Text }
 data Mark { ref: Text, fixed: Bool }
 data Marks is Json { items: List<Mark> }
-data SectionTarget { section: Text, target: Money }
-data NewRun is Json { target: Int, section_targets: List<SectionTarget> }
 
-const item_count = 50_000
 const target = 24_500_000_000  // A cut of about 4%, which takes many rates to their floors.
 const header = "ref,description,unit,quantity,rate,floor,ceiling,link\n"
-
-// Starts the server, and waits until it says that it's ready.
-fn start() -> exec.Child {
-  program = settings.program("PROGRAM") else panic("PROGRAM isn't set")
-  admin: List<exec.EnvVar> = [
-    exec.EnvVar { name: "ADMIN_NAME", value: "root" },
-    exec.EnvVar { name: "ADMIN_PASSWORD", value: "a long password" },
-  ]
-  options = exec.Start {
-    output: :pipe,
-    error: :inherit,
-    settings: admin,
-    overrides: exec.any_environment(),
-  }
-
-  :started(server) = exec.start(program, options) else panic("the server didn't start")
-  if Exec.stream(server, :output)?.next() is none { panic("the server didn't start") }
-  server
-}
-
-fn log_in(name: Str) -> web.Client {
-  url = settings.url("URL") else panic("URL isn't set")
-  var api = web.Client { site: web.site(url) }
-  login = Login { name, password: "a long password" }
-  token = api.post_json<Session>("/login", json.encode(login)).token
-  api.auth = web.bearer_from_secret(copy token, url)
-  api
-}
 
 // Items are linked in pairs, and fixing every tenth one holds its partner too.
 fn old_cents(index: Int) -> Int { 500 + index / 2 * 7919 % 40_000 }
@@ -93,7 +57,6 @@ fn prepare_bid(api: web.Client) -> Text {
     "/tenders/{tender}/dry-runs",
     json.object().put("target", target).finish(),
   ).id
-  large_reply = web.Request { max_body: 64 << 20 }
   _ = api.request("/tenders/{tender}/bill", large_reply)
   _ = api.request("/tenders/{tender}/dry-runs/{run}", large_reply)
   _ = api.post("/tenders/{tender}/dry-runs/{run}/accept", :empty)
@@ -121,36 +84,10 @@ fn check_client_copy(sheet: Str) {
   if sum != target * 100 or totals != [sum, 0, sum] { panic("the lines don't add up to the bid") }
 }
 
-// Each name is as long as it may be.
-fn section_name(index: Int) -> Text { "{index}".pad_start(100, 'S') }
-
-// Every item is 1 at 1.00, and every section is named, with a cut of a tenth. Returns the id of the
-// accepted tender.
+// Returns the id of an accepted tender, in which every section was named.
 fn prepare_sections(api: web.Client, section_size: Int) -> Text {
-  tender = api.post_json<Saved>("/tenders", `{"title":"Estate"}`).id
-  var file = "section,ref,description,unit,quantity,rate\n"
-  for index in 0..item_count {
-    file.add("{section_name(index / section_size)},I{index},Work,m,1,1\n")
-  }
-
-  _ = api.request("/tenders/{tender}/bill", web.Request {
-    method: "PUT",
-    body: :bytes("text/csv", file),
-  })
-
-  section_targets = List.filled_by(item_count / section_size, index => {
-    SectionTarget { section: section_name(index), target: Money.units(90 * section_size) }
-  })
-
-  body = json.encode(NewRun { target: 45_000, section_targets })
-  large_reply = web.Request { max_body: 64 << 20 }
-  made = api.request("/tenders/{tender}/dry-runs", web.Request {
-    ..large_reply,
-    method: "POST",
-    body: :bytes("application/json", body),
-  })
-
-  run = json.decode<Saved>(made.full_body()).id
+  tender = built.add_sectioned(api, section_size)
+  run = built.cut_every_section(api, tender, section_size)
   _ = api.request("/tenders/{tender}/bill", large_reply)
   _ = api.request("/tenders/{tender}/dry-runs/{run}", large_reply)
   _ = api.post("/tenders/{tender}/dry-runs/{run}/accept", :empty)
@@ -205,9 +142,7 @@ fn check_balanced(sheet: Str) {
 
 fn main() {
   var server = start()
-  director = `{"name":"dora","password":"a long password","role":"director"}`
-  _ = log_in("root").post_json<Saved>("/people", director)
-  api = log_in("dora")
+  api = built.hire_director()
   tender = prepare_bid(api)
   sectioned = [10, 1].map(size => (prepare_sections(api, size), size))
   balanced = prepare_balanced(api)
@@ -218,9 +153,7 @@ fn main() {
   check_balanced(api.get("/tenders/{balanced}/client-copy").full_body().utf8_lossy())
   for (id, size) in sectioned {
     check_sections(
-      api.request("/tenders/{id}/client-copy", web.Request { max_body: 64 << 20 })
-        .full_body()
-        .utf8_lossy(),
+      api.request("/tenders/{id}/client-copy", large_reply).full_body().utf8_lossy(),
       size,
     )
   }
