@@ -3,7 +3,9 @@ import tasks
 import server/access_test { Customer }
 import server/request_search
 import server/rules
-import server/scenarios { anonymous, as_user, kill, Reply, start, TestClient }
+import server/scenarios {
+  anonymous, as_user, becomes_true, kill, Reply, start, TestClient, stored_rows, wait,
+}
 import server/two_worlds
 import ./adjust
 import ./bill { Bill }
@@ -202,6 +204,70 @@ test "tenders are listed newest first, until they're deleted" {
     expect ed.get(road).status() == 404 and ed.get("{road}/bill").status() == 404
     expect ed.put("{road}/bill", road_bill, :text).status() == 404
     expect ed.get("/tenders").int_at("tenders.size") == 1
+  })
+}
+
+type RunCount = Int where 0 <= it <= 45
+
+test "a tender with any number of dry runs is deleted, and they're all freed" (count: RunCount) {
+  set_time_limit(5m)
+  with_server(() => {
+    dora = hire("dora", "director")
+    (earlier, road, later) = (add_road(dora), add_road(dora), add_road(dora))
+    kept = [add_dry_run(dora, earlier, "26000"), add_dry_run(dora, later, "26000")]
+    runs = List.filled_by(count, _ => add_dry_run(dora, road, "26000"))
+
+    expect dora.delete(road).status() == 204
+    for run in runs.last_items(1) {
+      expect dora.get(run).status() == 404 and dora.post("{run}/accept", "").status() == 404
+    }
+
+    expect dora.get(road).status() == 404 and dora.get("{road}/dry-runs").status() == 404
+    expect becomes_true(5s, () => stored_rows("dry_runs").size == kept.size)
+    expect kept.all(run => dora.get(run).status() == 200)
+  })
+}
+
+test "whatever fails, a tender keeps all of its dry runs or is deleted with them all" {
+  set_time_limit(5m)
+  with_server(() => {
+    ed = hire("ed", "estimator")
+    road = add_road(ed)
+    for _ in 0..21 { _ = add_dry_run(ed, road, "26000") }
+    deletion = simulate(() => {
+      reply = ed.delete(road)
+      wait(1s)
+      reply
+    })
+
+    if deletion.end is not :status(204) and ed.get(road).status() == 200 {
+      expect ed.get("{road}/dry-runs").int_at("dry_runs.size") == 21
+      expect ed.delete(road).status() == 204
+    }
+
+    expect ed.get(road).status() == 404
+    expect becomes_true(2m, () => stored_rows("dry_runs").is_empty())
+  })
+}
+
+test "a deletion that races with an acceptance and a dry run leaves everything or nothing" {
+  set_time_limit(5m)
+  with_server(() => {
+    (ed, dora) = (hire("ed", "estimator"), hire("dora", "director"))
+    road = add_road(ed)
+    runs = List.filled_by(21, _ => add_dry_run(ed, road, "26000"))
+    statuses = simulate(only: [], () => tasks.map_index(3, i => match i {
+      0 => ed.delete(road).status()
+      1 => dora.post("{runs[20]}/accept", "").status()
+      else => try_target(ed, road, "25000").status()
+    }))
+
+    wait(5s)
+    if statuses[0] == 204 {
+      expect statuses[1] == 404 and stored_rows("dry_runs").is_empty()
+    } else {
+      expect statuses == [409, 200, 201] and stored_rows("dry_runs").size == 22
+    }
   })
 }
 

@@ -77,6 +77,9 @@ pub State is store.Tables
 
 pub const database = saved_state.Database<State>.new()
 
+// A change is stopped after about a second, and removing the largest dry run takes about 10 ms.
+const max_removed_runs = 10
+
 // What holds between changes. It's proved, and never tested as the server runs.
 spec fn State.is_valid(self) -> Bool {
   (every id: Text { @tender_is_valid(id) }) and every key: (Text, Text) { @dry_run_is_valid(key) }
@@ -218,6 +221,9 @@ pub fn State.reopen(edit self, id: Str) {
 }
 
 pub fn State.remove_tender(edit self, id: Str) {
+  claim succeeds == ((old self).tenders.row(id) is some(tender) and tender.accepted is none)
+  claim if succeeds { @tenders.row(id) is none and @bills.row(id) is none }
+
   _ = @open_tender(id)
   @tenders.remove(id)
   @bills.remove(id)
@@ -255,6 +261,10 @@ pub State is saved_state.Stored {
       dry_runs.all_changes(before.dry_runs, ((id, _), was, _) => was is none or not tenders.has(id))
     kept_final = tx.keeps_rule("a dry run stays as it is while its tender exists", final)
     proved require kept_final
+
+    brief = before.dry_runs.size() - dry_runs.size() <= max_removed_runs
+    kept_brief = tx.keeps_rule("one change removes only a few dry runs", brief)
+    proved require kept_brief
 
     current = tenders.all_changes(before.tenders, (id, _, now) => {
       accepted = now?.accepted else return true

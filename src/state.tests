@@ -58,6 +58,19 @@ test "a dry run stays as it is while its tender exists" {
   }) == rule
 }
 
+test "one change removes only a few dry runs" {
+  var before = two_tenders()
+  run = before.dry_run("open", "run")
+  for at in 0..10 { before.dry_runs.insert(("open", "{at}"), run) }
+
+  var after = copy before, tx = saved_state.fake_tx("someone", Moment.epoch())
+  after.tenders.remove("open")
+  _ = after.dry_runs.remove_range(:under("open"))
+  saved_state.run_rules(before, after, edit tx)
+  expect tx.broken_rule.map(rule => rule.operator_message())
+    == "one change removes only a few dry runs"
+}
+
 test "an accepted dry run is of the current bill" {
   broken = broken_by(:director, state => {
     state.save_items("open", [priced("A", 2, 5)])
