@@ -21,6 +21,7 @@
 14. With a balancing item, the printed line amounts alone add up to the bid exactly.
 15. Every other item's rate is just what it would be without a balancing item.
 16. Once a new admin is added, no earlier admin can sign in or use a token, and replacing one never leaves the server without an admin.
+17. Any tender that isn't accepted can be deleted.
 
 ## Other rules
 - One server serves one firm, so every estimator and director sees every tender.

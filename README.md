@@ -199,6 +199,8 @@ A refusal looks like `{"error":"out_of_range","message":"the target must be from
 
 Dry runs are kept until their tender is deleted, even stale ones. Each takes about 200 KB on the largest bill, so a server with 256 MB fails that bill's dry runs with a 500 after a few hundred. Section targets add to that, and the list of dry runs has them all, so it fails with a 507 once a tender's come to about 100 MB. That takes hundreds of dry runs that each name 5,000 sections, but only about 20 that name 50,000 by the longest names.
 
+Any tender that isn't accepted can be deleted, however many dry runs it has. It's gone at once. If it had more than ten, the others are freed in the background, ten at a time, and that carries on after a restart. slow/delete.stet tries it with 160 of the largest, and says how to run it.
+
 The client copy's digits are exact, but Excel shows the `'` before a ref like `1.10`, reads one like `DEC1` as a date, and can hide cents from 100,000,000.00 up.
 
 ## What's proved, and what's tested
@@ -235,6 +237,7 @@ These are proved of every result. The range, the permitted rates and the remaind
 - A dry run that isn't stale suits its tender's present bill: each part's target is in its range, its rates are permitted, and they come as near as is said above. Only a balancing item's rate has moved after that. The saved remainder is exactly what all the rates leave of the bid.
 - A new dry run's rates are within their allowances before any balancing. One that was saved before there were allowances keeps the rates that it had.
 - No route edits a dry run, changes an accepted tender's bill, or accepts a dry run of an earlier revision of the bill.
+- Deleting a tender is refused exactly when it's unknown or accepted, unless the store fails. No change takes the number of dry runs down by more than ten, and any that outlast their tender are listed for removal. That they're then removed, and that ten can be removed in time, is only tested.
 
 **The client copy's figures, before they're written as CSV**
 - Each line's amount is its quantity times its rate, to the nearest cent, and the amounts and the remainder add up to the bid.

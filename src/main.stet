@@ -19,6 +19,8 @@
 //   `State.accepted_schedule`.
 // - The client sees a cost, a margin or a section target. Their copy is written from a Schedule,
 //   which has none. See `client_copy.reveals_nothing_internal`.
+// - A tender has too many dry runs to be deleted, or they're left behind. See `State.rules`,
+//   `State.is_valid` and the claims on `State.remove_tender`.
 // - An admin who was replaced can still get in, or no admin is left. See `accounts.appoint_admin`.
 
 import cores

@@ -66,11 +66,21 @@ pub spec fn DryRun.keeps_to_shares(self, items: [Item]) -> Bool {
   }
 }
 
-// A bill has its tender's id, and a dry run's key is its tender's id and then its own.
+// A deleted tender that still has dry runs, and when to remove the next few.
+pub data Clearance { due: Moment }
+pub data ClearanceIndexes { due: store.Due }
+
+pub ClearanceIndexes is store.Indexes<Text, Clearance> {
+  fn add_keys(edit self, _id: Text, clearance: Clearance) { @due.add(clearance.due) }
+}
+
+// A bill or a clearance has its tender's id, and a dry run's key is its tender's id and then its
+// own.
 pub type State {
   pub tenders: store.Table<Text, Tender> = store.Table(),
   pub bills: store.Table<Text, List<Item>> = store.Table(),
   pub dry_runs: store.Table<(Text, Text), DryRun> = store.Table(),
+  pub clearances: store.Table<Text, Clearance, store.InMemory, ClearanceIndexes> = store.Table(),
 }
 
 pub State is store.Tables
@@ -87,15 +97,16 @@ spec fn State.is_valid(self) -> Bool {
 
 spec fn State.tender_is_valid(self, id: Text) -> Bool {
   (if @bills.row(id) is some(items) { has_unique_refs(items) and sections.are_whole(items) })
+    and (@tenders.row(id) is none or @clearances.row(id) is none)
     and if @tenders.row(id) is some(tender) and tender.accepted is some(accepted) {
       @dry_runs.row((id, accepted.dry_run))?.revision == tender.revision
     }
 }
 
-// A dry run is either of an earlier revision, or right for its tender's bill as that is now.
+// A dry run is right for its tender's present bill, or of an earlier one, or due to be removed.
 spec fn State.dry_run_is_valid(self, key: (Text, Text)) -> Bool {
   run = @dry_runs.row(key) else return true
-  tender = @tenders.row(key.0) else return false
+  tender = @tenders.row(key.0) else return @clearances.row(key.0) is not none
   if run.revision != tender.revision { return run.revision < tender.revision }
   @bills.row(key.0) is some(items) and run.prices(items)
 }
@@ -220,14 +231,36 @@ pub fn State.reopen(edit self, id: Str) {
   @tenders.put(id, Tender { ..@tender(id), accepted: none })
 }
 
-pub fn State.remove_tender(edit self, id: Str) {
+pub fn State.remove_tender(edit self, id: Str, now: Moment) {
   claim succeeds == ((old self).tenders.row(id) is some(tender) and tender.accepted is none)
   claim if succeeds { @tenders.row(id) is none and @bills.row(id) is none }
 
   _ = @open_tender(id)
   @tenders.remove(id)
   @bills.remove(id)
-  _ = @dry_runs.remove_range(:under(id))
+  @clear_some_runs(id, now)
+}
+
+// Removes a few of a deleted tender's dry runs, and leaves any others for a later change.
+pub fn State.clear_some_runs(edit self, id: Str, next_due: Moment) {
+  require not @tenders.has(id)
+  claim @dry_runs.size() >= (old self).dry_runs.size() - max_removed_runs
+  claim every key: (Text, Text) {
+    if key.0 != id { @dry_runs.row(key) == (old self).dry_runs.row(key) }
+  }
+
+  keys = @dry_runs.all().under(id).limit(max_removed_runs).keys()
+  for done, key in keys {
+    invariant @dry_runs.size() >= (old self).dry_runs.size() - done
+
+    @dry_runs.remove(key)
+  }
+
+  if @dry_runs.count_under(id) == 0 {
+    @clearances.remove(id)
+  } else {
+    @clearances.put(id, Clearance { due: next_due })
+  }
 }
 
 pub State is saved_state.Stored {
@@ -235,7 +268,7 @@ pub State is saved_state.Stored {
 
   fn rules(before: State, after: State, edit tx: Tx) {
     // A new table won't compile until it's listed here.
-    State { tenders, bills, dry_runs } = after
+    State { tenders, bills, dry_runs, clearances: _ } = after
 
     by_director = tenders.all_changes(before.tenders, (_, was, now) => {
       was?.accepted == now?.accepted or access.role_of(tx.role).may_accept

@@ -172,7 +172,7 @@ test "a dry run that was worked out for other items is stale" {
 
 test "a deleted tender takes its own bill and dry runs with it" {
   var state = two_tenders()
-  state.remove_tender("open")
+  state.remove_tender("open", Moment.epoch())
   expect state.bills.all().keys() == ["agreed"]
   expect state.dry_runs.all().keys() == [("agreed", "run")]
 }
