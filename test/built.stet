@@ -16,7 +16,7 @@ pub const item_count = 50_000
 pub const large_reply = web.Request { max_body: 64 << 20 }
 
 // Starts the server, and waits until it says that it's ready.
-pub fn start() -> exec.Child {
+pub fn start(more_settings: List<exec.EnvVar> = []) -> exec.Child {
   program = settings.program("PROGRAM") else panic("PROGRAM isn't set")
   admin: List<exec.EnvVar> = [
     exec.EnvVar { name: "ADMIN_NAME", value: "root" },
@@ -25,7 +25,7 @@ pub fn start() -> exec.Child {
   options = exec.Start {
     output: :pipe,
     error: :inherit,
-    settings: admin,
+    settings: admin + more_settings,
     overrides: exec.any_environment(),
   }
 
