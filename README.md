@@ -199,7 +199,7 @@ A refusal looks like `{"error":"out_of_range","message":"the target must be from
 
 Dry runs are kept until their tender is deleted, even stale ones. Each takes about 200 KB on the largest bill, so a server with 256 MB fails that bill's dry runs with a 500 after a few hundred. Section targets add to that, and the list of dry runs has them all, so it fails with a 507 once a tender's come to about 100 MB. That takes hundreds of dry runs that each name 5,000 sections, but only about 20 that name 50,000 by the longest names.
 
-Any tender that isn't accepted can be deleted, however many dry runs it has. It's gone at once. If it had more than ten, the others are freed in the background, ten at a time, and that carries on after a restart. slow/delete.stet tries it with 160 of the largest, and says how to run it.
+Any tender that isn't accepted can be deleted, however many dry runs it has. It's gone at once. Its dry runs are then freed in the background, ten at a time, and that carries on after a restart. If the server's memory is full, deleting may get a 500 and need another try or two. slow/delete.stet checks this on the built server, and says how to run it.
 
 The client copy's digits are exact, but Excel shows the `'` before a ref like `1.10`, reads one like `DEC1` as a date, and can hide cents from 100,000,000.00 up.
 

@@ -73,7 +73,7 @@ pub fn reveals_nothing_internal(
   if state.bills.get(id) is some(items)
       and items.size == other_items.size
       and every i, item in items { item.work == other_items[i].work } {
-    state.bills.put(id, other_items)
+    state.bills.put(id, Frozen.of(other_items))
   }
 
   if state.dry_runs.get((id, run_id)) is some(run) {

@@ -66,7 +66,7 @@ pub spec fn DryRun.keeps_to_shares(self, items: [Item]) -> Bool {
   }
 }
 
-// A deleted tender that still has dry runs, and when to remove the next few.
+// A deleted tender that may still have dry runs, and when to remove the next few.
 pub data Clearance { due: Moment }
 pub data ClearanceIndexes { due: store.Due }
 
@@ -78,7 +78,8 @@ pub ClearanceIndexes is store.Indexes<Text, Clearance> {
 // own.
 pub type State {
   pub tenders: store.Table<Text, Tender> = store.Table(),
-  pub bills: store.Table<Text, List<Item>> = store.Table(),
+  // Frozen, or the rules would copy a bill as it's deleted, and a full server has no room for that.
+  pub bills: store.Table<Text, Frozen<List<Item>>> = store.Table(),
   pub dry_runs: store.Table<(Text, Text), DryRun> = store.Table(),
   pub clearances: store.Table<Text, Clearance, store.InMemory, ClearanceIndexes> = store.Table(),
 }
@@ -141,9 +142,9 @@ pub fn State.items(self, id: Str) -> List<Item> {
 // Saving the same items again doesn't make a new revision.
 pub fn State.save_items(edit self, id: Str, take items: List<Item>) {
   tender = @open_tender(id)
-  if @bills.get(id) == items { return }
+  if @bills.read(id, saved => saved.value == items) == true { return }
   @tenders.put(id, Tender { ..tender, revision: tender.revision + 1 })
-  @bills.put(id, items)
+  @bills.put(id, Frozen.of(items))
 }
 
 pub fn State.dry_run(self, id: Str, run_id: Str) -> DryRun {
@@ -166,7 +167,7 @@ pub fn State.add_dry_run(edit self, id: Str, run_id: Str, take run: DryRun, pric
   claim if succeeds { @bills.row(id) is some(items) and run.prices(items) }
 
   run.check_current(@tender(id))
-  if @bills.read(id, items => items == priced) != true { fail stale_dry_run() }
+  if @bills.read(id, items => items.value == priced) != true { fail stale_dry_run() }
   @dry_runs.insert((id, run_id), run)
 }
 
@@ -231,6 +232,7 @@ pub fn State.reopen(edit self, id: Str) {
   @tenders.put(id, Tender { ..@tender(id), accepted: none })
 }
 
+// Its dry runs are left to `clear_some_runs`, since there may be too many for one change.
 pub fn State.remove_tender(edit self, id: Str, now: Moment) {
   claim succeeds == ((old self).tenders.row(id) is some(tender) and tender.accepted is none)
   claim if succeeds { @tenders.row(id) is none and @bills.row(id) is none }
@@ -238,7 +240,7 @@ pub fn State.remove_tender(edit self, id: Str, now: Moment) {
   _ = @open_tender(id)
   @tenders.remove(id)
   @bills.remove(id)
-  @clear_some_runs(id, now)
+  @clearances.put(id, Clearance { due: now })
 }
 
 // Removes a few of a deleted tender's dry runs, and leaves any others for a later change.

@@ -37,7 +37,7 @@ test "only a director changes what's accepted" {
 }
 
 test "a changed bill gets a new revision" {
-  broken = broken_by(:director, state => state.bills.put("open", [priced("A", 2, 5)]))
+  broken = broken_by(:director, state => state.bills.put("open", Frozen.of([priced("A", 2, 5)])))
   expect broken == "a changed bill gets a new revision"
 }
 
@@ -173,6 +173,8 @@ test "a dry run that was worked out for other items is stale" {
 test "a deleted tender takes its own bill and dry runs with it" {
   var state = two_tenders()
   state.remove_tender("open", Moment.epoch())
+  state.clear_some_runs("open", Moment.epoch())
   expect state.bills.all().keys() == ["agreed"]
   expect state.dry_runs.all().keys() == [("agreed", "run")]
+  expect state.clearances.size() == 0
 }

@@ -59,7 +59,7 @@ fn show(_: Pricer, request: Request, id: Str) -> TenderView {
 
 fn delete(pricer: Pricer, request: Request, id: Str) -> Response {
   database.write(request, pricer.caller, (state, tx) => {
-    tx.allow_when_full()  // This may add a clearance, but it's how a full server gets room.
+    tx.allow_when_full()  // This adds a clearance, but it's how a full server gets room.
     state.remove_tender(id, tx.now)
     http.empty(204)
   })
