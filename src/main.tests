@@ -284,6 +284,23 @@ test "an uploaded bill shows its total, its cost and its permitted range" {
   })
 }
 
+test "an empty row is skipped wherever it stands, but is counted in a refusal's line number" {
+  with_server(() => {
+    ed = hire("ed", "estimator")
+    path = "{add_tender(ed)}/bill"
+    lines = coarse_bill.lines()
+    for empty in [" ", "\t", "\u{a0}", `""`, ",,", ",,,,,,", ",,,,,,,,,"] {
+      for at in [0, 2, lines.size] {
+        reply = ed.put(path, (lines[..at] + [empty] + lines[at..]).join("\n"), :text)
+        expect reply.int_at("item_count") == 3 and reply.json_at("total") == "34600.00"
+      }
+    }
+
+    refused = ed.put(path, ",,\n{coarse_bill}\n \nD1,x", :text)
+    expect refused.status() == 400 and refused.text_at("message").contains("line 7")
+  })
+}
+
 test "only a sound and different bill makes a new revision" {
   with_server(() => {
     ed = hire("ed", "estimator")
