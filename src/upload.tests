@@ -110,6 +110,77 @@ test "what can't be seen around a ref or a link makes no difference" (
   expect read_items(file) == items
 }
 
+data BlankCell { content: List<Unseen>, is_quoted: Bool }
+
+fn BlankCell.written(self) -> Text {
+  text = @content.map(unseen => unseen.text).join("")
+  if @is_quoted or @content.has(:line_break) { "\"{text}\"" } else { text }
+}
+
+data EmptyRow { place: samples.Small, cells: List<BlankCell> }
+
+fn with_empty_rows(take rows: List<Text>, empty_rows: [EmptyRow]) -> List<Text> {
+  for empty in empty_rows {
+    rows.insert(empty.place % (rows.size + 1), empty.cells.map(cell => cell.written()).join(","))
+  }
+
+  rows
+}
+
+// The lines inside B's description only look like empty rows.
+const sound_rows: List<Text> = [
+  `"ref",description,unit,quantity,rate`,
+  "A,Work,m,1,5",
+  "B,\"Door:\n \r\n,,,,\n\"\"\n\n\rhinges\",nr,2,7",
+  "C,,,3,9",
+]
+
+test "adding empty rows never changes the bill that's read" (
+  empty_rows: List<EmptyRow>,
+  is_from_excel: Bool,
+) {
+  rows = with_empty_rows(sound_rows, empty_rows)
+  file = if is_from_excel { "\u{feff}{rows.join("\r\n")}\r\n" } else { rows.join("\n") }
+  items = read_items(file)
+  expect items == read_items(sound_rows.join("\n"))
+  expect items.map(item => item.work.description)
+    == ["Work", "Door:\n \r\n,,,,\n\"\n\n\rhinges", ""]
+}
+
+test "empty rows change nothing in a refusal but its line, which counts them" (
+  empty_rows: List<EmptyRow>,
+) {
+  faults: List<(Int, Text)> = [
+    (0, "{header},Rate"),
+    (0, "{header},rate"),
+    (3, "D,x"),
+    (3, ",,x"),
+    (3, "D,Work,m,1,5,"),
+    (3, ",,,,,,,x"),
+    (3, "D,Work,m,1,five"),
+    (3, `D,5" pipe,m,1,5`),
+  ]
+
+  for (at, faulty) in faults {
+    var rows = copy sound_rows
+    rows[at] = faulty
+    (plain, spaced) = (rows.join("\n"), with_empty_rows(rows, empty_rows).join("\n"))
+    (was, now) = (line_of(faulty, plain), line_of(faulty, spaced))
+    expect refusal_of(plain).contains(was)
+    expect refusal_of(spaced) == refusal_of(plain).replace(was, now)
+  }
+}
+
+fn line_of(row: Str, file: Str) -> Text { "line {file.cut_text(row).0.count("\n") + 1}" }
+
+test "an empty row may have 1,000 cells, and empty rows alone are no bill" {
+  (widest, bill) = (",".repeat(999), "{header}\nA,Work,m,1,5")
+  expect refusal_of("{widest}\n{bill}\n{widest}") == "accepted"
+  expect refusal_of("{widest},\n{bill}").contains("line 1")
+  expect refusal_of("{bill}\n{widest},").contains("line 3")
+  expect refusal_of(each(" \n,,", ",,\n{header}\n ")) == "the bill has no items"
+}
+
 test "a section's name is trimmed as a link is" (padding: Padding, name: Link) {
   section: item.Label? = if name is :alone { none } else { name.name }
   expect read_items("{header},section\nA,Work,m,1,5,{padding.around(section else "")}")
