@@ -22,6 +22,7 @@
 15. Every other item's rate is just what it would be without a balancing item.
 16. Once a new admin is added, no earlier admin can sign in or use a token, and replacing one never leaves the server without an admin.
 17. Any tender that isn't accepted can be deleted.
+18. Adding empty rows to a file never changes the bill that's read from it.
 
 ## Other rules
 - One server serves one firm, so every estimator and director sees every tender.
@@ -37,7 +38,7 @@
 - `suspect_link` and then `step_too_large` are an upload's last refusals, after any other fault in the file, an unknown tender and an accepted one.
 - A saved bill with a suspect link can still be shown, marked and priced, with `Dig` and `dig` as two links. Its file is refused if it's uploaded again.
 - So can a saved bill with a rate that's less than its step, though that rate may be priced at nil. Its file is refused too.
-- Empty rows are skipped. A heading or a subtotal row that has no quantity or rate is refused.
+- A heading or a subtotal row that has no quantity or rate is refused.
 - A quantity is under a billion and a rate under ten billion. A bid has at most 15 digits, which also caps the permitted range, and so have an uploaded bill's total and cost. An adjusted line, a margin or the sum of the items may have more. A ref, a link or a unit may have 100 bytes, and a description 10,000.
 - A section target whose name is blank or too long is `unknown_section`. One that's both repeated and out of range is `repeated_section`. A dry run shows the trimmed names. A `section_targets` of null is a 400.
 - Section targets that leave no bid of 15 digits are `out_of_range` with no `field`, and the message says that no bid would do.

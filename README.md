@@ -61,7 +61,7 @@ If the name has been used, the password is refused or the change can't be saved,
 
 ## The bill
 
-It's a comma-separated UTF-8 file of up to 50,000 items and 16 MiB, with these columns in any order. Any other column is refused, in case it's a misspelling.
+It's a comma-separated UTF-8 file of up to 50,000 items and 16 MiB, with these columns in any order. Any other column is refused, in case it's a misspelling. A row of up to 1,000 cells that are all blank is skipped, even above the header. Any other row needs a cell for each column. A refusal's line number counts every line of the file.
 
 | Column | Meaning | If blank or missing |
 |-|-|-|

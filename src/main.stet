@@ -14,6 +14,7 @@
 // - A section is printed in two pieces, or an item outside any. See `sections.are_whole`.
 // - A slip in one item's link unlinks it in silence. See `links.first_suspect`.
 // - An upload has a step that would round its rate to nil. See `bills.step_refusal`.
+// - An empty row changes the bill that's read. See `upload.blank_out_empty_rows`.
 // - A saved dry run doesn't suit its bill. See `State.rules` and `State.is_valid`.
 // - The client gets prices that no director accepted. See `State.rules` and
 //   `State.accepted_schedule`.

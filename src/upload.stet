@@ -61,7 +61,7 @@ fn Row.into_item(take self) -> Item {
 // Fails with an error for the caller, which says where the file is wrong.
 pub fn read_items(file: [u8]) -> List<Item> {
   text = file.utf8() else fail error.bad_request("save the bill as CSV in UTF-8", code: "not_utf8")
-  read_rows(text) catch failure {
+  read_rows(blank_out_empty_rows(text)) catch failure {
     fail match failure {
       csv.ParseError(bad_csv) => bad_csv.error()
       csv.RecordError(bad_cell) => bad_cell.error()
@@ -70,12 +70,35 @@ pub fn read_items(file: [u8]) -> List<Item> {
   }
 }
 
+// Leaves just the line breaks of each row whose cells all look blank. A reader then skips the row
+// however many cells it had, and still counts its lines.
+fn blank_out_empty_rows(text: Str) -> Text {
+  var reader = csv.reader(text, ',')
+  reader.max_cells = max_columns
+  var done = "", rest: Str = text, next_line = 1
+
+  // If this stops at bad CSV, `read_rows` will report that or an earlier fault.
+  while (reader.next() catch _ { false }) {
+    if not reader.row.all(cell => looks_blank(cell)) { continue }
+    last_line = reader.line + reader.row.sum(cell => cell.count("\n"))
+    for line in next_line..=last_line {
+      (content, after) = rest.cut('\n')
+      if line < reader.line { done.add(content) }
+      done.push('\n')
+      rest = after else ""
+    }
+
+    next_line = last_line + 1
+  }
+
+  done + rest
+}
+
 fn read_rows(text: Str) -> List<Item> {
   var reader = csv.named_reader(text, ',', max_columns), items = List<Item>()
   reader.rename_columns(name => trimmed(name).lower_ascii())
   check_columns(reader.names)
   while reader.next() {
-    if reader.row.all(cell => looks_blank(cell)) { continue }
     if items.size == max_items {
       fail error.new(413, "a bill may have {max_items} items", code: "too_many_items")
     }
