@@ -1,4 +1,5 @@
 // These tests run the real server on a simulated network, disk and clock.
+import json
 import tasks
 import server/access_test { Customer }
 import server/request_search
@@ -568,6 +569,46 @@ test "an item can be marked by the ref that it was uploaded with" {
     expect ed.put(path, road_bill.replace("C1", ref), :text).status() == 200
     expect ed.patch(path, fix_concrete.replace("C1", ref)).status() == 200
     expect ed.get(path).json_at("items.3.fixed") == "true"
+  })
+}
+
+fn try_fixing(by: TestClient, tender: Str, ref: Str) -> Reply {
+  by.patch("{tender}/bill", fix_concrete.replace(`"C1"`, json.quote(ref)))
+}
+
+test "a mark's ref is trimmed before it's held to 100 bytes" {
+  with_server(() => {
+    ed = hire("ed", "estimator")
+    (longest, spaces) = ("r".repeat(100), " ".repeat(100))
+    bill = "ref,description,unit,quantity,rate\nB,Work,m,1,10\n{longest} ,Work,m,1,10"
+    cases: List<(Text, Str)> = [
+      ("{longest} ", "false true"),
+      ("\u{a0}{longest}", "false true"),
+      ("B{spaces}", "true false"),
+    ]
+    for (ref, fixed) in cases {
+      tender = add_sectioned(ed, bill)
+      expect try_fixing(ed, tender, ref).status() == 200
+      expect column(ed.get("{tender}/bill"), "items", "fixed") == fixed
+    }
+
+    expect refusal(try_fixing(ed, add_sectioned(ed, bill), "Z{spaces}")) == "422 unknown_ref Z"
+  })
+}
+
+test "a mark whose ref is too long or blank is refused" {
+  with_server(() => {
+    ed = hire("ed", "estimator")
+    road = add_road(ed)
+    for ref in ["r".repeat(101), " {"r".repeat(101)}", "", " ".repeat(101)] {
+      refused = try_fixing(ed, road, ref)
+      expect refused.status() == 400
+      expect refused.text_at("message") == "items[0].ref: must have 1 to 100 bytes"
+    }
+
+    for blank in ["\u{a0}", " ".repeat(100)] {
+      expect refusal(try_fixing(ed, road, blank)) == "422 unknown_ref {blank}"
+    }
   })
 }
 
