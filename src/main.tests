@@ -596,6 +596,25 @@ test "a mark's ref is trimmed before it's held to 100 bytes" {
   })
 }
 
+type LabelSize = Int where 1 <= it <= 100
+type SpaceCount = Int where 0 <= it <= 120
+
+test "every route knows a ref or a section by the text that an upload accepted for it" (
+  size: LabelSize,
+  before: SpaceCount,
+  after: SpaceCount,
+) {
+  set_time_limit(5m)
+  typed = "{"\u{a0}".repeat(before)}{"x".repeat(size)}{" ".repeat(after)}"
+  with_server(() => {
+    ed = hire("ed", "estimator")
+    tender = add_sectioned(ed, hall_bill.replace("Earthworks", typed).replace("Hall", typed))
+    expect try_balancing(ed, tender, 1_046_300, typed, [(typed, 996_500)]).status() == 201
+    expect try_fixing(ed, tender, typed).status() == 200
+    expect column(ed.get("{tender}/bill"), "items", "fixed") == "false true"
+  })
+}
+
 test "a mark whose ref is too long or blank is refused" {
   with_server(() => {
     ed = hire("ed", "estimator")
