@@ -1,8 +1,7 @@
 # Notes
 
 ## Open questions
-- A balancing item in a named section would make that section's rates depend on the bid and the other targets, against rule 11. So it's `cannot_balance`, and a dry run that names every section can't be balanced. Should rule 11 give way there?
-- An item that's fixed, a credit, nil, linked or in a named section is `cannot_balance` even when nothing is left over, as one whose quantity isn't 1 is. Should a remainder of 0.00 let it through?
+None.
 
 ## Rules that must always hold
 1. Each line's amount is its printed quantity times its printed rate, to the nearest cent.
@@ -27,7 +26,7 @@
 ## Other rules
 - One server serves one firm, so every estimator and director sees every tender.
 - Half a cent is rounded away from zero.
-- A credit (a negative rate), a nil rate and a rate with no quantity stay as they are, as if fixed. An item with no quantity does follow one that it's linked to.
+- A credit (a negative rate), a nil rate and a rate with no quantity stay as they are, as if fixed. An item with no quantity does follow one that it's linked to in its own part.
 - Where the common factor puts several rates halfway between two steps, each share is rounded up in the bill's order, if that brings the total nearer. The factor is 1 if scaling comes no nearer than that.
 - A fixed rate isn't rounded to its step. A movable one always is before any balancing, even if the target is the present total. That can leave the present total outside the permitted range.
 - Floors and ceilings are rounded inward to the step, and a bill is refused if that leaves an item no rate.
@@ -42,16 +41,19 @@
 - A quantity is under a billion and a rate under ten billion. A bid has at most 15 digits, which also caps the permitted range, and so have an uploaded bill's total and cost. An adjusted line, a margin or the sum of the items may have more. A ref, a link or a unit may have 100 bytes, and a description 10,000.
 - A section target whose name is blank or too long is `unknown_section`. One that's both repeated and out of range is `repeated_section`. A dry run shows the trimmed names. A `section_targets` of null is a 400.
 - Section targets that leave no bid of 15 digits are `out_of_range` with no `field`, and the message says that no bid would do.
-- Only the parts' ranges apply. A link across parts stays at the estimator's rate, even off its step, so a bid just outside the whole bill's range may be priced.
+- Only the parts' ranges apply. A link across parts stays at the estimator's rate, even off its step, so a bid just outside the whole bill's range may be priced. Even an item with no quantity holds a link in that way.
+- An item in a named section is `cannot_balance`, since it would break rule 11. So a dry run that names every section can't be balanced.
+- An unsuitable item is `cannot_balance` even when nothing is left over.
 - A balancing item may end anywhere from its floor to its ceiling as they were given, not as rounded to its step. It may end at nil, but not below, even if its floor is negative.
 - In a saved bill with a suspect link, an item whose link no other item has can be the balancing item.
 - Only showing a bill lists its sections. The replies to an upload and to marks don't.
 - An upload replaces the whole bill, including its marks.
 - A mark whose `fixed` is null leaves that as it is. Only `false` frees a rate.
 - Any change to the bill makes its dry runs stale. They stay in the list, but can't be opened or accepted.
+- A dry run that's retried with its `Idempotency-Key` is priced again first, so it may be refused if the bill has changed. Otherwise it gets its first reply.
 - A dry run that was saved before there were allowances keeps its rates, and can be opened, accepted and exported.
 - An accepted tender can't be changed or deleted, or have another dry run accepted, until a director reopens it. New dry runs are still allowed. Only the current acceptance is kept.
 - The remainder may be negative. It takes whichever sign is nearer to zero.
 - A dry run's margin is its target less the bill's cost.
-- In the client copy, a ref, description or unit that a spreadsheet would run or read as a number, such as `=A1` or `1.10`, gets a `'` before it.
+- In the client copy, a ref, description or unit that a spreadsheet would run or read as a number, such as `=A1` or `1.10`, gets a `'` before it. So does what looks like a formula after a comma or a line break, as in `+1.5,'+3.0`.
 - The admin can't see tenders, but chooses each person's first password, so has to be trusted. Someone who forgets their password is removed and added again.

@@ -197,7 +197,7 @@ After any other refusal, a ref that isn't in the bill gets a 422 with `unknown_r
 
 A refusal looks like `{"error":"out_of_range","message":"the target must be from 24175.00 to 31000.00"}`. Its status is 400 for input that can't be read, 422 for a target or a bill that breaks a rule, and 409 if the tender is in the wrong state.
 
-Dry runs are kept until their tender is deleted, even stale ones. Each takes about 200 KB on the largest bill, so a server with 256 MB fails that bill's dry runs with a 500 after a few hundred. Section targets add to that, and the list of dry runs has them all, so it fails with a 507 once a tender's come to about 100 MB. That takes hundreds of dry runs that each name 5,000 sections, but only about 20 that name 50,000 by the longest names.
+Dry runs are kept until their tender is deleted, even stale ones. Each takes about 200 KB on the largest bill, so a server with 256 MB fails that bill's dry runs with a 500 after about 130 to 300, and may then be unable to open one. Section targets add to that, and the list of dry runs has them all, so it fails with a 507 once a tender's come to about 100 MB. That takes hundreds of dry runs that each name 5,000 sections, but only about 20 that name 50,000 by the longest names.
 
 Any tender that isn't accepted can be deleted, however many dry runs it has. It's gone at once. Its dry runs are then freed in the background, ten at a time, and that carries on after a restart. If the server's memory is full, deleting may get a 500 and need another try or two. slow/delete.stet checks this on the built server, and says how to run it.
 

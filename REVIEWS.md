@@ -1,5 +1,7 @@
 # Reviews
 
+Both of the bugs below have been fixed, and the owner has settled all of the questions. NOTES.md and README.md say what holds today.
+
 ## 2027-01-08, at 3214370
 
 One small bug. No wrong sum, lost data, leak or panic was found.
