@@ -17,6 +17,7 @@ proof fn scaled_totals_agree(bill: Bill, rates: [Rate], factor: Int) {
 
   group_rates = bill.groups.map(each => spread.scaled(each, factor))
   prove every i, at in bill.group_of { rates[i] == group_rates[at] } by {
+    // Scaling an item and scaling its group give the same rate.
     nearest_rate_is_scaled(bill, i, group_rates[at], factor)
   }
 
