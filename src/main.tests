@@ -251,15 +251,14 @@ test "whatever fails, a tender keeps all of its dry runs or is deleted with them
   })
 }
 
-test "a deletion that races with an acceptance and a dry run leaves everything or nothing" {
-  set_time_limit(5m)
+fn race_a_deletion(run_count: Int) {
   with_server(() => {
     (ed, dora) = (hire("ed", "estimator"), hire("dora", "director"))
     road = add_road(ed)
-    runs = List.filled_by(21, _ => add_dry_run(ed, road, "26000"))
+    runs = List.filled_by(run_count, _ => add_dry_run(ed, road, "26000"))
     statuses = simulate(only: [], () => tasks.map_index(3, i => match i {
       0 => ed.delete(road).status()
-      1 => dora.post("{runs[20]}/accept", "").status()
+      1 => dora.post("{runs[run_count - 1]}/accept", "").status()
       else => try_target(ed, road, "25000").status()
     }))
 
@@ -267,9 +266,18 @@ test "a deletion that races with an acceptance and a dry run leaves everything o
     if statuses[0] == 204 {
       expect statuses[1] == 404 and stored_rows("dry_runs").is_empty()
     } else {
-      expect statuses == [409, 200, 201] and stored_rows("dry_runs").size == 22
+      expect statuses == [409, 200, 201] and stored_rows("dry_runs").size == run_count + 1
     }
   })
+}
+
+test "a deletion that races with an acceptance and a dry run leaves everything or nothing" {
+  race_a_deletion(1)
+}
+
+test "a deletion that takes several changes races in the same way" {
+  set_time_limit(5m)
+  race_a_deletion(21)
 }
 
 test "an uploaded bill shows its total, its cost and its permitted range" {
