@@ -44,7 +44,7 @@ pub const sectioned_bill = """
   Drainage,C2,Concrete,m3,40,110,88.75,95,125,0.50,,
   """
 
-pub const coarse_bill = """
+pub const depot_bill = """
   ref,description,unit,quantity,rate,cost,step
   A1,Site set-up,sum,1,20000,16000,100
   B1,Excavate,m3,1200,8.50,7,0.05
@@ -57,43 +57,45 @@ pub fn add_tender(by: TestClient, title: Str = "Ring road") -> Text {
   "/tenders/{id}"
 }
 
-// Returns the path of a new tender that has `road_bill`.
-pub fn add_road(by: TestClient, title: Str = "Ring road") -> Text {
-  tender = add_tender(by, title)
-  expect by.put("{tender}/bill", road_bill, :text).status() == 200
-  tender
+pub fn try_upload(by: TestClient, tender: Str, file: Str) -> Reply {
+  by.put("{tender}/bill", file, :text)
 }
 
 // Returns the path of a new tender that has this bill.
-pub fn add_sectioned(by: TestClient, bill: Str = sectioned_bill) -> Text {
-  tender = add_tender(by)
-  expect by.put("{tender}/bill", bill, :text).status() == 200
+pub fn add_tender_with(by: TestClient, bill: Str, title: Str = "Ring road") -> Text {
+  tender = add_tender(by, title)
+  expect try_upload(by, tender, bill).status() == 200
   tender
 }
 
-pub fn try_target(by: TestClient, tender: Str, target: Str) -> Reply {
-  by.post("{tender}/dry-runs", `{"target":` + target + "}")
-}
-
-pub fn try_sections(by: TestClient, tender: Str, bid: Money, named: [(Str, Money)]) -> Reply {
-  entries =
-    named.map(((name, target)) => json.object().put("section", name).put("target", target).finish())
-  try_target(by, tender, "{bid},\"section_targets\":[{entries.join(",")}]")
-}
-
-pub fn try_balancing(
+// The request leaves out each option that isn't given.
+pub fn try_dry_run(
   by: TestClient,
   tender: Str,
   bid: Money,
-  ref: Str,
   named: [(Str, Money)] = [],
+  balancing: Str? = none,
 ) -> Reply {
-  targets = named.map(((section, target)) => SectionTarget { section, target })
-  body = json.object().put("target", bid).put("section_targets", targets).put("balancing_item", ref)
+  var body = json.object().put("target", bid)
+  if not named.is_empty() {
+    targets = named.map(((section, target)) => SectionTarget { section, target })
+    body = body.put("section_targets", targets)
+  }
+
+  if balancing is some(ref) { body = body.put("balancing_item", ref) }
   by.post("{tender}/dry-runs", body.finish())
 }
 
+// The path of the dry run that a request made.
+pub fn run_path(tender: Str, made: Reply) -> Text { "{tender}/dry-runs/{made.text_at("id")}" }
+
 // Returns the new dry run's path.
-pub fn add_dry_run(by: TestClient, tender: Str, target: Str) -> Text {
-  "{tender}/dry-runs/{try_target(by, tender, target).text_at("id")}"
+pub fn add_dry_run(
+  by: TestClient,
+  tender: Str,
+  bid: Money,
+  named: [(Str, Money)] = [],
+  balancing: Str? = none,
+) -> Text {
+  run_path(tender, try_dry_run(by, tender, bid, named, balancing))
 }

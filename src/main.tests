@@ -12,8 +12,8 @@ import ./adjust
 import ./bill { Bill }
 import ./client
 import ./firm {
-  add_dry_run, try_target, add_person, add_road, add_tender, hire, log_in, road_bill, try_login,
-  add_sectioned, sectioned_bill, try_sections, coarse_bill, try_balancing,
+  add_dry_run, add_person, add_tender, add_tender_with, depot_bill, hire, log_in, road_bill,
+  run_path, sectioned_bill, try_dry_run, try_login, try_upload,
 }
 import ./item { Item, Label }
 import ./money { Money }
@@ -71,8 +71,8 @@ fn admins(by: TestClient) -> List<Text> {
 test "a new admin shuts out the earlier one for good, and nothing else changes" {
   with_server(() => {
     (root, ed, dora) = (log_in("root"), hire("ed", "estimator"), hire("dora", "director"))
-    road = add_road(ed)
-    expect dora.post("{add_dry_run(ed, road, "26000")}/accept", "").status() == 200
+    road = add_tender_with(ed, road_bill)
+    expect dora.post("{add_dry_run(ed, road, 26_000)}/accept", "").status() == 200
     sheet = dora.get("{road}/client-copy").body
 
     for name in ["root2", "root2", "root"] {
@@ -196,14 +196,14 @@ test "a tender needs a title, and an estimator or a director" {
 test "tenders are listed newest first, until they're deleted" {
   with_server(() => {
     ed = hire("ed", "estimator")
-    (road, _) = (add_road(ed), add_tender(ed, "School"))
+    (road, _) = (add_tender_with(ed, road_bill), add_tender(ed, "School"))
     first = ed.get("/tenders?limit=1")
     expect first.text_at("tenders.0.title") == "School"
     expect ed.get("/tenders?from={first.text_at("next")}").text_at("tenders.0.title") == "Ring road"
 
     expect ed.delete(road).status() == 204
     expect ed.get(road).status() == 404 and ed.get("{road}/bill").status() == 404
-    expect ed.put("{road}/bill", road_bill, :text).status() == 404
+    expect try_upload(ed, road, road_bill).status() == 404
     expect ed.get("/tenders").int_at("tenders.size") == 1
   })
 }
@@ -214,9 +214,13 @@ test "a tender with any number of dry runs is deleted, and they're all freed" (c
   set_time_limit(5m)
   with_server(() => {
     dora = hire("dora", "director")
-    (earlier, road, later) = (add_road(dora), add_road(dora), add_road(dora))
-    kept = [add_dry_run(dora, earlier, "26000"), add_dry_run(dora, later, "26000")]
-    runs = List.filled_by(count, _ => add_dry_run(dora, road, "26000"))
+    (earlier, road, later) = (
+      add_tender_with(dora, road_bill),
+      add_tender_with(dora, road_bill),
+      add_tender_with(dora, road_bill),
+    )
+    kept = [add_dry_run(dora, earlier, 26_000), add_dry_run(dora, later, 26_000)]
+    runs = List.filled_by(count, _ => add_dry_run(dora, road, 26_000))
 
     expect dora.delete(road).status() == 204
     for run in runs.last_items(1) {
@@ -233,8 +237,8 @@ test "whatever fails, a tender keeps all of its dry runs or is deleted with them
   set_time_limit(5m)
   with_server(() => {
     ed = hire("ed", "estimator")
-    road = add_road(ed)
-    for _ in 0..21 { _ = add_dry_run(ed, road, "26000") }
+    road = add_tender_with(ed, road_bill)
+    for _ in 0..21 { _ = add_dry_run(ed, road, 26_000) }
     deletion = simulate(() => {
       reply = ed.delete(road)
       wait(1s)
@@ -254,12 +258,12 @@ test "whatever fails, a tender keeps all of its dry runs or is deleted with them
 fn race_a_deletion(run_count: Int) {
   with_server(() => {
     (ed, dora) = (hire("ed", "estimator"), hire("dora", "director"))
-    road = add_road(ed)
-    runs = List.filled_by(run_count, _ => add_dry_run(ed, road, "26000"))
+    road = add_tender_with(ed, road_bill)
+    runs = List.filled_by(run_count, _ => add_dry_run(ed, road, 26_000))
     statuses = simulate(only: [], () => tasks.map_index(3, i => match i {
       0 => ed.delete(road).status()
       1 => dora.post("{runs[run_count - 1]}/accept", "").status()
-      else => try_target(ed, road, "25000").status()
+      else => try_dry_run(ed, road, 25_000).status()
     }))
 
     wait(5s)
@@ -285,7 +289,7 @@ test "an uploaded bill shows its total, its cost and its permitted range" {
     ed = hire("ed", "estimator")
     expect ed.get("{add_tender(ed)}/bill").text_at("error") == "no_bill"
 
-    shown = ed.get("{add_road(ed)}/bill")
+    shown = ed.get("{add_tender_with(ed, road_bill)}/bill")
     expect shown.json_at("total") == "27150.00" and shown.json_at("cost") == "23250.00"
     expect shown.json_at("permitted_range") == `{"lowest":24175.00,"highest":31000.00}`
     expect shown.text_at("items.1.description") == "Excavate, north"
@@ -296,16 +300,16 @@ test "an uploaded bill shows its total, its cost and its permitted range" {
 test "an empty row is skipped wherever it stands, but is counted in a refusal's line number" {
   with_server(() => {
     ed = hire("ed", "estimator")
-    path = "{add_tender(ed)}/bill"
-    lines = coarse_bill.lines()
+    tender = add_tender(ed)
+    lines = depot_bill.lines()
     for empty in [" ", "\t", "\u{a0}", `""`, ",,", ",,,,,,", ",,,,,,,,,"] {
       for at in [0, 2, lines.size] {
-        reply = ed.put(path, (lines[..at] + [empty] + lines[at..]).join("\n"), :text)
+        reply = try_upload(ed, tender, (lines[..at] + [empty] + lines[at..]).join("\n"))
         expect reply.int_at("item_count") == 3 and reply.json_at("total") == "34600.00"
       }
     }
 
-    refused = ed.put(path, ",,\n{coarse_bill}\n \nD1,x", :text)
+    refused = try_upload(ed, tender, ",,\n{depot_bill}\n \nD1,x")
     expect refused.status() == 400 and refused.text_at("message").contains("line 7")
   })
 }
@@ -313,13 +317,13 @@ test "an empty row is skipped wherever it stands, but is counted in a refusal's 
 test "only a sound and different bill makes a new revision" {
   with_server(() => {
     ed = hire("ed", "estimator")
-    path = "{add_road(ed)}/bill"
-    refused = ed.put(path, road_bill.replace("40,110", "40,90"), :text)
+    tender = add_tender_with(ed, road_bill)
+    refused = try_upload(ed, tender, road_bill.replace("40,110", "40,90"))
     expect refused.status() == 422 and refused.text_at("error") == "below_floor"
     expect refused.text_at("message") == "C1: has a rate below its floor"
-    expect ed.put(path, road_bill, :text).int_at("revision") == 1
+    expect try_upload(ed, tender, road_bill).int_at("revision") == 1
 
-    partly_costed = ed.put(path, road_bill.replace("88.75", ""), :text)
+    partly_costed = try_upload(ed, tender, road_bill.replace("88.75", ""))
     expect partly_costed.int_at("revision") == 2 and partly_costed.json_at("cost") == "null"
   })
 }
@@ -327,7 +331,7 @@ test "only a sound and different bill makes a new revision" {
 test "marks change just what they name, and are saved together or not at all" {
   with_server(() => {
     ed = hire("ed", "estimator")
-    path = "{add_road(ed)}/bill"
+    path = "{add_tender_with(ed, road_bill)}/bill"
     marks = `{"items":[{"ref":"B2","fixed":true},{"ref":"A1","floor":null,"ceiling":5500}]}`
     marked = ed.patch(path, marks)
     expect marked.json_at("permitted_range") == `{"lowest":21550.00,"highest":28250.00}`
@@ -344,7 +348,7 @@ test "marks change just what they name, and are saved together or not at all" {
 test "marks that are sent at the same time are all kept" {
   with_server(() => {
     ed = hire("ed", "estimator")
-    path = "{add_road(ed)}/bill"
+    path = "{add_tender_with(ed, road_bill)}/bill"
     marks = [`{"items":[{"ref":"A1","fixed":true}]}`, `{"items":[{"ref":"C1","fixed":true}]}`]
     _ = simulate(only: [], () => tasks.map_index(2, i => ed.patch(path, marks[i]).status()))
     shown = ed.get(path)
@@ -357,9 +361,9 @@ const fix_concrete = `{"items":[{"ref":"C1","fixed":true}]}`
 test "a dry run prices the target, and leaves the bill as it was" {
   with_server(() => {
     ed = hire("ed", "estimator")
-    road = add_road(ed)
+    road = add_tender_with(ed, road_bill)
     before = ed.get("{road}/bill").body
-    run = ed.get(add_dry_run(ed, road, "26000"))
+    run = ed.get(add_dry_run(ed, road, 26_000))
     rates = List.filled_by(5, at => run.json_at("lines.{at}.rate"))
     expect rates == ["4730.00", "8.06", "8.06", "104.50", "5000.00"]
     expect run.json_at("lines.1.old_rate") == "8.50" and run.json_at("lines.1.amount") == "9672.00"
@@ -374,8 +378,8 @@ test "a no-break space after a link doesn't unlink its item" {
     ed = hire("ed", "estimator")
     road = add_tender(ed)
     pasted = road_bill.replace(",,,dig\nC1", ",,yes,dig\u{a0}\nC1")
-    expect ed.put("{road}/bill", pasted, :text).status() == 200
-    run = ed.get(add_dry_run(ed, road, "27000"))
+    expect try_upload(ed, road, pasted).status() == 200
+    run = ed.get(add_dry_run(ed, road, 27_000))
     expect run.json_at("lines.1.rate") == "8.50" and run.json_at("lines.2.rate") == "8.50"
   })
 }
@@ -392,18 +396,17 @@ test "a mistyped link is refused, and the tender keeps its bill and its dry runs
   with_server(() => {
     ed = hire("ed", "estimator")
     tender = add_tender(ed)
-    path = "{tender}/bill"
-    expect ed.put(path, file_of(excavation("dig", "dig\u{a0}")), :text).status() == 200
-    (before, run) = (ed.get(path).body, add_dry_run(ed, tender, "16500"))
+    expect try_upload(ed, tender, file_of(excavation("dig", "dig\u{a0}"))).status() == 200
+    (before, run) = (ed.get("{tender}/bill").body, add_dry_run(ed, tender, 16_500))
 
-    refused = ed.put(path, file_of(excavation("dig", "dgi")), :text)
+    refused = try_upload(ed, tender, file_of(excavation("dig", "dgi")))
     expect refused.status() == 422 and refused.text_at("error") == "suspect_link"
     expect refused.text_at("field") == "B1"
     expect refused.text_at("message") == `B1: has the link "dig", which no other item has`
-    expect ed.put(path, file_of(excavation("dig", "Dig")), :text).text_at("message")
+    expect try_upload(ed, tender, file_of(excavation("dig", "Dig"))).text_at("message")
       == `B1: has the link "dig", which differs only in case from "Dig"`
 
-    expect ed.get(path).body == before
+    expect ed.get("{tender}/bill").body == before
     kept = ed.get(run)
     expect List.filled_by(3, at => kept.json_at("lines.{at}.rate")) == ["8.40", "8.40", "97.50"]
   })
@@ -415,7 +418,7 @@ fn suspect_among(by: TestClient, links: [Str]) -> Text? {
     Item { ..priced("B{at + 1}", 100, 8.50), link: Label.of(links[at]) }
   })
 
-  reply = by.put("{add_tender(by)}/bill", file_of(items), :text)
+  reply = try_upload(by, add_tender(by), file_of(items))
   if reply.status() == 200 { return none }
   expect reply.status() == 422 and reply.text_at("error") == "suspect_link"
   reply.text_at("field")
@@ -463,16 +466,16 @@ test "an upload is accepted just if each link is shared, and is written one way"
 test "any other refusal comes before a suspect link's" {
   with_server(() => {
     dora = hire("dora", "director")
-    road = add_road(dora)
+    road = add_tender_with(dora, road_bill)
     mistyped = road_bill.replace("dig\nC1", "dgi\nC1")
-    expect dora.put("{road}/bill", mistyped, :text).text_at("error") == "suspect_link"
-    expect dora.put("{road}/bill", mistyped.replace("40,110", "40,x"), :text).status() == 400
-    expect dora.put("{road}/bill", mistyped.replace("40,110", "40,90"), :text).text_at("error")
+    expect try_upload(dora, road, mistyped).text_at("error") == "suspect_link"
+    expect try_upload(dora, road, mistyped.replace("40,110", "40,x")).status() == 400
+    expect try_upload(dora, road, mistyped.replace("40,110", "40,90")).text_at("error")
       == "below_floor"
-    expect dora.put("/tenders/unknown/bill", mistyped, :text).status() == 404
+    expect try_upload(dora, "/tenders/unknown", mistyped).status() == 404
 
-    expect dora.post("{add_dry_run(dora, road, "26000")}/accept", "").status() == 200
-    expect dora.put("{road}/bill", mistyped, :text).text_at("error") == "tender_accepted"
+    expect dora.post("{add_dry_run(dora, road, 26_000)}/accept", "").status() == 200
+    expect try_upload(dora, road, mistyped).text_at("error") == "tender_accepted"
   })
 }
 
@@ -482,9 +485,8 @@ const hall = Item { ..priced("Hall", 1, 200_000), step: 1 }
 test "a step above its rate is refused, and the tender keeps its bill and its dry runs" {
   with_server(() => {
     ed = hire("ed", "estimator")
-    road = add_road(ed)
-    path = "{road}/bill"
-    (before, run) = (ed.get(path).body, add_dry_run(ed, road, "26000"))
+    road = add_tender_with(ed, road_bill)
+    (before, run) = (ed.get("{road}/bill").body, add_dry_run(ed, road, 26_000))
     unsound = [
       strip,
       Item { ..strip, rate: 0.99 },
@@ -493,14 +495,14 @@ test "a step above its rate is refused, and the tender keeps its bill and its dr
     ]
 
     for first in unsound {
-      refused = ed.put(path, file_of([first, hall]), :text)
+      refused = try_upload(ed, road, file_of([first, hall]))
       expect refused.status() == 422 and refused.text_at("error") == "step_too_large"
       expect refused.text_at("field") == "Strip"
       expect refused.text_at("message")
         == "Strip: has a rate of {first.rate}, which is less than its step of 1.00"
     }
 
-    expect ed.get(path).body == before and ed.get(run).text_at("status") == "current"
+    expect ed.get("{road}/bill").body == before and ed.get(run).text_at("status") == "current"
   })
 }
 
@@ -509,11 +511,11 @@ test "a rate of one step, a nil rate, a credit and a blank step are accepted" {
     ed = hire("ed", "estimator")
     for rate in ["1.00", "0.00", "-0.40"] {
       file = file_of([strip, hall]).replace("0.40", rate)
-      expect ed.put("{add_tender(ed)}/bill", file, :text).status() == 200
+      expect try_upload(ed, add_tender(ed), file).status() == 200
     }
 
-    tender = add_sectioned(ed, file_of([strip, hall]).replace("0.40,,,,1.00", "0.40,,,,"))
-    run = ed.get(add_dry_run(ed, tender, "240000"))
+    tender = add_tender_with(ed, file_of([strip, hall]).replace("0.40,,,,1.00", "0.40,,,,"))
+    run = ed.get(add_dry_run(ed, tender, 240_000))
     expect column(run, "lines", "rate") == "0.40 200000.00" and run.json_at("remainder") == "0.00"
   })
 }
@@ -529,7 +531,7 @@ test "an upload is accepted just if rounding down to its step would wipe out no 
   set_time_limit(5m)
   with_server(() => {
     ed = hire("ed", "estimator")
-    path = "{add_tender(ed)}/bill"
+    tender = add_tender(ed)
     for drawn in bills {
       items = List.filled_by(drawn.size, at => {
         Stepped { rate, step, has_quantity, is_fixed } = drawn[at]
@@ -537,7 +539,7 @@ test "an upload is accepted just if rounding down to its step would wipe out no 
         Item { ..plain, step: Money.units(step), is_fixed }
       })
 
-      reply = ed.put(path, file_of(items), :text)
+      reply = try_upload(ed, tender, file_of(items))
       match drawn.find_where(own => own.rate > 0 and own.rate / own.step == 0) {
         some(at) => expect refusal(reply) == "422 step_too_large A{at}"
         none => expect reply.status() == 200
@@ -549,8 +551,8 @@ test "an upload is accepted just if rounding down to its step would wipe out no 
 test "any other refusal comes before a step's" {
   with_server(() => {
     dora = hire("dora", "director")
-    road = add_road(dora)
-    (path, file) = ("{road}/bill", file_of([strip, hall]))
+    road = add_tender_with(dora, road_bill)
+    file = file_of([strip, hall])
     cases: List<(List<Item>, Str)> = [
       ([strip, Item { ..hall, link: "x" }], "422 suspect_link Hall"),
       ([strip, Item { ..hall, ceiling: 5 }], "422 above_ceiling Hall"),
@@ -558,14 +560,14 @@ test "any other refusal comes before a step's" {
     ]
 
     for (items, expected) in cases {
-      expect refusal(dora.put(path, file_of(items), :text)) == expected
+      expect refusal(try_upload(dora, road, file_of(items))) == expected
     }
 
-    expect dora.put(path, "{file}D1,x", :text).status() == 400
-    expect dora.put("/tenders/unknown/bill", file, :text).status() == 404
+    expect try_upload(dora, road, "{file}D1,x").status() == 400
+    expect try_upload(dora, "/tenders/unknown", file).status() == 404
 
-    expect dora.post("{add_dry_run(dora, road, "26000")}/accept", "").status() == 200
-    expect dora.put(path, file, :text).text_at("error") == "tender_accepted"
+    expect dora.post("{add_dry_run(dora, road, 26_000)}/accept", "").status() == 200
+    expect try_upload(dora, road, file).text_at("error") == "tender_accepted"
   })
 }
 
@@ -573,10 +575,10 @@ test "an item can be marked by the ref that it was uploaded with" {
   ref = each(" C1 ", "C1\u{a0}")
   with_server(() => {
     ed = hire("ed", "estimator")
-    path = "{add_tender(ed)}/bill"
-    expect ed.put(path, road_bill.replace("C1", ref), :text).status() == 200
-    expect ed.patch(path, fix_concrete.replace("C1", ref)).status() == 200
-    expect ed.get(path).json_at("items.3.fixed") == "true"
+    tender = add_tender(ed)
+    expect try_upload(ed, tender, road_bill.replace("C1", ref)).status() == 200
+    expect ed.patch("{tender}/bill", fix_concrete.replace("C1", ref)).status() == 200
+    expect ed.get("{tender}/bill").json_at("items.3.fixed") == "true"
   })
 }
 
@@ -595,12 +597,12 @@ test "a mark's ref is trimmed before it's held to 100 bytes" {
       ("B{spaces}", "true false"),
     ]
     for (ref, fixed) in cases {
-      tender = add_sectioned(ed, bill)
+      tender = add_tender_with(ed, bill)
       expect try_fixing(ed, tender, ref).status() == 200
       expect column(ed.get("{tender}/bill"), "items", "fixed") == fixed
     }
 
-    expect refusal(try_fixing(ed, add_sectioned(ed, bill), "Z{spaces}")) == "422 unknown_ref Z"
+    expect refusal(try_fixing(ed, add_tender_with(ed, bill), "Z{spaces}")) == "422 unknown_ref Z"
   })
 }
 
@@ -616,8 +618,8 @@ test "every route knows a ref or a section by the text that an upload accepted f
   typed = "{"\u{a0}".repeat(before)}{"x".repeat(size)}{" ".repeat(after)}"
   with_server(() => {
     ed = hire("ed", "estimator")
-    tender = add_sectioned(ed, hall_bill.replace("Earthworks", typed).replace("Hall", typed))
-    expect try_balancing(ed, tender, 1_046_300, typed, [(typed, 996_500)]).status() == 201
+    tender = add_tender_with(ed, hall_bill.replace("Earthworks", typed).replace("Hall", typed))
+    expect try_dry_run(ed, tender, 1_046_300, [(typed, 996_500)], balancing: typed).status() == 201
     expect try_fixing(ed, tender, typed).status() == 200
     expect column(ed.get("{tender}/bill"), "items", "fixed") == "false true"
   })
@@ -626,7 +628,7 @@ test "every route knows a ref or a section by the text that an upload accepted f
 test "a mark whose ref is too long or blank is refused" {
   with_server(() => {
     ed = hire("ed", "estimator")
-    road = add_road(ed)
+    road = add_tender_with(ed, road_bill)
     for ref in ["r".repeat(101), " {"r".repeat(101)}", "", " ".repeat(101)] {
       refused = try_fixing(ed, road, ref)
       expect refused.status() == 400
@@ -642,14 +644,15 @@ test "a mark whose ref is too long or blank is refused" {
 test "a target outside the range is refused with the range, and isn't saved" {
   with_server(() => {
     ed = hire("ed", "estimator")
-    road = add_road(ed)
-    for target in ["24174.99", "31000.01", "-1", "90000000000000000"] {
-      refused = try_target(ed, road, target)
+    road = add_tender_with(ed, road_bill)
+    outside: List<Money> = [24_174.99, 31_000.01, -1, 90_000_000_000_000_000]
+    for target in outside {
+      refused = try_dry_run(ed, road, target)
       expect refused.status() == 422 and refused.text_at("error") == "out_of_range"
       expect refused.text_at("message") == "the target must be from 24175.00 to 31000.00"
     }
 
-    expect try_target(ed, road, "26000.001").status() == 400
+    expect ed.post("{road}/dry-runs", `{"target":26000.001}`).status() == 400
     expect ed.get("{road}/dry-runs").int_at("dry_runs.size") == 0
   })
 }
@@ -657,13 +660,13 @@ test "a target outside the range is refused with the range, and isn't saved" {
 test "a dry run that races with a mark either respects it or is stale" {
   with_server(() => {
     ed = hire("ed", "estimator")
-    road = add_road(ed)
+    road = add_tender_with(ed, road_bill)
     replies = simulate(only: [], () => tasks.map_index(2, i => {
-      if i == 0 { try_target(ed, road, "26000") } else { ed.patch("{road}/bill", fix_concrete) }
+      if i == 0 { try_dry_run(ed, road, 26_000) } else { ed.patch("{road}/bill", fix_concrete) }
     }))
 
     made = replies[0]
-    run = if made.status() == 201 { ed.get("{road}/dry-runs/{made.text_at("id")}") } else { made }
+    run = if made.status() == 201 { ed.get(run_path(road, made)) } else { made }
     if run.status() == 200 {
       expect run.json_at("lines.3.rate") == "110.00"
     } else {
@@ -675,8 +678,8 @@ test "a dry run that races with a mark either respects it or is stale" {
 test "only a director accepts a dry run or reopens a tender" {
   with_server(() => {
     (ed, dora) = (hire("ed", "estimator"), hire("dora", "director"))
-    road = add_road(ed)
-    run = add_dry_run(ed, road, "26000")
+    road = add_tender_with(ed, road_bill)
+    run = add_dry_run(ed, road, 26_000)
     for other in [ed, log_in("root")] {
       expect other.post("{run}/accept", "").status() == 403
       expect other.post("{road}/reopen", "").status() == 403
@@ -693,12 +696,12 @@ test "only a director accepts a dry run or reopens a tender" {
 test "an accepted tender is locked until it's reopened" {
   with_server(() => {
     dora = hire("dora", "director")
-    road = add_road(dora)
-    expect dora.post("{add_dry_run(dora, road, "26000")}/accept", "").status() == 200
-    second = add_dry_run(dora, road, "25000")
+    road = add_tender_with(dora, road_bill)
+    expect dora.post("{add_dry_run(dora, road, 26_000)}/accept", "").status() == 200
+    second = add_dry_run(dora, road, 25_000)
     refusals = [
       dora.patch("{road}/bill", fix_concrete),
-      dora.put("{road}/bill", road_bill.replace("1200", "1300"), :text),
+      try_upload(dora, road, road_bill.replace("1200", "1300")),
       dora.post("{second}/accept", ""),
       dora.delete(road),
     ]
@@ -712,8 +715,8 @@ test "an accepted tender is locked until it's reopened" {
 test "a dry run can't be accepted once the bill has changed" {
   with_server(() => {
     dora = hire("dora", "director")
-    road = add_road(dora)
-    run = add_dry_run(dora, road, "26000")
+    road = add_tender_with(dora, road_bill)
+    run = add_dry_run(dora, road, 26_000)
     expect dora.patch("{road}/bill", fix_concrete).status() == 200
     expect dora.post("{run}/accept", "").text_at("error") == "stale_dry_run"
     expect dora.get("{road}/dry-runs").text_at("dry_runs.0.status") == "stale"
@@ -723,8 +726,8 @@ test "a dry run can't be accepted once the bill has changed" {
 test "of two acceptances and a mark that race, exactly one succeeds" {
   with_server(() => {
     (ed, dora, dan) = (hire("ed", "estimator"), hire("dora", "director"), hire("dan", "director"))
-    road = add_road(ed)
-    (first, second) = (add_dry_run(ed, road, "26000"), add_dry_run(ed, road, "25000"))
+    road = add_tender_with(ed, road_bill)
+    (first, second) = (add_dry_run(ed, road, 26_000), add_dry_run(ed, road, 25_000))
     statuses = simulate(only: [], () => tasks.map_index(3, i => match i {
       0 => dora.post("{first}/accept", "").status()
       1 => dan.post("{second}/accept", "").status()
@@ -738,11 +741,11 @@ test "of two acceptances and a mark that race, exactly one succeeds" {
 test "the client copy has the accepted prices, and nothing else" {
   with_server(() => {
     (ed, dora) = (hire("ed", "estimator"), hire("dora", "director"))
-    road = add_road(ed)
-    run = add_dry_run(ed, road, "26000")
+    road = add_tender_with(ed, road_bill)
+    run = add_dry_run(ed, road, 26_000)
     expect dora.get("{road}/client-copy").text_at("error") == "not_accepted"
     expect dora.post("{run}/accept", "").status() == 200
-    _ = add_dry_run(ed, road, "25000")
+    _ = add_dry_run(ed, road, 25_000)
 
     expect ed.get("{road}/client-copy").status() == 403
     sheet = dora.get("{road}/client-copy").body
@@ -770,19 +773,19 @@ const unsectioned_bill: Text =
 test "an upload has a section for every item or for none, and keeps each one together" {
   with_server(() => {
     ed = hire("ed", "estimator")
-    path = "{add_sectioned(ed)}/bill"
-    missing = ed.put(path, sectioned_bill.replace("Prelims,A1", ",A1"), :text)
+    tender = add_tender_with(ed, sectioned_bill)
+    missing = try_upload(ed, tender, sectioned_bill.replace("Prelims,A1", ",A1"))
     expect missing.status() == 422 and missing.text_at("error") == "missing_section"
     expect missing.text_at("field") == "A1"
-    split = ed.put(path, sectioned_bill.replace("Drainage,C2", "Earthworks,C2"), :text)
+    split = try_upload(ed, tender, sectioned_bill.replace("Drainage,C2", "Earthworks,C2"))
     expect split.status() == 422 and split.text_at("error") == "split_section"
     expect split.text_at("field") == "C2"
 
-    expect ed.put(path, sectioned_bill.replace(",B2", " ,B2"), :text).int_at("revision") == 1
-    expect ed.get(path).text_at("items.3.section") == "Earthworks"
-    expect ed.put(path, unsectioned_bill, :text).int_at("revision") == 2
-    expect ed.get(path).json_at("items.3.section") == "null"
-    expect ed.get(path).json_at("sections") == "[]"
+    expect try_upload(ed, tender, sectioned_bill.replace(",B2", " ,B2")).int_at("revision") == 1
+    expect ed.get("{tender}/bill").text_at("items.3.section") == "Earthworks"
+    expect try_upload(ed, tender, unsectioned_bill).int_at("revision") == 2
+    expect ed.get("{tender}/bill").json_at("items.3.section") == "null"
+    expect ed.get("{tender}/bill").json_at("sections") == "[]"
   })
 }
 
@@ -794,7 +797,7 @@ fn column(reply: Reply, list: Str, field: Str) -> Text {
 test "a bill shows each section's total, cost and range as a part" {
   with_server(() => {
     ed = hire("ed", "estimator")
-    shown = ed.get("{add_sectioned(ed)}/bill")
+    shown = ed.get("{add_tender_with(ed, sectioned_bill)}/bill")
     expect shown.json_at("total") == "37150.00"
     expect shown.json_at("permitted_range") == `{"lowest":32175.00,"highest":43500.00}`
     expect column(shown, "sections", "name") == `"Prelims" "Earthworks" "Drainage"`
@@ -803,21 +806,17 @@ test "a bill shows each section's total, cost and range as a part" {
     expect column(shown, "sections", "permitted_range.lowest") == "9500.00 18200.00 6350.00"
     expect column(shown, "sections", "permitted_range.highest") == "11000.00 22700.00 7550.00"
 
-    partly_costed = ed.get("{add_sectioned(ed, sectioned_bill.replace("88.75", ""))}/bill")
+    partly_costed = ed.get("{add_tender_with(ed, sectioned_bill.replace("88.75", ""))}/bill")
     expect partly_costed.json_at("cost") == "null"
     expect column(partly_costed, "sections", "cost") == "9200.00 16400.00 null"
   })
 }
 
-fn open_run(by: TestClient, tender: Str, made: Reply) -> Reply {
-  by.get("{tender}/dry-runs/{made.text_at("id")}")
-}
-
 test "a named section is priced to its own target, and the client copy has each section's total" {
   with_server(() => {
     dora = hire("dora", "director")
-    tender = add_sectioned(dora)
-    run = open_run(dora, tender, try_sections(dora, tender, 35_680, [("Earthworks", 19_200)]))
+    tender = add_tender_with(dora, sectioned_bill)
+    run = dora.get(add_dry_run(dora, tender, 35_680, [("Earthworks", 19_200)]))
     expect column(run, "lines", "rate") == "4750.00 5000.00 8.50 18.00 8.50 104.50"
     expect run.json_at("remainder") == "0.00"
     expect column(run, "sections", "name") == `"Prelims" "Earthworks" "Drainage"`
@@ -850,23 +849,25 @@ test "a named section is priced to its own target, and the client copy has each 
 test "a section has a margin if all of its own items have a cost" {
   with_server(() => {
     ed = hire("ed", "estimator")
-    tender = add_sectioned(ed, sectioned_bill.replace("88.75", ""))
-    expect column(ed.get(add_dry_run(ed, tender, "33935")), "sections", "margin")
+    tender = add_tender_with(ed, sectioned_bill.replace("88.75", ""))
+    expect column(ed.get(add_dry_run(ed, tender, 33_935)), "sections", "margin")
       == "300.00 1780.00 null"
-    expect ed.get(add_dry_run(ed, add_road(ed), "26000")).json_at("sections") == "[]"
+    expect ed.get(add_dry_run(ed, add_tender_with(ed, road_bill), 26_000)).json_at("sections")
+      == "[]"
   })
 }
 
 test "a link moves if all of its items are in the rest" {
   with_server(() => {
     ed = hire("ed", "estimator")
-    tender = add_sectioned(ed)
-    named = open_run(ed, tender, try_sections(ed, tender, 34_435, [("Prelims", 10_000)]))
+    tender = add_tender_with(ed, sectioned_bill)
+    named = ed.get(add_dry_run(ed, tender, 34_435, [("Prelims", 10_000)]))
     expect column(named, "lines", "rate") == "5000.00 5000.00 7.65 18.00 7.65 99.00"
 
-    for made in [try_sections(ed, tender, 33_935, []), try_target(ed, tender, "33935")] {
+    for body in [`{"target":33935,"section_targets":[]}`, `{"target":33935}`] {
+      made = ed.post("{tender}/dry-runs", body)
       expect made.json_at("section_targets") == "[]"
-      expect column(open_run(ed, tender, made), "lines", "rate")
+      expect column(ed.get(run_path(tender, made)), "lines", "rate")
         == "4500.00 5000.00 7.65 18.00 7.65 99.00"
     }
   })
@@ -875,12 +876,12 @@ test "a link moves if all of its items are in the rest" {
 test "a dry run shows its section targets in the order given, even once it's stale" {
   with_server(() => {
     ed = hire("ed", "estimator")
-    tender = add_sectioned(ed)
-    expect try_sections(ed, tender, 34_435, [("Prelims", 10_000)]).status() == 201
-    made = try_sections(ed, tender, 36_000, [(" Drainage\u{a0}", 7000), ("Prelims", 9800)])
+    tender = add_tender_with(ed, sectioned_bill)
+    expect try_dry_run(ed, tender, 34_435, [("Prelims", 10_000)]).status() == 201
+    made = try_dry_run(ed, tender, 36_000, [(" Drainage\u{a0}", 7000), ("Prelims", 9800)])
     both = `[{"section":"Drainage","target":7000.00},{"section":"Prelims","target":9800.00}]`
     expect made.json_at("section_targets") == both
-    expect open_run(ed, tender, made).json_at("section_targets") == both
+    expect ed.get(run_path(tender, made)).json_at("section_targets") == both
 
     expect ed.patch("{tender}/bill", `{"items":[{"ref":"B2","fixed":true}]}`).status() == 200
     kill()
@@ -900,31 +901,31 @@ fn refusal(reply: Reply) -> Text {
 test "a faulty section target or bid is refused, and isn't saved" {
   with_server(() => {
     ed = hire("ed", "estimator")
-    tender = add_sectioned(ed)
-    low = try_sections(ed, tender, 35_680, [("Earthworks", 18_199.99)])
+    tender = add_tender_with(ed, sectioned_bill)
+    low = try_dry_run(ed, tender, 35_680, [("Earthworks", 18_199.99)])
     expect refusal(low) == "422 out_of_range Earthworks"
     expect low.text_at("message") == "Earthworks: the target must be from 18200.00 to 22700.00"
 
     for name in ["earthworks", "x".repeat(101)] {
-      expect refusal(try_sections(ed, tender, 35_680, [("{name} ", 19_200)]))
+      expect refusal(try_dry_run(ed, tender, 35_680, [("{name} ", 19_200)]))
         == "422 unknown_section {name}"
     }
 
-    expect refusal(try_sections(ed, tender, 35_680, [(" ", 19_200)])) == "422 unknown_section "
+    expect refusal(try_dry_run(ed, tender, 35_680, [(" ", 19_200)])) == "422 unknown_section "
 
     earthworks: (Str, Money) = ("Earthworks", 19_200)
-    expect refusal(try_sections(ed, tender, 35_680, [earthworks, earthworks]))
+    expect refusal(try_dry_run(ed, tender, 35_680, [earthworks, earthworks]))
       == "422 repeated_section Earthworks"
-    expect refusal(try_sections(ed, add_sectioned(ed, unsectioned_bill), 35_680, [earthworks]))
+    expect refusal(try_dry_run(ed, add_tender_with(ed, unsectioned_bill), 35_680, [earthworks]))
       == "422 unknown_section Earthworks"
 
-    short = try_sections(ed, tender, 35_049.99, [earthworks])
+    short = try_dry_run(ed, tender, 35_049.99, [earthworks])
     expect short.status() == 422
     expect short.body
       == `{"error":"out_of_range","message":"the target must be from 35050.00 to 37750.00"}`
     expect ed.get("{tender}/dry-runs").int_at("dry_runs.size") == 0
 
-    lowest = open_run(ed, tender, try_sections(ed, tender, 35_050, [earthworks]))
+    lowest = ed.get(add_dry_run(ed, tender, 35_050, [earthworks]))
     expect column(lowest, "lines", "rate") == "4500.00 5000.00 8.50 18.00 8.50 95.00"
   })
 }
@@ -932,11 +933,11 @@ test "a faulty section target or bid is refused, and isn't saved" {
 test "section targets that no bid could cover are out of range" {
   with_server(() => {
     ed = hire("ed", "estimator")
-    tender = add_sectioned(ed, file_of([
+    tender = add_tender_with(ed, file_of([
       in_section("a", priced("A", 5000, 1)),
       in_section("b", priced("B", 5000, 1)),
     ]))
-    refused = try_sections(ed, tender, money.max_total + 1, [("a", money.max_total), ("b", 1)])
+    refused = try_dry_run(ed, tender, money.max_total + 1, [("a", money.max_total), ("b", 1)])
     expect refused.status() == 422
     expect refused.body
       == `{"error":"out_of_range","message":"no bid of 15 digits would do for these section targets"}`
@@ -946,15 +947,15 @@ test "section targets that no bid could cover are out of range" {
 test "a balancing item takes the remainder, and the client copy doesn't mark it" {
   with_server(() => {
     dora = hire("dora", "director")
-    tender = add_sectioned(dora, coarse_bill)
+    tender = add_tender_with(dora, depot_bill)
     for body in [`{"target":31147.25}`, `{"target":31147.25,"balancing_item":null}`] {
-      plain = open_run(dora, tender, dora.post("{tender}/dry-runs", body))
+      plain = dora.get(run_path(tender, dora.post("{tender}/dry-runs", body)))
       expect column(plain, "lines", "rate") == "18000.00 7.65 99.00"
       expect plain.json_at("remainder") == "7.25" and plain.json_at("balancing_item") == "null"
       expect plain.json_at("margin") == "3197.25"
     }
 
-    run = open_run(dora, tender, try_balancing(dora, tender, 31_147.25, "A1"))
+    run = dora.get(add_dry_run(dora, tender, 31_147.25, balancing: "A1"))
     expect column(run, "lines", "rate") == "18007.25 7.65 99.00"
     expect run.json_at("subtotal") == "31147.25" and run.json_at("remainder") == "0.00"
     expect run.json_at("margin") == "3197.25"
@@ -980,10 +981,10 @@ test "a balancing item takes the remainder, and the client copy doesn't mark it"
 test "a balancing item takes a negative remainder, or one of nothing" {
   with_server(() => {
     ed = hire("ed", "estimator")
-    tender = add_sectioned(ed, coarse_bill)
+    tender = add_tender_with(ed, depot_bill)
     cases: List<(Money, Str)> = [(31_133.01, "17993.01"), (31_140, "18000.00")]
     for (bid, rate) in cases {
-      run = open_run(ed, tender, try_balancing(ed, tender, bid, "A1"))
+      run = ed.get(add_dry_run(ed, tender, bid, balancing: "A1"))
       expect column(run, "lines", "rate") == "{rate} 7.65 99.00"
       expect run.json_at("remainder") == "0.00" and run.text_at("balancing_item") == "A1"
     }
@@ -994,10 +995,10 @@ test "a dry run shows its trimmed balancing item even once it's stale, and leave
   typed = each("A1 ", "\u{200b}A1\u{a0}", "A1{" ".repeat(100)}")
   with_server(() => {
     ed = hire("ed", "estimator")
-    tender = add_sectioned(ed, coarse_bill)
-    made = try_balancing(ed, tender, 31_147.25, typed)
+    tender = add_tender_with(ed, depot_bill)
+    made = try_dry_run(ed, tender, 31_147.25, balancing: typed)
     expect made.text_at("balancing_item") == "A1"
-    expect column(open_run(ed, tender, made), "lines", "rate") == "18007.25 7.65 99.00"
+    expect column(ed.get(run_path(tender, made)), "lines", "rate") == "18007.25 7.65 99.00"
 
     expect ed.patch("{tender}/bill", fix_concrete).status() == 200
     (listed, shown) = (ed.get("{tender}/dry-runs"), ed.get("{tender}/bill"))
@@ -1011,41 +1012,42 @@ test "a dry run shows its trimmed balancing item even once it's stale, and leave
 test "an unknown or unsuitable balancing item is refused last, and nothing is saved" {
   with_server(() => {
     ed = hire("ed", "estimator")
-    tender = add_sectioned(ed, coarse_bill)
+    tender = add_tender_with(ed, depot_bill)
     for ref in ["a1", "", "x".repeat(101)] {
-      expect refusal(try_balancing(ed, tender, 31_147.25, ref)) == "422 unknown_ref {ref}"
-      expect refusal(try_balancing(ed, tender, 31_147.25, " {ref} ")) == "422 unknown_ref {ref}"
+      expect refusal(try_dry_run(ed, tender, 31_147.25, balancing: ref)) == "422 unknown_ref {ref}"
+      expect refusal(try_dry_run(ed, tender, 31_147.25, balancing: " {ref} "))
+        == "422 unknown_ref {ref}"
     }
 
-    refused = try_balancing(ed, tender, 31_147.25, "C1")
+    refused = try_dry_run(ed, tender, 31_147.25, balancing: "C1")
     expect refusal(refused) == "422 cannot_balance C1"
     expect refused.text_at("message")
       == "C1: can't take the remainder, since its quantity isn't exactly 1"
-    expect refusal(try_balancing(ed, tender, 31_140, "C1 ")) == "422 cannot_balance C1"
+    expect refusal(try_dry_run(ed, tender, 31_140, balancing: "C1 ")) == "422 cannot_balance C1"
 
-    expect try_balancing(ed, tender, -1, "a1").text_at("error") == "out_of_range"
-    expect refusal(try_balancing(ed, tender, 31_140, "C1", [("Roads", 1)]))
+    expect try_dry_run(ed, tender, -1, balancing: "a1").text_at("error") == "out_of_range"
+    expect refusal(try_dry_run(ed, tender, 31_140, [("Roads", 1)], balancing: "C1"))
       == "422 unknown_section Roads"
-    expect try_balancing(ed, add_tender(ed), 31_140, "").text_at("error") == "no_bill"
+    expect try_dry_run(ed, add_tender(ed), 31_140, balancing: "").text_at("error") == "no_bill"
 
     expect ed.patch("{tender}/bill", `{"items":[{"ref":"A1","floor":17993.01}]}`).status() == 200
-    expect try_balancing(ed, tender, 31_133, "A1").text_at("message")
+    expect try_dry_run(ed, tender, 31_133, balancing: "A1").text_at("message")
       == "A1: can't take the remainder, since its rate would go below its floor"
     expect ed.get("{tender}/dry-runs").int_at("dry_runs.size") == 0
-    expect try_balancing(ed, tender, 31_133.01, "A1").status() == 201
+    expect try_dry_run(ed, tender, 31_133.01, balancing: "A1").status() == 201
   })
 }
 
 test "a balancing item that's fixed at the same time is refused, or its dry run is stale" {
   with_server(() => {
     ed = hire("ed", "estimator")
-    tender = add_sectioned(ed, coarse_bill)
+    tender = add_tender_with(ed, depot_bill)
     replies = simulate(only: [], () => tasks.map_index(2, i => match i {
-      0 => try_balancing(ed, tender, 31_147.25, "A1")
+      0 => try_dry_run(ed, tender, 31_147.25, balancing: "A1")
       else => ed.patch("{tender}/bill", `{"items":[{"ref":"A1","fixed":true}]}`)
     }))
 
-    run = if replies[0].status() == 201 { open_run(ed, tender, replies[0]) } else { replies[0] }
+    run = if replies[0].status() == 201 { ed.get(run_path(tender, replies[0])) } else { replies[0] }
     expect run.text_at("error") is "cannot_balance" | "stale_dry_run"
   })
 }
@@ -1059,12 +1061,12 @@ const hall_bill = """
 test "a section's total and margin include the remainder that its balancing item took" {
   with_server(() => {
     dora = hire("dora", "director")
-    tender = add_sectioned(dora, hall_bill)
-    plain = dora.get(add_dry_run(dora, tender, "1046500"))
+    tender = add_tender_with(dora, hall_bill)
+    plain = dora.get(add_dry_run(dora, tender, 1_046_500))
     expect column(plain, "lines", "rate") == "1.00 48755.00"
     expect plain.json_at("remainder") == "-2255.00"
 
-    run = open_run(dora, tender, try_balancing(dora, tender, 1_046_500, "Hall"))
+    run = dora.get(add_dry_run(dora, tender, 1_046_500, balancing: "Hall"))
     expect column(run, "lines", "rate") == "1.00 46500.00" and run.json_at("remainder") == "0.00"
     expect column(run, "sections", "total") == "1000000.00 46500.00"
     expect column(run, "sections", "margin") == "200000.00 6500.00"
@@ -1076,15 +1078,15 @@ test "a section's total and margin include the remainder that its balancing item
 test "a balancing item may be in the rest, but not in a named section" {
   with_server(() => {
     ed = hire("ed", "estimator")
-    tender = add_sectioned(ed, hall_bill.replace("40000,", "40000,1000"))
+    tender = add_tender_with(ed, hall_bill.replace("40000,", "40000,1000"))
     earthworks: (Str, Money) = ("Earthworks", 996_500)
-    plain = open_run(ed, tender, try_sections(ed, tender, 1_046_300, [earthworks]))
+    plain = ed.get(add_dry_run(ed, tender, 1_046_300, [earthworks]))
     expect column(plain, "lines", "rate") == "1.00 46000.00"
     expect plain.json_at("remainder") == "300.00"
 
-    run = open_run(ed, tender, try_balancing(ed, tender, 1_046_300, "Hall", [earthworks]))
+    run = ed.get(add_dry_run(ed, tender, 1_046_300, [earthworks], balancing: "Hall"))
     expect column(run, "lines", "rate") == "1.00 46300.00" and run.json_at("remainder") == "0.00"
-    expect refusal(try_balancing(ed, tender, 1_046_300, "Hall", [("Buildings ", 46_000)]))
+    expect refusal(try_dry_run(ed, tender, 1_046_300, [("Buildings ", 46_000)], balancing: "Hall"))
       == "422 cannot_balance Hall"
   })
 }
@@ -1096,12 +1098,12 @@ test "a bid at a loss gives the same client copy as one at a profit" {
   with_server(() => {
     dora = hire("dora", "director")
     copies = tasks.map_index(2, i => {
-      road = add_road(dora)
+      road = add_tender_with(dora, road_bill)
       if i == 1 {
-        expect dora.put("{road}/bill", costly_road_bill, :text).json_at("cost") == "38250.00"
+        expect try_upload(dora, road, costly_road_bill).json_at("cost") == "38250.00"
       }
 
-      expect dora.post("{add_dry_run(dora, road, "26000.07")}/accept", "").status() == 200
+      expect dora.post("{add_dry_run(dora, road, 26_000.07)}/accept", "").status() == 200
       dora.get("{road}/client-copy")
     })
 
@@ -1117,27 +1119,27 @@ test "neither the admin nor a stranger can tell what a bill costs" {
     _ = worlds.secretly_either(
       owner: dora,
       outsiders: [root, anonymous()],
-      () => dora.put("{road}/bill", road_bill, :text),
-      () => dora.put("{road}/bill", costly_road_bill, :text),
+      () => try_upload(dora, road, road_bill),
+      () => try_upload(dora, road, costly_road_bill),
     )
-    expect dora.post("{add_dry_run(dora, road, "26000")}/accept", "").status() == 200
+    expect dora.post("{add_dry_run(dora, road, 26_000)}/accept", "").status() == 200
   })
 }
 
 test "whatever fails, an acknowledged acceptance is kept and a retried dry run is saved once" {
   with_server(() => {
     dora = hire("dora", "director")
-    road = add_road(dora)
-    run = add_dry_run(dora, road, "26000")
+    road = add_tender_with(dora, road_bill)
+    run = add_dry_run(dora, road, 26_000)
     retrying = dora.with_header("idempotency-key", "second-run")
     acceptance = simulate(() => {
-      _ = try_target(retrying, road, "25000")
+      _ = try_dry_run(retrying, road, 25_000)
       dora.post("{run}/accept", "")
     })
 
     if acceptance.end is not :status(200) { expect dora.post("{run}/accept", "").status() == 200 }
     expect dora.get("{road}/client-copy").contains("Bid total,,,,26000.00")
-    expect try_target(retrying, road, "25000").status() == 201
+    expect try_dry_run(retrying, road, 25_000).status() == 201
     expect dora.get("{road}/dry-runs").int_at("dry_runs.size") == 2
   })
 }
@@ -1180,17 +1182,16 @@ test "an old dry run keeps its rates, and an old bill with a suspect link can be
     dora = hire("dora", "director")
     expect dora.get("/tenders/gate/dry-runs/old").json_at("lines.1.rate") == "0.00"
     expect dora.post("/tenders/gate/dry-runs/old/accept", "").status() == 200
-    expect dora.get(add_dry_run(dora, "/tenders/gate", "996500")).json_at("lines.1.rate")
-      == "487.55"
+    expect dora.get(add_dry_run(dora, "/tenders/gate", 996_500)).json_at("lines.1.rate") == "487.55"
     printed = client.read_and_check(dora.get("/tenders/gate/client-copy").body)
     expect printed.lines[1].rate == 0 and printed.remainder == -3500_00
 
-    path = "/tenders/dig/bill"
-    expect dora.get(path).text_at("items.1.link") == "dgi"
-    expect dora.put(path, file_of(excavation("dig", "dgi")), :text).text_at("error")
+    dig = "/tenders/dig"
+    expect dora.get("{dig}/bill").text_at("items.1.link") == "dgi"
+    expect try_upload(dora, dig, file_of(excavation("dig", "dgi"))).text_at("error")
       == "suspect_link"
-    expect dora.patch(path, fix_concrete).status() == 200
-    expect try_target(dora, "/tenders/dig", "17000").status() == 201
+    expect dora.patch("{dig}/bill", fix_concrete).status() == 200
+    expect try_dry_run(dora, dig, 17_000).status() == 201
   })
 }
 
@@ -1199,7 +1200,7 @@ test "an old bill with a step above its rate is shown, marked and priced as it w
     (ed, tender) = (hire("ed", "estimator"), "/tenders/strip")
     expect column(ed.get("{tender}/bill"), "items", "rate") == "0.40 200000.00"
     expect ed.patch("{tender}/bill", `{"items":[{"ref":"Hall","floor":100000}]}`).status() == 200
-    expect column(ed.get(add_dry_run(ed, tender, "240000")), "lines", "rate") == "0.00 240000.00"
+    expect column(ed.get(add_dry_run(ed, tender, 240_000)), "lines", "rate") == "0.00 240000.00"
   })
 }
 
@@ -1221,8 +1222,8 @@ test "an old tender has no sections and prints as it did, until it's given some"
     expect dora.get("{tender}/dry-runs/old").json_at("balancing_item") == "null"
 
     expect dora.post("{tender}/reopen", "").status() == 200
-    expect dora.put("{tender}/bill", sectioned_bill, :text).status() == 200
-    run = open_run(dora, tender, try_sections(dora, tender, 35_680, [("Earthworks", 19_200)]))
+    expect try_upload(dora, tender, sectioned_bill).status() == 200
+    run = dora.get(add_dry_run(dora, tender, 35_680, [("Earthworks", 19_200)]))
     expect column(run, "lines", "rate") == "4750.00 5000.00 8.50 18.00 8.50 104.50"
   })
 }
@@ -1251,12 +1252,11 @@ fn ModelTender.change_bill(edit self, take items: List<Item>, status: Int) {
 }
 
 fn ModelTender.dry_run(edit self, by: TestClient, target: Money) {
-  (made, range) = (try_target(by, @path, "{target}"), Bill(@items).permitted_range())
+  (made, range) = (try_dry_run(by, @path, target), Bill(@items).permitted_range())
   expect made.status() == if range.lowest <= target <= range.highest { 201 } else { 422 }
   if made.status() != 201 { return }
-  path = "{@path}/dry-runs/{made.text_at("id")}"
   @runs.insert(0, ModelRun {
-    path,
+    path: run_path(@path, made),
     revision: @revision,
     target,
     remainder: made.json_at("remainder"),
@@ -1265,8 +1265,7 @@ fn ModelTender.dry_run(edit self, by: TestClient, target: Money) {
 
 fn ModelTender.act(edit self, by: TestClient, action: Action) {
   match action {
-    :upload =>
-      @change_bill(upload.read_items(road_bill), by.put("{@path}/bill", road_bill, :text).status())
+    :upload => @change_bill(upload.read_items(road_bill), try_upload(by, @path, road_bill).status())
     :toggle_fixed(at) => {
       var items = copy @items
       items[at].is_fixed = not items[at].is_fixed
@@ -1304,7 +1303,11 @@ test "the client copy follows any history of a tender" (actions: Actions) {
   set_time_limit(5m)
   with_server(() => {
     dora = hire("dora", "director")
-    var model = ModelTender { path: add_road(dora), items: upload.read_items(road_bill) }
+    var model = ModelTender {
+      path: add_tender_with(dora, road_bill),
+      items: upload.read_items(road_bill),
+    }
+
     first: List<Action> = [:dry_run(0)]
     for action in first + actions + [:dry_run(2), :accept(0)] {
       model.act(dora, action)
@@ -1317,12 +1320,15 @@ test "the client copy follows any history of a tender" (actions: Actions) {
 fn set_up_team(name: Str) -> Customer {
   root = log_in("root")
   (director, estimator) = (hire(name, "director"), hire("{name}-estimator", "estimator"))
-  (open, agreed) = (add_road(estimator, name), add_road(estimator, name))
+  (open, agreed) =
+    (add_tender_with(estimator, road_bill, name), add_tender_with(estimator, road_bill, name))
   _ = estimator.patch("{open}/bill", fix_concrete)
-  _ = add_dry_run(estimator, open, "26000")
-  _ = try_balancing(estimator, add_sectioned(estimator, coarse_bill), 31_147.25, "A1")
-  _ = try_sections(estimator, add_sectioned(estimator), 35_680, [("Earthworks", 19_200)])
-  _ = director.post("{add_dry_run(estimator, agreed, "26000")}/accept", "")
+  _ = add_dry_run(estimator, open, 26_000)
+  _ = try_dry_run(estimator, add_tender_with(estimator, depot_bill), 31_147.25, balancing: "A1")
+  _ = try_dry_run(estimator, add_tender_with(estimator, sectioned_bill), 35_680, [
+    ("Earthworks", 19_200),
+  ])
+  _ = director.post("{add_dry_run(estimator, agreed, 26_000)}/accept", "")
   Customer {
     people: [director, estimator],
     staff: [root],
