@@ -68,6 +68,16 @@ pub fn add_tender_with(by: TestClient, bill: Str, title: Str = "Ring road") -> T
   tender
 }
 
+pub fn try_marks(by: TestClient, tender: Str, marks: Str) -> Reply {
+  by.patch("{tender}/bill", marks)
+}
+
+// Marks one item as fixed, or frees it.
+pub fn try_fixing(by: TestClient, tender: Str, ref: Str, is_fixed: Bool = true) -> Reply {
+  mark = json.object().put("ref", ref).put("fixed", is_fixed).finish()
+  try_marks(by, tender, `{"items":[` + mark + "]}")
+}
+
 // The request leaves out each option that isn't given.
 pub fn try_dry_run(
   by: TestClient,
@@ -98,4 +108,17 @@ pub fn add_dry_run(
   balancing: Str? = none,
 ) -> Text {
   run_path(tender, try_dry_run(by, tender, bid, named, balancing))
+}
+
+pub fn try_accept(by: TestClient, run: Str) -> Reply { by.post("{run}/accept", "") }
+pub fn accept(by: TestClient, run: Str) { expect try_accept(by, run).status() == 200 }
+
+// One field from each entry of a list in the reply, as JSON, with spaces between them.
+pub fn column(reply: Reply, list: Str, field: Str) -> Text {
+  List.filled_by(reply.int_at("{list}.size"), at => reply.json_at("{list}.{at}.{field}")).join(" ")
+}
+
+// The status, the error and the field of a refusal that names one, as in "422 unknown_ref Z9".
+pub fn refusal(reply: Reply) -> Text {
+  "{reply.status()} {reply.text_at("error")} {reply.text_at("field")}"
 }

@@ -1,5 +1,4 @@
 // These tests run the real server on a simulated network, disk and clock.
-import json
 import tasks
 import server/access_test { Customer }
 import server/request_search
@@ -12,8 +11,9 @@ import ./adjust
 import ./bill { Bill }
 import ./client
 import ./firm {
-  add_dry_run, add_person, add_tender, add_tender_with, depot_bill, hire, log_in, road_bill,
-  run_path, sectioned_bill, try_dry_run, try_login, try_upload,
+  accept, column, refusal, try_accept, try_fixing, try_marks, add_dry_run, add_person, add_tender,
+  add_tender_with, depot_bill, hire, log_in, road_bill, run_path, sectioned_bill, try_dry_run,
+  try_login, try_upload,
 }
 import ./item { Item, Label }
 import ./money { Money }
@@ -72,7 +72,7 @@ test "a new admin shuts out the earlier one for good, and nothing else changes" 
   with_server(() => {
     (root, ed, dora) = (log_in("root"), hire("ed", "estimator"), hire("dora", "director"))
     road = add_tender_with(ed, road_bill)
-    expect dora.post("{add_dry_run(ed, road, 26_000)}/accept", "").status() == 200
+    accept(dora, add_dry_run(ed, road, 26_000))
     sheet = dora.get("{road}/client-copy").body
 
     for name in ["root2", "root2", "root"] {
@@ -224,7 +224,7 @@ test "a tender with any number of dry runs is deleted, and they're all freed" (c
 
     expect dora.delete(road).status() == 204
     for run in runs.last_items(1) {
-      expect dora.get(run).status() == 404 and dora.post("{run}/accept", "").status() == 404
+      expect dora.get(run).status() == 404 and try_accept(dora, run).status() == 404
     }
 
     expect dora.get(road).status() == 404 and dora.get("{road}/dry-runs").status() == 404
@@ -262,7 +262,7 @@ fn race_a_deletion(run_count: Int) {
     runs = List.filled_by(run_count, _ => add_dry_run(ed, road, 26_000))
     statuses = simulate(only: [], () => tasks.map_index(3, i => match i {
       0 => ed.delete(road).status()
-      1 => dora.post("{runs[run_count - 1]}/accept", "").status()
+      1 => try_accept(dora, runs[run_count - 1]).status()
       else => try_dry_run(ed, road, 25_000).status()
     }))
 
@@ -319,7 +319,7 @@ test "only a sound and different bill makes a new revision" {
     ed = hire("ed", "estimator")
     tender = add_tender_with(ed, road_bill)
     refused = try_upload(ed, tender, road_bill.replace("40,110", "40,90"))
-    expect refused.status() == 422 and refused.text_at("error") == "below_floor"
+    expect refusal(refused) == "422 below_floor C1"
     expect refused.text_at("message") == "C1: has a rate below its floor"
     expect try_upload(ed, tender, road_bill).int_at("revision") == 1
 
@@ -331,32 +331,31 @@ test "only a sound and different bill makes a new revision" {
 test "marks change just what they name, and are saved together or not at all" {
   with_server(() => {
     ed = hire("ed", "estimator")
-    path = "{add_tender_with(ed, road_bill)}/bill"
+    road = add_tender_with(ed, road_bill)
     marks = `{"items":[{"ref":"B2","fixed":true},{"ref":"A1","floor":null,"ceiling":5500}]}`
-    marked = ed.patch(path, marks)
+    marked = try_marks(ed, road, marks)
     expect marked.json_at("permitted_range") == `{"lowest":21550.00,"highest":28250.00}`
 
-    before = ed.get(path).body
-    unknown = ed.patch(path, `{"items":[{"ref":"P1","fixed":false},{"ref":"Z9","fixed":true}]}`)
-    expect unknown.status() == 422 and unknown.text_at("field") == "Z9"
-    unsound = ed.patch(path, `{"items":[{"ref":"P1","fixed":false},{"ref":"C1","ceiling":100}]}`)
-    expect unsound.text_at("error") == "above_ceiling"
-    expect ed.get(path).body == before
+    before = ed.get("{road}/bill").body
+    unknown =
+      try_marks(ed, road, `{"items":[{"ref":"P1","fixed":false},{"ref":"Z9","fixed":true}]}`)
+    expect refusal(unknown) == "422 unknown_ref Z9"
+    unsound =
+      try_marks(ed, road, `{"items":[{"ref":"P1","fixed":false},{"ref":"C1","ceiling":100}]}`)
+    expect refusal(unsound) == "422 above_ceiling C1"
+    expect ed.get("{road}/bill").body == before
   })
 }
 
 test "marks that are sent at the same time are all kept" {
   with_server(() => {
     ed = hire("ed", "estimator")
-    path = "{add_tender_with(ed, road_bill)}/bill"
-    marks = [`{"items":[{"ref":"A1","fixed":true}]}`, `{"items":[{"ref":"C1","fixed":true}]}`]
-    _ = simulate(only: [], () => tasks.map_index(2, i => ed.patch(path, marks[i]).status()))
-    shown = ed.get(path)
-    expect shown.json_at("items.0.fixed") == "true" and shown.json_at("items.3.fixed") == "true"
+    road = add_tender_with(ed, road_bill)
+    refs = ["A1", "C1"]
+    _ = simulate(only: [], () => tasks.map_index(2, i => try_fixing(ed, road, refs[i]).status()))
+    expect column(ed.get("{road}/bill"), "items", "fixed") == "true false false true true"
   })
 }
-
-const fix_concrete = `{"items":[{"ref":"C1","fixed":true}]}`
 
 test "a dry run prices the target, and leaves the bill as it was" {
   with_server(() => {
@@ -364,8 +363,7 @@ test "a dry run prices the target, and leaves the bill as it was" {
     road = add_tender_with(ed, road_bill)
     before = ed.get("{road}/bill").body
     run = ed.get(add_dry_run(ed, road, 26_000))
-    rates = List.filled_by(5, at => run.json_at("lines.{at}.rate"))
-    expect rates == ["4730.00", "8.06", "8.06", "104.50", "5000.00"]
+    expect column(run, "lines", "rate") == "4730.00 8.06 8.06 104.50 5000.00"
     expect run.json_at("lines.1.old_rate") == "8.50" and run.json_at("lines.1.amount") == "9672.00"
     expect run.json_at("subtotal") == "26000.00" and run.json_at("remainder") == "0.00"
     expect run.json_at("margin") == "2750.00" and run.text_at("made.by") == "ed"
@@ -400,15 +398,13 @@ test "a mistyped link is refused, and the tender keeps its bill and its dry runs
     (before, run) = (ed.get("{tender}/bill").body, add_dry_run(ed, tender, 16_500))
 
     refused = try_upload(ed, tender, file_of(excavation("dig", "dgi")))
-    expect refused.status() == 422 and refused.text_at("error") == "suspect_link"
-    expect refused.text_at("field") == "B1"
+    expect refusal(refused) == "422 suspect_link B1"
     expect refused.text_at("message") == `B1: has the link "dig", which no other item has`
     expect try_upload(ed, tender, file_of(excavation("dig", "Dig"))).text_at("message")
       == `B1: has the link "dig", which differs only in case from "Dig"`
 
     expect ed.get("{tender}/bill").body == before
-    kept = ed.get(run)
-    expect List.filled_by(3, at => kept.json_at("lines.{at}.rate")) == ["8.40", "8.40", "97.50"]
+    expect column(ed.get(run), "lines", "rate") == "8.40 8.40 97.50"
   })
 }
 
@@ -420,8 +416,9 @@ fn suspect_among(by: TestClient, links: [Str]) -> Text? {
 
   reply = try_upload(by, add_tender(by), file_of(items))
   if reply.status() == 200 { return none }
-  expect reply.status() == 422 and reply.text_at("error") == "suspect_link"
-  reply.text_at("field")
+  ref = reply.text_at("field")
+  expect refusal(reply) == "422 suspect_link {ref}"
+  ref
 }
 
 test "the first item with a suspect link is named, but a slip that's made twice is a link" {
@@ -474,7 +471,7 @@ test "any other refusal comes before a suspect link's" {
       == "below_floor"
     expect try_upload(dora, "/tenders/unknown", mistyped).status() == 404
 
-    expect dora.post("{add_dry_run(dora, road, 26_000)}/accept", "").status() == 200
+    accept(dora, add_dry_run(dora, road, 26_000))
     expect try_upload(dora, road, mistyped).text_at("error") == "tender_accepted"
   })
 }
@@ -496,8 +493,7 @@ test "a step above its rate is refused, and the tender keeps its bill and its dr
 
     for first in unsound {
       refused = try_upload(ed, road, file_of([first, hall]))
-      expect refused.status() == 422 and refused.text_at("error") == "step_too_large"
-      expect refused.text_at("field") == "Strip"
+      expect refusal(refused) == "422 step_too_large Strip"
       expect refused.text_at("message")
         == "Strip: has a rate of {first.rate}, which is less than its step of 1.00"
     }
@@ -566,7 +562,7 @@ test "any other refusal comes before a step's" {
     expect try_upload(dora, road, "{file}D1,x").status() == 400
     expect try_upload(dora, "/tenders/unknown", file).status() == 404
 
-    expect dora.post("{add_dry_run(dora, road, 26_000)}/accept", "").status() == 200
+    accept(dora, add_dry_run(dora, road, 26_000))
     expect try_upload(dora, road, file).text_at("error") == "tender_accepted"
   })
 }
@@ -577,13 +573,9 @@ test "an item can be marked by the ref that it was uploaded with" {
     ed = hire("ed", "estimator")
     tender = add_tender(ed)
     expect try_upload(ed, tender, road_bill.replace("C1", ref)).status() == 200
-    expect ed.patch("{tender}/bill", fix_concrete.replace("C1", ref)).status() == 200
+    expect try_fixing(ed, tender, ref).status() == 200
     expect ed.get("{tender}/bill").json_at("items.3.fixed") == "true"
   })
-}
-
-fn try_fixing(by: TestClient, tender: Str, ref: Str) -> Reply {
-  by.patch("{tender}/bill", fix_concrete.replace(`"C1"`, json.quote(ref)))
 }
 
 test "a mark's ref is trimmed before it's held to 100 bytes" {
@@ -662,7 +654,7 @@ test "a dry run that races with a mark either respects it or is stale" {
     ed = hire("ed", "estimator")
     road = add_tender_with(ed, road_bill)
     replies = simulate(only: [], () => tasks.map_index(2, i => {
-      if i == 0 { try_dry_run(ed, road, 26_000) } else { ed.patch("{road}/bill", fix_concrete) }
+      if i == 0 { try_dry_run(ed, road, 26_000) } else { try_fixing(ed, road, "C1") }
     }))
 
     made = replies[0]
@@ -681,12 +673,12 @@ test "only a director accepts a dry run or reopens a tender" {
     road = add_tender_with(ed, road_bill)
     run = add_dry_run(ed, road, 26_000)
     for other in [ed, log_in("root")] {
-      expect other.post("{run}/accept", "").status() == 403
+      expect try_accept(other, run).status() == 403
       expect other.post("{road}/reopen", "").status() == 403
     }
 
     for _ in 0..2 {
-      expect dora.post("{run}/accept", "").text_at("accepted.signed.by") == "dora"
+      expect try_accept(dora, run).text_at("accepted.signed.by") == "dora"
     }
 
     expect ed.get(run).text_at("status") == "accepted"
@@ -697,18 +689,18 @@ test "an accepted tender is locked until it's reopened" {
   with_server(() => {
     dora = hire("dora", "director")
     road = add_tender_with(dora, road_bill)
-    expect dora.post("{add_dry_run(dora, road, 26_000)}/accept", "").status() == 200
+    accept(dora, add_dry_run(dora, road, 26_000))
     second = add_dry_run(dora, road, 25_000)
     refusals = [
-      dora.patch("{road}/bill", fix_concrete),
+      try_fixing(dora, road, "C1"),
       try_upload(dora, road, road_bill.replace("1200", "1300")),
-      dora.post("{second}/accept", ""),
+      try_accept(dora, second),
       dora.delete(road),
     ]
 
     expect refusals.all(reply => reply.text_at("error") == "tender_accepted")
     expect dora.post("{road}/reopen", "").json_at("accepted") == "null"
-    expect dora.post("{second}/accept", "").status() == 200
+    accept(dora, second)
   })
 }
 
@@ -717,8 +709,8 @@ test "a dry run can't be accepted once the bill has changed" {
     dora = hire("dora", "director")
     road = add_tender_with(dora, road_bill)
     run = add_dry_run(dora, road, 26_000)
-    expect dora.patch("{road}/bill", fix_concrete).status() == 200
-    expect dora.post("{run}/accept", "").text_at("error") == "stale_dry_run"
+    expect try_fixing(dora, road, "C1").status() == 200
+    expect try_accept(dora, run).text_at("error") == "stale_dry_run"
     expect dora.get("{road}/dry-runs").text_at("dry_runs.0.status") == "stale"
   })
 }
@@ -729,9 +721,9 @@ test "of two acceptances and a mark that race, exactly one succeeds" {
     road = add_tender_with(ed, road_bill)
     (first, second) = (add_dry_run(ed, road, 26_000), add_dry_run(ed, road, 25_000))
     statuses = simulate(only: [], () => tasks.map_index(3, i => match i {
-      0 => dora.post("{first}/accept", "").status()
-      1 => dan.post("{second}/accept", "").status()
-      else => ed.patch("{road}/bill", fix_concrete).status()
+      0 => try_accept(dora, first).status()
+      1 => try_accept(dan, second).status()
+      else => try_fixing(ed, road, "C1").status()
     }))
 
     expect statuses.sorted() == [200, 409, 409]
@@ -744,7 +736,7 @@ test "the client copy has the accepted prices, and nothing else" {
     road = add_tender_with(ed, road_bill)
     run = add_dry_run(ed, road, 26_000)
     expect dora.get("{road}/client-copy").text_at("error") == "not_accepted"
-    expect dora.post("{run}/accept", "").status() == 200
+    accept(dora, run)
     _ = add_dry_run(ed, road, 25_000)
 
     expect ed.get("{road}/client-copy").status() == 403
@@ -775,11 +767,9 @@ test "an upload has a section for every item or for none, and keeps each one tog
     ed = hire("ed", "estimator")
     tender = add_tender_with(ed, sectioned_bill)
     missing = try_upload(ed, tender, sectioned_bill.replace("Prelims,A1", ",A1"))
-    expect missing.status() == 422 and missing.text_at("error") == "missing_section"
-    expect missing.text_at("field") == "A1"
+    expect refusal(missing) == "422 missing_section A1"
     split = try_upload(ed, tender, sectioned_bill.replace("Drainage,C2", "Earthworks,C2"))
-    expect split.status() == 422 and split.text_at("error") == "split_section"
-    expect split.text_at("field") == "C2"
+    expect refusal(split) == "422 split_section C2"
 
     expect try_upload(ed, tender, sectioned_bill.replace(",B2", " ,B2")).int_at("revision") == 1
     expect ed.get("{tender}/bill").text_at("items.3.section") == "Earthworks"
@@ -787,11 +777,6 @@ test "an upload has a section for every item or for none, and keeps each one tog
     expect ed.get("{tender}/bill").json_at("items.3.section") == "null"
     expect ed.get("{tender}/bill").json_at("sections") == "[]"
   })
-}
-
-// One field from each entry of a list in the reply, as JSON, with spaces between them.
-fn column(reply: Reply, list: Str, field: Str) -> Text {
-  List.filled_by(reply.int_at("{list}.size"), at => reply.json_at("{list}.{at}.{field}")).join(" ")
 }
 
 test "a bill shows each section's total, cost and range as a part" {
@@ -816,15 +801,16 @@ test "a named section is priced to its own target, and the client copy has each 
   with_server(() => {
     dora = hire("dora", "director")
     tender = add_tender_with(dora, sectioned_bill)
-    run = dora.get(add_dry_run(dora, tender, 35_680, [("Earthworks", 19_200)]))
-    expect column(run, "lines", "rate") == "4750.00 5000.00 8.50 18.00 8.50 104.50"
-    expect run.json_at("remainder") == "0.00"
-    expect column(run, "sections", "name") == `"Prelims" "Earthworks" "Drainage"`
-    expect column(run, "sections", "old_total") == "10000.00 20200.00 6950.00"
-    expect column(run, "sections", "total") == "9750.00 19200.00 6730.00"
-    expect column(run, "sections", "margin") == "550.00 2800.00 1080.00"
+    run = add_dry_run(dora, tender, 35_680, [("Earthworks", 19_200)])
+    shown = dora.get(run)
+    expect column(shown, "lines", "rate") == "4750.00 5000.00 8.50 18.00 8.50 104.50"
+    expect shown.json_at("remainder") == "0.00"
+    expect column(shown, "sections", "name") == `"Prelims" "Earthworks" "Drainage"`
+    expect column(shown, "sections", "old_total") == "10000.00 20200.00 6950.00"
+    expect column(shown, "sections", "total") == "9750.00 19200.00 6730.00"
+    expect column(shown, "sections", "margin") == "550.00 2800.00 1080.00"
 
-    expect dora.post("{tender}/dry-runs/{run.text_at("id")}/accept", "").status() == 200
+    accept(dora, run)
     expect dora.get("{tender}/client-copy").body.lines() == [
       "ref,description,unit,quantity,rate,amount",
       ",Prelims,,,,",
@@ -883,7 +869,7 @@ test "a dry run shows its section targets in the order given, even once it's sta
     expect made.json_at("section_targets") == both
     expect ed.get(run_path(tender, made)).json_at("section_targets") == both
 
-    expect ed.patch("{tender}/bill", `{"items":[{"ref":"B2","fixed":true}]}`).status() == 200
+    expect try_fixing(ed, tender, "B2").status() == 200
     kill()
     start([])
     listed = ed.get("{tender}/dry-runs")
@@ -892,10 +878,6 @@ test "a dry run shows its section targets in the order given, even once it's sta
     expect listed.json_at("dry_runs.1.section_targets")
       == `[{"section":"Prelims","target":10000.00}]`
   })
-}
-
-fn refusal(reply: Reply) -> Text {
-  "{reply.status()} {reply.text_at("error")} {reply.text_at("field")}"
 }
 
 test "a faulty section target or bid is refused, and isn't saved" {
@@ -955,12 +937,13 @@ test "a balancing item takes the remainder, and the client copy doesn't mark it"
       expect plain.json_at("margin") == "3197.25"
     }
 
-    run = dora.get(add_dry_run(dora, tender, 31_147.25, balancing: "A1"))
-    expect column(run, "lines", "rate") == "18007.25 7.65 99.00"
-    expect run.json_at("subtotal") == "31147.25" and run.json_at("remainder") == "0.00"
-    expect run.json_at("margin") == "3197.25"
+    run = add_dry_run(dora, tender, 31_147.25, balancing: "A1")
+    shown = dora.get(run)
+    expect column(shown, "lines", "rate") == "18007.25 7.65 99.00"
+    expect shown.json_at("subtotal") == "31147.25" and shown.json_at("remainder") == "0.00"
+    expect shown.json_at("margin") == "3197.25"
 
-    expect dora.post("{tender}/dry-runs/{run.text_at("id")}/accept", "").status() == 200
+    accept(dora, run)
     sheet = dora.get("{tender}/client-copy").body
     expect sheet.lines() == [
       "ref,description,unit,quantity,rate,amount",
@@ -1000,7 +983,7 @@ test "a dry run shows its trimmed balancing item even once it's stale, and leave
     expect made.text_at("balancing_item") == "A1"
     expect column(ed.get(run_path(tender, made)), "lines", "rate") == "18007.25 7.65 99.00"
 
-    expect ed.patch("{tender}/bill", fix_concrete).status() == 200
+    expect try_fixing(ed, tender, "C1").status() == 200
     (listed, shown) = (ed.get("{tender}/dry-runs"), ed.get("{tender}/bill"))
     expect listed.text_at("dry_runs.0.status") == "stale"
     expect listed.text_at("dry_runs.0.balancing_item") == "A1"
@@ -1030,7 +1013,7 @@ test "an unknown or unsuitable balancing item is refused last, and nothing is sa
       == "422 unknown_section Roads"
     expect try_dry_run(ed, add_tender(ed), 31_140, balancing: "").text_at("error") == "no_bill"
 
-    expect ed.patch("{tender}/bill", `{"items":[{"ref":"A1","floor":17993.01}]}`).status() == 200
+    expect try_marks(ed, tender, `{"items":[{"ref":"A1","floor":17993.01}]}`).status() == 200
     expect try_dry_run(ed, tender, 31_133, balancing: "A1").text_at("message")
       == "A1: can't take the remainder, since its rate would go below its floor"
     expect ed.get("{tender}/dry-runs").int_at("dry_runs.size") == 0
@@ -1044,7 +1027,7 @@ test "a balancing item that's fixed at the same time is refused, or its dry run 
     tender = add_tender_with(ed, depot_bill)
     replies = simulate(only: [], () => tasks.map_index(2, i => match i {
       0 => try_dry_run(ed, tender, 31_147.25, balancing: "A1")
-      else => ed.patch("{tender}/bill", `{"items":[{"ref":"A1","fixed":true}]}`)
+      else => try_fixing(ed, tender, "A1")
     }))
 
     run = if replies[0].status() == 201 { ed.get(run_path(tender, replies[0])) } else { replies[0] }
@@ -1066,11 +1049,13 @@ test "a section's total and margin include the remainder that its balancing item
     expect column(plain, "lines", "rate") == "1.00 48755.00"
     expect plain.json_at("remainder") == "-2255.00"
 
-    run = dora.get(add_dry_run(dora, tender, 1_046_500, balancing: "Hall"))
-    expect column(run, "lines", "rate") == "1.00 46500.00" and run.json_at("remainder") == "0.00"
-    expect column(run, "sections", "total") == "1000000.00 46500.00"
-    expect column(run, "sections", "margin") == "200000.00 6500.00"
-    expect dora.post("{tender}/dry-runs/{run.text_at("id")}/accept", "").status() == 200
+    run = add_dry_run(dora, tender, 1_046_500, balancing: "Hall")
+    shown = dora.get(run)
+    expect column(shown, "lines", "rate") == "1.00 46500.00"
+      and shown.json_at("remainder") == "0.00"
+    expect column(shown, "sections", "total") == "1000000.00 46500.00"
+    expect column(shown, "sections", "margin") == "200000.00 6500.00"
+    accept(dora, run)
     expect dora.get("{tender}/client-copy").contains(",Total of Buildings,,,,46500.00")
   })
 }
@@ -1103,7 +1088,7 @@ test "a bid at a loss gives the same client copy as one at a profit" {
         expect try_upload(dora, road, costly_road_bill).json_at("cost") == "38250.00"
       }
 
-      expect dora.post("{add_dry_run(dora, road, 26_000.07)}/accept", "").status() == 200
+      accept(dora, add_dry_run(dora, road, 26_000.07))
       dora.get("{road}/client-copy")
     })
 
@@ -1122,7 +1107,7 @@ test "neither the admin nor a stranger can tell what a bill costs" {
       () => try_upload(dora, road, road_bill),
       () => try_upload(dora, road, costly_road_bill),
     )
-    expect dora.post("{add_dry_run(dora, road, 26_000)}/accept", "").status() == 200
+    accept(dora, add_dry_run(dora, road, 26_000))
   })
 }
 
@@ -1134,10 +1119,10 @@ test "whatever fails, an acknowledged acceptance is kept and a retried dry run i
     retrying = dora.with_header("idempotency-key", "second-run")
     acceptance = simulate(() => {
       _ = try_dry_run(retrying, road, 25_000)
-      dora.post("{run}/accept", "")
+      try_accept(dora, run)
     })
 
-    if acceptance.end is not :status(200) { expect dora.post("{run}/accept", "").status() == 200 }
+    if acceptance.end is not :status(200) { accept(dora, run) }
     expect dora.get("{road}/client-copy").contains("Bid total,,,,26000.00")
     expect try_dry_run(retrying, road, 25_000).status() == 201
     expect dora.get("{road}/dry-runs").int_at("dry_runs.size") == 2
@@ -1181,7 +1166,7 @@ test "an old dry run keeps its rates, and an old bill with a suspect link can be
   scenarios.run(main_on_old_data, settings: firm.admin_settings, () => {
     dora = hire("dora", "director")
     expect dora.get("/tenders/gate/dry-runs/old").json_at("lines.1.rate") == "0.00"
-    expect dora.post("/tenders/gate/dry-runs/old/accept", "").status() == 200
+    accept(dora, "/tenders/gate/dry-runs/old")
     expect dora.get(add_dry_run(dora, "/tenders/gate", 996_500)).json_at("lines.1.rate") == "487.55"
     printed = client.read_and_check(dora.get("/tenders/gate/client-copy").body)
     expect printed.lines[1].rate == 0 and printed.remainder == -3500_00
@@ -1190,7 +1175,7 @@ test "an old dry run keeps its rates, and an old bill with a suspect link can be
     expect dora.get("{dig}/bill").text_at("items.1.link") == "dgi"
     expect try_upload(dora, dig, file_of(excavation("dig", "dgi"))).text_at("error")
       == "suspect_link"
-    expect dora.patch("{dig}/bill", fix_concrete).status() == 200
+    expect try_fixing(dora, dig, "C1").status() == 200
     expect try_dry_run(dora, dig, 17_000).status() == 201
   })
 }
@@ -1199,7 +1184,7 @@ test "an old bill with a step above its rate is shown, marked and priced as it w
   scenarios.run(main_on_old_data, settings: firm.admin_settings, () => {
     (ed, tender) = (hire("ed", "estimator"), "/tenders/strip")
     expect column(ed.get("{tender}/bill"), "items", "rate") == "0.40 200000.00"
-    expect ed.patch("{tender}/bill", `{"items":[{"ref":"Hall","floor":100000}]}`).status() == 200
+    expect try_marks(ed, tender, `{"items":[{"ref":"Hall","floor":100000}]}`).status() == 200
     expect column(ed.get(add_dry_run(ed, tender, 240_000)), "lines", "rate") == "0.00 240000.00"
   })
 }
@@ -1207,7 +1192,7 @@ test "an old bill with a step above its rate is shown, marked and priced as it w
 test "an old tender has no sections and prints as it did, until it's given some" {
   scenarios.run(main_on_old_data, settings: firm.admin_settings, () => {
     (dora, tender) = (hire("dora", "director"), "/tenders/gate")
-    expect dora.post("{tender}/dry-runs/old/accept", "").status() == 200
+    accept(dora, "{tender}/dry-runs/old")
     expect dora.get("{tender}/client-copy").body
       == [
         "\u{feff}ref,description,unit,quantity,rate,amount",
@@ -1269,14 +1254,14 @@ fn ModelTender.act(edit self, by: TestClient, action: Action) {
     :toggle_fixed(at) => {
       var items = copy @items
       items[at].is_fixed = not items[at].is_fixed
-      marks = fix_concrete.replace("C1", items[at].work.ref).replace("true", "{items[at].is_fixed}")
-      @change_bill(items, by.patch("{@path}/bill", marks).status())
+      marked = try_fixing(by, @path, items[at].work.ref, items[at].is_fixed)
+      @change_bill(items, marked.status())
     }
     :dry_run(at) => @dry_run(by, targets[at])
     :accept(age) => {
       run = @runs[age % @runs.size]
       if @accepted is none and run.revision == @revision { @accepted = run }
-      expect by.post("{run.path}/accept", "").status() == if @accepted == run { 200 } else { 409 }
+      expect try_accept(by, run.path).status() == if @accepted == run { 200 } else { 409 }
     }
     :reopen => {
       expect by.post("{@path}/reopen", "").status() == 200
@@ -1322,13 +1307,13 @@ fn set_up_team(name: Str) -> Customer {
   (director, estimator) = (hire(name, "director"), hire("{name}-estimator", "estimator"))
   (open, agreed) =
     (add_tender_with(estimator, road_bill, name), add_tender_with(estimator, road_bill, name))
-  _ = estimator.patch("{open}/bill", fix_concrete)
+  _ = try_fixing(estimator, open, "C1")
   _ = add_dry_run(estimator, open, 26_000)
   _ = try_dry_run(estimator, add_tender_with(estimator, depot_bill), 31_147.25, balancing: "A1")
   _ = try_dry_run(estimator, add_tender_with(estimator, sectioned_bill), 35_680, [
     ("Earthworks", 19_200),
   ])
-  _ = director.post("{add_dry_run(estimator, agreed, 26_000)}/accept", "")
+  _ = try_accept(director, add_dry_run(estimator, agreed, 26_000))
   Customer {
     people: [director, estimator],
     staff: [root],
