@@ -4,26 +4,26 @@ import server/access_test { Customer }
 import server/request_search
 import server/rules
 import server/scenarios {
-  anonymous, as_user, becomes_true, kill, Reply, start, TestClient, stored_rows, wait,
+  anonymous, as_user, becomes_true, kill, start, stored_rows, TestClient, wait,
 }
 import server/two_worlds
 import ./adjust
 import ./bill { Bill }
 import ./client
-import ./firm {
-  accept, column, refusal, try_accept, try_fixing, try_marks, add_dry_run, add_person, add_tender,
-  add_tender_with, depot_bill, hire, log_in, road_bill, run_path, sectioned_bill, try_dry_run,
-  try_login, try_upload,
-}
 import ./item { Item, Label }
 import ./money { Money }
-import ./samples { file_of, in_section, priced }
+import ./samples {
+  costly_road_bill, depot_bill, excavation, file_of, hall, hall_bill, in_section, priced, road_bill,
+  sectioned_bill, strip,
+}
 import ./state { DryRun, Signature, Tender }
 import ./upload
+import ./scenes/firm {
+  accept, add_dry_run, add_person, add_tender, add_tender_with, column, hire, log_in, refusal,
+  run_path, try_accept, try_dry_run, try_fixing, try_login, try_marks, try_upload, with_server,
+}
 
 with scenarios
-
-fn with_server(scene: fn()) { scenarios.run(main, settings: firm.admin_settings, scene) }
 
 test "only the admin adds people, and can't add another admin" {
   with_server(() => {
@@ -382,14 +382,6 @@ test "a no-break space after a link doesn't unlink its item" {
   })
 }
 
-fn excavation(north_link: Label, south_link: Label) -> List<Item> {
-  [
-    Item { ..priced("B1", 1200, 8.50), floor: 8.40, link: north_link },
-    Item { ..priced("B2", 300, 8.50), link: south_link },
-    priced("C1", 40, 110),
-  ]
-}
-
 test "a mistyped link is refused, and the tender keeps its bill and its dry runs" {
   with_server(() => {
     ed = hire("ed", "estimator")
@@ -475,9 +467,6 @@ test "any other refusal comes before a suspect link's" {
     expect try_upload(dora, road, mistyped).text_at("error") == "tender_accepted"
   })
 }
-
-const strip = Item { ..priced("Strip", 100_000, 0.40), step: 1 }
-const hall = Item { ..priced("Hall", 1, 200_000), step: 1 }
 
 test "a step above its rate is refused, and the tender keeps its bill and its dry runs" {
   with_server(() => {
@@ -1035,12 +1024,6 @@ test "a balancing item that's fixed at the same time is refused, or its dry run 
   })
 }
 
-const hall_bill = """
-  section,ref,description,unit,quantity,rate,cost,step
-  Earthworks,Dig,Excavate,m3,1000000,1,0.80,
-  Buildings,Hall,Sports hall,sum,1,50000,40000,
-  """
-
 test "a section's total and margin include the remainder that its balancing item took" {
   with_server(() => {
     dora = hire("dora", "director")
@@ -1075,9 +1058,6 @@ test "a balancing item may be in the rest, but not in a named section" {
       == "422 cannot_balance Hall"
   })
 }
-
-// The road bill, but with costs that any permitted bid would fall short of.
-const costly_road_bill: Text = road_bill.replace("8.50,7,", "8.50,17,")
 
 test "a bid at a loss gives the same client copy as one at a profit" {
   with_server(() => {

@@ -1,4 +1,4 @@
-// Items for tests.
+// Items and bills for tests.
 import ./item { Item, Label, Work }
 import ./money { Measure, Money, Quantity, Rate }
 
@@ -67,3 +67,51 @@ pub fn file_of(items: [Item]) -> Text {
 
   file
 }
+
+// It comes to 27,150.00, costs 23,250.00, and may be bid at 24,175.00 to 31,000.00.
+pub const road_bill = """
+  ref,description,unit,quantity,rate,cost,floor,ceiling,step,fixed,link
+  A1,Site set-up,sum,1,5000,4200,4500,6000,,,
+  B1,"Excavate, north",m3,1200,8.50,7,7.25,10,,,dig
+  B2,"Excavate, south",m3,300,8.50,7,7.25,10,,,dig
+  C1,Concrete,m3,40,110,88.75,95,125,0.50,,
+  P1,Provisional sum,sum,1,5000,5000,,,,yes,
+  """
+
+// The road bill, but with costs that any permitted bid would fall short of.
+pub const costly_road_bill: Text = road_bill.replace("8.50,7,", "8.50,17,")
+
+pub const sectioned_bill = """
+  section,ref,description,unit,quantity,rate,cost,floor,ceiling,step,fixed,link
+  Prelims,A1,Site set-up,sum,1,5000,4200,4500,6000,,,
+  Prelims,A2,Provisional sum,sum,1,5000,5000,,,,yes,
+  Earthworks,B1,Excavate,m3,1200,8.50,7,7.25,10,,,dig
+  Earthworks,B2,Fill,m3,500,20,16,16,25,,,
+  Drainage,C1,Excavate,m3,300,8.50,7,7.25,10,,,dig
+  Drainage,C2,Concrete,m3,40,110,88.75,95,125,0.50,,
+  """
+
+pub const depot_bill = """
+  ref,description,unit,quantity,rate,cost,step
+  A1,Site set-up,sum,1,20000,16000,100
+  B1,Excavate,m3,1200,8.50,7,0.05
+  C1,Concrete,m3,40,110,88.75,0.50
+  """
+
+pub const hall_bill = """
+  section,ref,description,unit,quantity,rate,cost,step
+  Earthworks,Dig,Excavate,m3,1000000,1,0.80,
+  Buildings,Hall,Sports hall,sum,1,50000,40000,
+  """
+
+pub fn excavation(north_link: Label, south_link: Label) -> List<Item> {
+  [
+    Item { ..priced("B1", 1200, 8.50), floor: 8.40, link: north_link },
+    Item { ..priced("B2", 300, 8.50), link: south_link },
+    priced("C1", 40, 110),
+  ]
+}
+
+// The strip's rate is less than its step.
+pub const strip = Item { ..priced("Strip", 100_000, 0.40), step: 1 }
+pub const hall = Item { ..priced("Hall", 1, 200_000), step: 1 }

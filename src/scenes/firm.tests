@@ -1,10 +1,14 @@
-// Helpers for scenes, which set up a firm's people and tenders through the API.
+// Helpers for the scenes, which run the real server on a simulated network, disk and clock. These
+// set up a firm's people and tenders through the API, and read its replies.
 import json
 import server/scenarios { Reply, TestClient, anonymous, as_user }
-import ./money { Money }
-import ./sections { SectionTarget }
+import ../main
+import ../money { Money }
+import ../sections { SectionTarget }
 
 pub const admin_settings: List<Str> = ["ADMIN_NAME=root", "ADMIN_PASSWORD=root's password"]
+
+pub fn with_server(scene: fn()) { scenarios.run(main.main, settings: admin_settings, scene) }
 
 pub fn try_login(name: Str, password: Str) -> Reply {
   anonymous().post("/login", json.object().put("name", name).put("password", password).finish())
@@ -23,33 +27,6 @@ pub fn hire(name: Str, role: Str) -> TestClient {
   expect add_person(log_in("root"), name, role).status() == 201
   log_in(name)
 }
-
-// It comes to 27,150.00, costs 23,250.00, and may be bid at 24,175.00 to 31,000.00.
-pub const road_bill = """
-  ref,description,unit,quantity,rate,cost,floor,ceiling,step,fixed,link
-  A1,Site set-up,sum,1,5000,4200,4500,6000,,,
-  B1,"Excavate, north",m3,1200,8.50,7,7.25,10,,,dig
-  B2,"Excavate, south",m3,300,8.50,7,7.25,10,,,dig
-  C1,Concrete,m3,40,110,88.75,95,125,0.50,,
-  P1,Provisional sum,sum,1,5000,5000,,,,yes,
-  """
-
-pub const sectioned_bill = """
-  section,ref,description,unit,quantity,rate,cost,floor,ceiling,step,fixed,link
-  Prelims,A1,Site set-up,sum,1,5000,4200,4500,6000,,,
-  Prelims,A2,Provisional sum,sum,1,5000,5000,,,,yes,
-  Earthworks,B1,Excavate,m3,1200,8.50,7,7.25,10,,,dig
-  Earthworks,B2,Fill,m3,500,20,16,16,25,,,
-  Drainage,C1,Excavate,m3,300,8.50,7,7.25,10,,,dig
-  Drainage,C2,Concrete,m3,40,110,88.75,95,125,0.50,,
-  """
-
-pub const depot_bill = """
-  ref,description,unit,quantity,rate,cost,step
-  A1,Site set-up,sum,1,20000,16000,100
-  B1,Excavate,m3,1200,8.50,7,0.05
-  C1,Concrete,m3,40,110,88.75,0.50
-  """
 
 // Returns the new tender's path.
 pub fn add_tender(by: TestClient, title: Str = "Ring road") -> Text {
