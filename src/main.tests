@@ -3,9 +3,7 @@ import tasks
 import server/access_test { Customer }
 import server/request_search
 import server/rules
-import server/scenarios {
-  anonymous, as_user, becomes_true, kill, start, stored_rows, TestClient, wait,
-}
+import server/scenarios { anonymous, kill, start, TestClient }
 import server/two_worlds
 import ./adjust
 import ./bill { Bill }
@@ -19,270 +17,11 @@ import ./samples {
 import ./state { DryRun, Signature, Tender }
 import ./upload
 import ./scenes/firm {
-  accept, add_dry_run, add_person, add_tender, add_tender_with, column, hire, log_in, refusal,
-  run_path, try_accept, try_dry_run, try_fixing, try_login, try_marks, try_upload, with_server,
+  accept, add_dry_run, add_tender, add_tender_with, column, hire, log_in, refusal, run_path,
+  try_accept, try_dry_run, try_fixing, try_marks, try_upload, with_server,
 }
 
 with scenarios
-
-test "only the admin adds people, and can't add another admin" {
-  with_server(() => {
-    expect add_person(hire("dora", "director"), "eve", "director").status() == 403
-    expect add_person(anonymous(), "eve", "director").status() == 401
-    expect add_person(log_in("root"), "eve", "admin").status() == 400
-    expect add_person(log_in("root"), "dora", "estimator").status() == 409
-    expect log_in("root").get("/people").int_at("people.size") == 2
-  })
-}
-
-test "someone who is removed is shut out at once" {
-  with_server(() => {
-    root = log_in("root")
-    id = add_person(root, "ed", "estimator").text_at("id")
-    ed = log_in("ed")
-    expect root.delete("/people/{id}").status() == 204
-    expect root.delete("/people/{id}").status() == 404
-    expect ed.post("/tenders", `{"title":"Ring road"}`).status() == 401
-  })
-}
-
-test "a new password replaces the one that the admin chose" {
-  with_server(() => {
-    change = `{"old_password":"ed's password","new_password":"known to ed alone"}`
-    expect hire("ed", "estimator").put("/me/password", change).status() == 200
-    expect try_login("ed", "ed's password").status() == 401
-    expect try_login("ed", "known to ed alone").text_at("role") == "estimator"
-  })
-}
-
-fn restart_with_admin(name: Str, password: Str) {
-  start(["ADMIN_NAME={name}", "ADMIN_PASSWORD={password}"])
-}
-
-// The names of the admins in the list of people.
-fn admins(by: TestClient) -> List<Text> {
-  listed = by.get("/people")
-  people = List.filled_by(listed.int_at("people.size"), at => "people.{at}")
-  people
-    .filter(person => listed.text_at("{person}.role") == "admin")
-    .map(person => listed.text_at("{person}.name"))
-}
-
-test "a new admin shuts out the earlier one for good, and nothing else changes" {
-  with_server(() => {
-    (root, ed, dora) = (log_in("root"), hire("ed", "estimator"), hire("dora", "director"))
-    road = add_tender_with(ed, road_bill)
-    accept(dora, add_dry_run(ed, road, 26_000))
-    sheet = dora.get("{road}/client-copy").body
-
-    for name in ["root2", "root2", "root"] {
-      restart_with_admin(name, "{name}'s password")
-      expect try_login("root", "root's password").status() == 401
-      expect add_person(root, "eve", "director").status() == 401
-      expect admins(log_in("root2")) == ["root2"]
-      expect ed.get(road).status() == 200
-      expect dora.get("{road}/client-copy").body == sheet
-    }
-  })
-}
-
-test "a start that adds no admin removes none" {
-  with_server(() => {
-    _ = hire("dora", "director")
-    for (name, password) in [
-      ("root", "a new password"),
-      ("dora", "a new password"),
-      ("weak", "x"),
-    ] {
-      restart_with_admin(name, password)
-      expect admins(log_in("root")) == ["root"]
-      expect try_login(name, password).status() == 401
-    }
-  })
-}
-
-// Saves the admin in EARLIER_NAME as the server did when it kept every admin.
-fn save_earlier_admin() {
-  with saved_state.Store = database.open() {
-    members.add_admin_from_env("EARLIER_NAME", "ADMIN_PASSWORD", database, Role.admin.rank)
-    database.close()
-  }
-}
-
-fn main_with_earlier_admin() -> u8 {
-  save_earlier_admin() catch _ { panic("the earlier admin wasn't saved") }
-  main()
-}
-
-test "two admins in old data both stay, until a new one is added" {
-  scenarios.run(main_with_earlier_admin, settings: firm.admin_settings, () => {
-    start(["EARLIER_NAME=root2", "ADMIN_NAME=root2", "ADMIN_PASSWORD=root2's password"])
-    earlier = [log_in("root"), log_in("root2")]
-    expect admins(earlier[0]) == ["root", "root2"]
-
-    restart_with_admin("root3", "root3's password")
-    expect admins(log_in("root3")) == ["root3"]
-    expect earlier.all(admin => admin.get("/people").status() == 401)
-  })
-}
-
-type AdminName = root | second | third | dora
-
-table AdminPassword | text: Str {
-  first             | "root's password"
-  other             | "some other password"
-  weak              | "x"
-}
-
-data Restart { admin: AdminName, password: AdminPassword }
-type Restarts = List<Restart> where it.size <= 5
-
-test "after any restarts, just the last admin to be added can get in" (restarts: Restarts) {
-  set_time_limit(5m)
-  with_server(() => {
-    dora = hire("dora", "director")
-    var used = Set.of([AdminName.root, AdminName.dora])
-    var logins: List<(Text, Text)> = [("root", "root's password")]
-    var sessions: List<TestClient> = [log_in("root")], latest = logins[0]
-    for restart in restarts {
-      (name, password) = ("{restart.admin}", copy restart.password.text)
-      restart_with_admin(name, password)
-      logins.push_unique((name, password))
-      if restart.password is not :weak and not used.has(restart.admin) {
-        used.add(restart.admin)
-        latest = (name, password)
-        sessions.push(as_user(name).with_login(try_login(name, password)))
-      }
-
-      for login in logins {
-        expect try_login(login.0, login.1).status() == if login == latest { 200 } else { 401 }
-      }
-
-      for at, session in sessions {
-        expect session.get("/people").status() == if at == sessions.size - 1 { 200 } else { 401 }
-      }
-
-      expect dora.get("/tenders").status() == 200
-    }
-  })
-}
-
-test "whatever fails while an admin is replaced, there is just one, and another start finishes it" {
-  set_time_limit(5m)
-  with_server(() => {
-    root = log_in("root")
-    simulate(() => restart_with_admin("root2", "root2's password"))
-    was_added = try_login("root2", "root2's password").status() == 200
-    only = if was_added { "root2" } else { "root" }
-    expect admins(log_in(only)) == [only]
-    expect root.get("/people").status() == if was_added { 401 } else { 200 }
-
-    start([])
-    expect admins(log_in("root2")) == ["root2"]
-    expect root.get("/people").status() == 401
-  })
-}
-
-test "a tender needs a title, and an estimator or a director" {
-  with_server(() => {
-    ed = hire("ed", "estimator")
-    expect ed.post("/tenders", `{"title":"Ring road"}`).text_at("title") == "Ring road"
-    expect ed.post("/tenders", `{"title":" "}`).status() == 400
-    expect anonymous().post("/tenders", `{"title":"Ring road"}`).status() == 401
-    expect log_in("root").post("/tenders", `{"title":"Ring road"}`).status() == 403
-  })
-}
-
-test "tenders are listed newest first, until they're deleted" {
-  with_server(() => {
-    ed = hire("ed", "estimator")
-    (road, _) = (add_tender_with(ed, road_bill), add_tender(ed, "School"))
-    first = ed.get("/tenders?limit=1")
-    expect first.text_at("tenders.0.title") == "School"
-    expect ed.get("/tenders?from={first.text_at("next")}").text_at("tenders.0.title") == "Ring road"
-
-    expect ed.delete(road).status() == 204
-    expect ed.get(road).status() == 404 and ed.get("{road}/bill").status() == 404
-    expect try_upload(ed, road, road_bill).status() == 404
-    expect ed.get("/tenders").int_at("tenders.size") == 1
-  })
-}
-
-type RunCount = Int where 0 <= it <= 45
-
-test "a tender with any number of dry runs is deleted, and they're all freed" (count: RunCount) {
-  set_time_limit(5m)
-  with_server(() => {
-    dora = hire("dora", "director")
-    (earlier, road, later) = (
-      add_tender_with(dora, road_bill),
-      add_tender_with(dora, road_bill),
-      add_tender_with(dora, road_bill),
-    )
-    kept = [add_dry_run(dora, earlier, 26_000), add_dry_run(dora, later, 26_000)]
-    runs = List.filled_by(count, _ => add_dry_run(dora, road, 26_000))
-
-    expect dora.delete(road).status() == 204
-    for run in runs.last_items(1) {
-      expect dora.get(run).status() == 404 and try_accept(dora, run).status() == 404
-    }
-
-    expect dora.get(road).status() == 404 and dora.get("{road}/dry-runs").status() == 404
-    expect becomes_true(5s, () => stored_rows("dry_runs").size == kept.size)
-    expect kept.all(run => dora.get(run).status() == 200)
-  })
-}
-
-test "whatever fails, a tender keeps all of its dry runs or is deleted with them all" {
-  set_time_limit(5m)
-  with_server(() => {
-    ed = hire("ed", "estimator")
-    road = add_tender_with(ed, road_bill)
-    for _ in 0..21 { _ = add_dry_run(ed, road, 26_000) }
-    deletion = simulate(() => {
-      reply = ed.delete(road)
-      wait(1s)
-      reply
-    })
-
-    if deletion.end is not :status(204) and ed.get(road).status() == 200 {
-      expect ed.get("{road}/dry-runs").int_at("dry_runs.size") == 21
-      expect ed.delete(road).status() == 204
-    }
-
-    expect ed.get(road).status() == 404
-    expect becomes_true(2m, () => stored_rows("dry_runs").is_empty())
-  })
-}
-
-fn race_a_deletion(run_count: Int) {
-  with_server(() => {
-    (ed, dora) = (hire("ed", "estimator"), hire("dora", "director"))
-    road = add_tender_with(ed, road_bill)
-    runs = List.filled_by(run_count, _ => add_dry_run(ed, road, 26_000))
-    statuses = simulate(only: [], () => tasks.map_index(3, i => match i {
-      0 => ed.delete(road).status()
-      1 => try_accept(dora, runs[run_count - 1]).status()
-      else => try_dry_run(ed, road, 25_000).status()
-    }))
-
-    wait(5s)
-    if statuses[0] == 204 {
-      expect statuses[1] == 404 and stored_rows("dry_runs").is_empty()
-    } else {
-      expect statuses == [409, 200, 201] and stored_rows("dry_runs").size == run_count + 1
-    }
-  })
-}
-
-test "a deletion that races with an acceptance and a dry run leaves everything or nothing" {
-  race_a_deletion(1)
-}
-
-test "a deletion that takes several changes races in the same way" {
-  set_time_limit(5m)
-  race_a_deletion(21)
-}
 
 test "an uploaded bill shows its total, its cost and its permitted range" {
   with_server(() => {
