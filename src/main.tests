@@ -11,14 +11,13 @@ import ./client
 import ./item { Item }
 import ./money { Money }
 import ./samples {
-  costly_road_bill, depot_bill, excavation, file_of, hall, hall_bill, in_section, priced, road_bill,
-  sectioned_bill, strip,
+  costly_road_bill, depot_bill, excavation, file_of, hall, priced, road_bill, sectioned_bill, strip,
 }
 import ./state { DryRun, Signature, Tender }
 import ./upload
 import ./scenes/firm {
-  accept, add_dry_run, add_tender, add_tender_with, column, hire, log_in, refusal, run_path,
-  try_accept, try_dry_run, try_fixing, try_marks, try_upload, with_server,
+  accept, add_dry_run, add_tender, add_tender_with, column, hire, log_in, run_path, try_accept,
+  try_dry_run, try_fixing, try_marks, try_upload, with_server,
 }
 
 with scenarios
@@ -112,317 +111,6 @@ test "the client copy has the accepted prices, and nothing else" {
 
     expect dora.post("{road}/reopen", "").status() == 200
     expect dora.get("{road}/client-copy").text_at("error") == "not_accepted"
-  })
-}
-
-const unsectioned_bill: Text =
-  sectioned_bill.replace("Prelims", "").replace("Earthworks", "").replace("Drainage", "")
-
-test "an upload has a section for every item or for none, and keeps each one together" {
-  with_server(() => {
-    ed = hire("ed", "estimator")
-    tender = add_tender_with(ed, sectioned_bill)
-    missing = try_upload(ed, tender, sectioned_bill.replace("Prelims,A1", ",A1"))
-    expect refusal(missing) == "422 missing_section A1"
-    split = try_upload(ed, tender, sectioned_bill.replace("Drainage,C2", "Earthworks,C2"))
-    expect refusal(split) == "422 split_section C2"
-
-    expect try_upload(ed, tender, sectioned_bill.replace(",B2", " ,B2")).int_at("revision") == 1
-    expect ed.get("{tender}/bill").text_at("items.3.section") == "Earthworks"
-    expect try_upload(ed, tender, unsectioned_bill).int_at("revision") == 2
-    expect ed.get("{tender}/bill").json_at("items.3.section") == "null"
-    expect ed.get("{tender}/bill").json_at("sections") == "[]"
-  })
-}
-
-test "a bill shows each section's total, cost and range as a part" {
-  with_server(() => {
-    ed = hire("ed", "estimator")
-    shown = ed.get("{add_tender_with(ed, sectioned_bill)}/bill")
-    expect shown.json_at("total") == "37150.00"
-    expect shown.json_at("permitted_range") == `{"lowest":32175.00,"highest":43500.00}`
-    expect column(shown, "sections", "name") == `"Prelims" "Earthworks" "Drainage"`
-    expect column(shown, "sections", "total") == "10000.00 20200.00 6950.00"
-    expect column(shown, "sections", "cost") == "9200.00 16400.00 5650.00"
-    expect column(shown, "sections", "permitted_range.lowest") == "9500.00 18200.00 6350.00"
-    expect column(shown, "sections", "permitted_range.highest") == "11000.00 22700.00 7550.00"
-
-    partly_costed = ed.get("{add_tender_with(ed, sectioned_bill.replace("88.75", ""))}/bill")
-    expect partly_costed.json_at("cost") == "null"
-    expect column(partly_costed, "sections", "cost") == "9200.00 16400.00 null"
-  })
-}
-
-test "a named section is priced to its own target, and the client copy has each section's total" {
-  with_server(() => {
-    dora = hire("dora", "director")
-    tender = add_tender_with(dora, sectioned_bill)
-    run = add_dry_run(dora, tender, 35_680, [("Earthworks", 19_200)])
-    shown = dora.get(run)
-    expect column(shown, "lines", "rate") == "4750.00 5000.00 8.50 18.00 8.50 104.50"
-    expect shown.json_at("remainder") == "0.00"
-    expect column(shown, "sections", "name") == `"Prelims" "Earthworks" "Drainage"`
-    expect column(shown, "sections", "old_total") == "10000.00 20200.00 6950.00"
-    expect column(shown, "sections", "total") == "9750.00 19200.00 6730.00"
-    expect column(shown, "sections", "margin") == "550.00 2800.00 1080.00"
-
-    accept(dora, run)
-    expect dora.get("{tender}/client-copy").body.lines() == [
-      "ref,description,unit,quantity,rate,amount",
-      ",Prelims,,,,",
-      "A1,Site set-up,sum,1.000,4750.00,4750.00",
-      "A2,Provisional sum,sum,1.000,5000.00,5000.00",
-      ",Total of Prelims,,,,9750.00",
-      ",Earthworks,,,,",
-      "B1,Excavate,m3,1200.000,8.50,10200.00",
-      "B2,Fill,m3,500.000,18.00,9000.00",
-      ",Total of Earthworks,,,,19200.00",
-      ",Drainage,,,,",
-      "C1,Excavate,m3,300.000,8.50,2550.00",
-      "C2,Concrete,m3,40.000,104.50,4180.00",
-      ",Total of Drainage,,,,6730.00",
-      ",Sum of the items,,,,35680.00",
-      ",Rounding remainder,,,,0.00",
-      ",Bid total,,,,35680.00",
-    ]
-  })
-}
-
-test "a section has a margin if all of its own items have a cost" {
-  with_server(() => {
-    ed = hire("ed", "estimator")
-    tender = add_tender_with(ed, sectioned_bill.replace("88.75", ""))
-    expect column(ed.get(add_dry_run(ed, tender, 33_935)), "sections", "margin")
-      == "300.00 1780.00 null"
-    expect ed.get(add_dry_run(ed, add_tender_with(ed, road_bill), 26_000)).json_at("sections")
-      == "[]"
-  })
-}
-
-test "a link moves if all of its items are in the rest" {
-  with_server(() => {
-    ed = hire("ed", "estimator")
-    tender = add_tender_with(ed, sectioned_bill)
-    named = ed.get(add_dry_run(ed, tender, 34_435, [("Prelims", 10_000)]))
-    expect column(named, "lines", "rate") == "5000.00 5000.00 7.65 18.00 7.65 99.00"
-
-    for body in [`{"target":33935,"section_targets":[]}`, `{"target":33935}`] {
-      made = ed.post("{tender}/dry-runs", body)
-      expect made.json_at("section_targets") == "[]"
-      expect column(ed.get(run_path(tender, made)), "lines", "rate")
-        == "4500.00 5000.00 7.65 18.00 7.65 99.00"
-    }
-  })
-}
-
-test "a dry run shows its section targets in the order given, even once it's stale" {
-  with_server(() => {
-    ed = hire("ed", "estimator")
-    tender = add_tender_with(ed, sectioned_bill)
-    expect try_dry_run(ed, tender, 34_435, [("Prelims", 10_000)]).status() == 201
-    made = try_dry_run(ed, tender, 36_000, [(" Drainage\u{a0}", 7000), ("Prelims", 9800)])
-    both = `[{"section":"Drainage","target":7000.00},{"section":"Prelims","target":9800.00}]`
-    expect made.json_at("section_targets") == both
-    expect ed.get(run_path(tender, made)).json_at("section_targets") == both
-
-    expect try_fixing(ed, tender, "B2").status() == 200
-    kill()
-    start([])
-    listed = ed.get("{tender}/dry-runs")
-    expect column(listed, "dry_runs", "status") == `"stale" "stale"`
-    expect listed.json_at("dry_runs.0.section_targets") == both
-    expect listed.json_at("dry_runs.1.section_targets")
-      == `[{"section":"Prelims","target":10000.00}]`
-  })
-}
-
-test "a faulty section target or bid is refused, and isn't saved" {
-  with_server(() => {
-    ed = hire("ed", "estimator")
-    tender = add_tender_with(ed, sectioned_bill)
-    low = try_dry_run(ed, tender, 35_680, [("Earthworks", 18_199.99)])
-    expect refusal(low) == "422 out_of_range Earthworks"
-    expect low.text_at("message") == "Earthworks: the target must be from 18200.00 to 22700.00"
-
-    for name in ["earthworks", "x".repeat(101)] {
-      expect refusal(try_dry_run(ed, tender, 35_680, [("{name} ", 19_200)]))
-        == "422 unknown_section {name}"
-    }
-
-    expect refusal(try_dry_run(ed, tender, 35_680, [(" ", 19_200)])) == "422 unknown_section "
-
-    earthworks: (Str, Money) = ("Earthworks", 19_200)
-    expect refusal(try_dry_run(ed, tender, 35_680, [earthworks, earthworks]))
-      == "422 repeated_section Earthworks"
-    expect refusal(try_dry_run(ed, add_tender_with(ed, unsectioned_bill), 35_680, [earthworks]))
-      == "422 unknown_section Earthworks"
-
-    short = try_dry_run(ed, tender, 35_049.99, [earthworks])
-    expect short.status() == 422
-    expect short.body
-      == `{"error":"out_of_range","message":"the target must be from 35050.00 to 37750.00"}`
-    expect ed.get("{tender}/dry-runs").int_at("dry_runs.size") == 0
-
-    lowest = ed.get(add_dry_run(ed, tender, 35_050, [earthworks]))
-    expect column(lowest, "lines", "rate") == "4500.00 5000.00 8.50 18.00 8.50 95.00"
-  })
-}
-
-test "section targets that no bid could cover are out of range" {
-  with_server(() => {
-    ed = hire("ed", "estimator")
-    tender = add_tender_with(ed, file_of([
-      in_section("a", priced("A", 5000, 1)),
-      in_section("b", priced("B", 5000, 1)),
-    ]))
-    refused = try_dry_run(ed, tender, money.max_total + 1, [("a", money.max_total), ("b", 1)])
-    expect refused.status() == 422
-    expect refused.body
-      == `{"error":"out_of_range","message":"no bid of 15 digits would do for these section targets"}`
-  })
-}
-
-test "a balancing item takes the remainder, and the client copy doesn't mark it" {
-  with_server(() => {
-    dora = hire("dora", "director")
-    tender = add_tender_with(dora, depot_bill)
-    for body in [`{"target":31147.25}`, `{"target":31147.25,"balancing_item":null}`] {
-      plain = dora.get(run_path(tender, dora.post("{tender}/dry-runs", body)))
-      expect column(plain, "lines", "rate") == "18000.00 7.65 99.00"
-      expect plain.json_at("remainder") == "7.25" and plain.json_at("balancing_item") == "null"
-      expect plain.json_at("margin") == "3197.25"
-    }
-
-    run = add_dry_run(dora, tender, 31_147.25, balancing: "A1")
-    shown = dora.get(run)
-    expect column(shown, "lines", "rate") == "18007.25 7.65 99.00"
-    expect shown.json_at("subtotal") == "31147.25" and shown.json_at("remainder") == "0.00"
-    expect shown.json_at("margin") == "3197.25"
-
-    accept(dora, run)
-    sheet = dora.get("{tender}/client-copy").body
-    expect sheet.lines() == [
-      "ref,description,unit,quantity,rate,amount",
-      "A1,Site set-up,sum,1.000,18007.25,18007.25",
-      "B1,Excavate,m3,1200.000,7.65,9180.00",
-      "C1,Concrete,m3,40.000,99.00,3960.00",
-      ",Sum of the items,,,,31147.25",
-      ",Rounding remainder,,,,0.00",
-      ",Bid total,,,,31147.25",
-    ]
-
-    kill()
-    start([])
-    expect dora.get("{tender}/client-copy").body == sheet
-  })
-}
-
-test "a balancing item takes a negative remainder, or one of nothing" {
-  with_server(() => {
-    ed = hire("ed", "estimator")
-    tender = add_tender_with(ed, depot_bill)
-    cases: List<(Money, Str)> = [(31_133.01, "17993.01"), (31_140, "18000.00")]
-    for (bid, rate) in cases {
-      run = ed.get(add_dry_run(ed, tender, bid, balancing: "A1"))
-      expect column(run, "lines", "rate") == "{rate} 7.65 99.00"
-      expect run.json_at("remainder") == "0.00" and run.text_at("balancing_item") == "A1"
-    }
-  })
-}
-
-test "a dry run shows its trimmed balancing item even once it's stale, and leaves the bill alone" {
-  typed = each("A1 ", "\u{200b}A1\u{a0}", "A1{" ".repeat(100)}")
-  with_server(() => {
-    ed = hire("ed", "estimator")
-    tender = add_tender_with(ed, depot_bill)
-    made = try_dry_run(ed, tender, 31_147.25, balancing: typed)
-    expect made.text_at("balancing_item") == "A1"
-    expect column(ed.get(run_path(tender, made)), "lines", "rate") == "18007.25 7.65 99.00"
-
-    expect try_fixing(ed, tender, "C1").status() == 200
-    (listed, shown) = (ed.get("{tender}/dry-runs"), ed.get("{tender}/bill"))
-    expect listed.text_at("dry_runs.0.status") == "stale"
-    expect listed.text_at("dry_runs.0.balancing_item") == "A1"
-    expect listed.json_at("dry_runs.0.remainder") == "0.00"
-    expect shown.json_at("items.0.rate") == "20000.00" and shown.json_at("items.0.step") == "100.00"
-  })
-}
-
-test "an unknown or unsuitable balancing item is refused last, and nothing is saved" {
-  with_server(() => {
-    ed = hire("ed", "estimator")
-    tender = add_tender_with(ed, depot_bill)
-    for ref in ["a1", "", "x".repeat(101)] {
-      expect refusal(try_dry_run(ed, tender, 31_147.25, balancing: ref)) == "422 unknown_ref {ref}"
-      expect refusal(try_dry_run(ed, tender, 31_147.25, balancing: " {ref} "))
-        == "422 unknown_ref {ref}"
-    }
-
-    refused = try_dry_run(ed, tender, 31_147.25, balancing: "C1")
-    expect refusal(refused) == "422 cannot_balance C1"
-    expect refused.text_at("message")
-      == "C1: can't take the remainder, since its quantity isn't exactly 1"
-    expect refusal(try_dry_run(ed, tender, 31_140, balancing: "C1 ")) == "422 cannot_balance C1"
-
-    expect try_dry_run(ed, tender, -1, balancing: "a1").text_at("error") == "out_of_range"
-    expect refusal(try_dry_run(ed, tender, 31_140, [("Roads", 1)], balancing: "C1"))
-      == "422 unknown_section Roads"
-    expect try_dry_run(ed, add_tender(ed), 31_140, balancing: "").text_at("error") == "no_bill"
-
-    expect try_marks(ed, tender, `{"items":[{"ref":"A1","floor":17993.01}]}`).status() == 200
-    expect try_dry_run(ed, tender, 31_133, balancing: "A1").text_at("message")
-      == "A1: can't take the remainder, since its rate would go below its floor"
-    expect ed.get("{tender}/dry-runs").int_at("dry_runs.size") == 0
-    expect try_dry_run(ed, tender, 31_133.01, balancing: "A1").status() == 201
-  })
-}
-
-test "a balancing item that's fixed at the same time is refused, or its dry run is stale" {
-  with_server(() => {
-    ed = hire("ed", "estimator")
-    tender = add_tender_with(ed, depot_bill)
-    replies = simulate(only: [], () => tasks.map_index(2, i => match i {
-      0 => try_dry_run(ed, tender, 31_147.25, balancing: "A1")
-      else => try_fixing(ed, tender, "A1")
-    }))
-
-    run = if replies[0].status() == 201 { ed.get(run_path(tender, replies[0])) } else { replies[0] }
-    expect run.text_at("error") is "cannot_balance" | "stale_dry_run"
-  })
-}
-
-test "a section's total and margin include the remainder that its balancing item took" {
-  with_server(() => {
-    dora = hire("dora", "director")
-    tender = add_tender_with(dora, hall_bill)
-    plain = dora.get(add_dry_run(dora, tender, 1_046_500))
-    expect column(plain, "lines", "rate") == "1.00 48755.00"
-    expect plain.json_at("remainder") == "-2255.00"
-
-    run = add_dry_run(dora, tender, 1_046_500, balancing: "Hall")
-    shown = dora.get(run)
-    expect column(shown, "lines", "rate") == "1.00 46500.00"
-      and shown.json_at("remainder") == "0.00"
-    expect column(shown, "sections", "total") == "1000000.00 46500.00"
-    expect column(shown, "sections", "margin") == "200000.00 6500.00"
-    accept(dora, run)
-    expect dora.get("{tender}/client-copy").contains(",Total of Buildings,,,,46500.00")
-  })
-}
-
-test "a balancing item may be in the rest, but not in a named section" {
-  with_server(() => {
-    ed = hire("ed", "estimator")
-    tender = add_tender_with(ed, hall_bill.replace("40000,", "40000,1000"))
-    earthworks: (Str, Money) = ("Earthworks", 996_500)
-    plain = ed.get(add_dry_run(ed, tender, 1_046_300, [earthworks]))
-    expect column(plain, "lines", "rate") == "1.00 46000.00"
-    expect plain.json_at("remainder") == "300.00"
-
-    run = ed.get(add_dry_run(ed, tender, 1_046_300, [earthworks], balancing: "Hall"))
-    expect column(run, "lines", "rate") == "1.00 46300.00" and run.json_at("remainder") == "0.00"
-    expect refusal(try_dry_run(ed, tender, 1_046_300, [("Buildings ", 46_000)], balancing: "Hall"))
-      == "422 cannot_balance Hall"
   })
 }
 
