@@ -5,15 +5,14 @@
 //       stet run slow/delete.stet
 import exec
 import web
-import ../test/built { large_reply }
+import ../test/built
 
 fn check_only_deleted(api: web.Client, deleted: Str, kept: Str, kept_run: Str) {
   if api.send("/tenders/{deleted}", web.Request {}).status() != 404 {
     panic("the tender is still there")
   }
 
-  _ = api.request("/tenders/{kept}/bill", large_reply)
-  _ = api.request("/tenders/{kept}/dry-runs/{kept_run}", large_reply)
+  built.show_bill_and_run(api, kept, kept_run)
 }
 
 fn delete(api: web.Client, tender: Str) -> Int {
@@ -25,10 +24,8 @@ fn delete(api: web.Client, tender: Str) -> Int {
 fn fill_memory(api: web.Client) {
   rows = List.filled_by(20, index => "I{index},{"W".repeat(10_000)},m,1,1\n")
   file = "ref,description,unit,quantity,rate\n{rows.join("")}"
-  upload = web.Request { method: "PUT", body: :bytes("text/csv", file) }
   for _ in 0..2000 {
-    tender = api.post_json<built.Saved>("/tenders", `{"title":"Filler"}`) catch _ { return }
-    _ = api.request("/tenders/{tender.id}/bill", upload) catch _ { return }
+    _ = built.add_tender_with(api, file) catch _ { return }
   }
 
   panic("the server never filled")

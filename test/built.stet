@@ -49,23 +49,38 @@ pub fn hire_director() -> web.Client {
   log_in("dora")
 }
 
+// Returns the id of a new tender that has this bill.
+pub fn add_tender_with(api: web.Client, bill: Str) -> Text {
+  tender = api.post_json<Saved>("/tenders", `{"title":"Ring road"}`).id
+  _ = api.request("/tenders/{tender}/bill", web.Request {
+    method: "PUT",
+    body: :bytes("text/csv", bill),
+  })
+
+  tender
+}
+
+pub fn accept(api: web.Client, tender: Str, run: Str) {
+  _ = api.post("/tenders/{tender}/dry-runs/{run}/accept", :empty)
+}
+
+// Fails unless the bill and the dry run can both be shown.
+pub fn show_bill_and_run(api: web.Client, tender: Str, run: Str) {
+  _ = api.request("/tenders/{tender}/bill", large_reply)
+  _ = api.request("/tenders/{tender}/dry-runs/{run}", large_reply)
+}
+
 // Each name is as long as it may be.
 pub fn section_name(index: Int) -> Text { "{index}".pad_start(100, 'S') }
 
 // Returns the id of a new tender with the most items, each 1 at 1.00.
 pub fn add_sectioned(api: web.Client, section_size: Int) -> Text {
-  tender = api.post_json<Saved>("/tenders", `{"title":"Estate"}`).id
   var file = "section,ref,description,unit,quantity,rate\n"
   for index in 0..item_count {
     file.add("{section_name(index / section_size)},I{index},Work,m,1,1\n")
   }
 
-  _ = api.request("/tenders/{tender}/bill", web.Request {
-    method: "PUT",
-    body: :bytes("text/csv", file),
-  })
-
-  tender
+  add_tender_with(api, file)
 }
 
 // Returns the id of a new dry run that names every section of that tender, with a cut of a tenth.

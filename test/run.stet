@@ -33,18 +33,9 @@ fn bill_file() -> Text {
   file
 }
 
-fn upload(api: web.Client, tender: Str) {
-  file = bill_file()
-  _ = api.request("/tenders/{tender}/bill", web.Request {
-    method: "PUT",
-    body: :bytes("text/csv", file),
-  })
-}
-
 // Returns the id of a tender whose dry run has been accepted.
 fn prepare_bid(api: web.Client) -> Text {
-  tender = api.post_json<Saved>("/tenders", `{"title":"Ring road"}`).id
-  upload(api, tender)
+  tender = built.add_tender_with(api, bill_file())
 
   marks = List.filled_by(item_count, index => Mark { ref: "I{index}", fixed: is_fixed(index) })
   body = json.encode(Marks { items: marks })
@@ -57,9 +48,8 @@ fn prepare_bid(api: web.Client) -> Text {
     "/tenders/{tender}/dry-runs",
     json.object().put("target", target).finish(),
   ).id
-  _ = api.request("/tenders/{tender}/bill", large_reply)
-  _ = api.request("/tenders/{tender}/dry-runs/{run}", large_reply)
-  _ = api.post("/tenders/{tender}/dry-runs/{run}/accept", :empty)
+  built.show_bill_and_run(api, tender, run)
+  built.accept(api, tender, run)
   tender
 }
 
@@ -88,9 +78,8 @@ fn check_client_copy(sheet: Str) {
 fn prepare_sections(api: web.Client, section_size: Int) -> Text {
   tender = built.add_sectioned(api, section_size)
   run = built.cut_every_section(api, tender, section_size)
-  _ = api.request("/tenders/{tender}/bill", large_reply)
-  _ = api.request("/tenders/{tender}/dry-runs/{run}", large_reply)
-  _ = api.post("/tenders/{tender}/dry-runs/{run}/accept", :empty)
+  built.show_bill_and_run(api, tender, run)
+  built.accept(api, tender, run)
   tender
 }
 
@@ -117,18 +106,13 @@ fn check_sections(sheet: Str, section_size: Int) {
 // Every item is 1 at 100.00 with a step of 1.00, so only balancing can take up the bid's odd cents.
 // Returns the id of the accepted tender.
 fn prepare_balanced(api: web.Client) -> Text {
-  tender = api.post_json<Saved>("/tenders", `{"title":"Depot"}`).id
   var file = "ref,description,unit,quantity,rate,step\n"
   for index in 0..item_count { file.add("I{index},Work,sum,1,100,1\n") }
 
-  _ = api.request("/tenders/{tender}/bill", web.Request {
-    method: "PUT",
-    body: :bytes("text/csv", file),
-  })
-
+  tender = built.add_tender_with(api, file)
   body = `{"target":4500000.37,"balancing_item":"I49999"}`
   run = api.post_json<Saved>("/tenders/{tender}/dry-runs", body).id
-  _ = api.post("/tenders/{tender}/dry-runs/{run}/accept", :empty)
+  built.accept(api, tender, run)
   tender
 }
 
