@@ -1,4 +1,4 @@
-// Adding and removing people, their passwords, and replacing the admin.
+// Adding and removing people, their passwords and sessions, and replacing the admin.
 import server/members
 import server/saved_state
 import server/scenarios { anonymous, as_user, start, TestClient }
@@ -30,6 +30,15 @@ test "someone who is removed is shut out at once" {
     expect root.delete("/people/{id}").status() == 204
     expect root.delete("/people/{id}").status() == 404
     expect ed.post("/tenders", `{"title":"Ring road"}`).status() == 401
+  })
+}
+
+test "logging out ends just that session" {
+  with_server(() => {
+    (first, second) = (hire("ed", "estimator"), log_in("ed"))
+    expect first.post("/logout", "").status() == 204
+    expect first.get("/tenders").status() == 401
+    expect second.get("/tenders").status() == 200
   })
 }
 

@@ -1,10 +1,12 @@
 // Trying a target on the whole of a bill.
 import tasks
 import server/scenarios
+import ../item { Item }
 import ../money { Money }
-import ../samples { road_bill }
+import ../samples { depot_bill, file_of, priced, road_bill }
 import ./firm {
-  add_dry_run, add_tender_with, column, hire, run_path, try_dry_run, try_fixing, with_server,
+  add_dry_run, add_tender_with, column, hire, refusal, run_path, try_dry_run, try_fixing,
+  with_server,
 }
 
 with scenarios
@@ -20,6 +22,16 @@ test "a dry run prices the target, and leaves the bill as it was" {
     expect run.json_at("subtotal") == "26000.00" and run.json_at("remainder") == "0.00"
     expect run.json_at("margin") == "2750.00" and run.text_at("made.by") == "ed"
     expect ed.get("{road}/bill").body == before
+  })
+}
+
+test "once the other rates reach their floors, a small cut takes a rate with no floor to nil" {
+  with_server(() => {
+    ed = hire("ed", "estimator")
+    dig = Item { ..priced("Dig", 100_000, 10), floor: 9.80 }
+    tender = add_tender_with(ed, file_of([dig, priced("Hall", 1, 30_000)]))
+    run = ed.get(add_dry_run(ed, tender, 980_000))
+    expect column(run, "lines", "rate") == "9.80 0.00" and run.json_at("remainder") == "0.00"
   })
 }
 
@@ -54,5 +66,32 @@ test "a dry run that races with a mark either respects it or is stale" {
     } else {
       expect run.text_at("error") == "stale_dry_run"
     }
+  })
+}
+
+test "a retried dry run gets its first reply, unless the bill has changed so that it's refused" {
+  with_server(() => {
+    ed = hire("ed", "estimator")
+    depot = add_tender_with(ed, depot_bill)
+    retrying = ed.with_header("idempotency-key", "balanced")
+    first = try_dry_run(retrying, depot, 31_147.25, balancing: "A1")
+    second = try_dry_run(retrying, depot, 31_147.25, balancing: "A1")
+    expect first.status() == 201 and second.status() == 201 and second.body == first.body
+
+    expect try_fixing(ed, depot, "A1").status() == 200
+    third = try_dry_run(retrying, depot, 31_147.25, balancing: "A1")
+    expect refusal(third) == "422 cannot_balance A1"
+    expect third.text_at("message") == "A1: can't take the remainder, since its rate is fixed"
+    expect column(ed.get("{depot}/dry-runs"), "dry_runs", "status") == `"stale"`
+  })
+}
+
+test "section targets may be left out, but can't be null" {
+  with_server(() => {
+    ed = hire("ed", "estimator")
+    depot = add_tender_with(ed, depot_bill)
+    expect ed.post("{depot}/dry-runs", `{"target":31140}`).status() == 201
+    refused = ed.post("{depot}/dry-runs", `{"target":31140,"section_targets":null}`)
+    expect refused.status() == 400 and refused.text_at("field") == "section_targets"
   })
 }

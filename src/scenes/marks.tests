@@ -1,7 +1,7 @@
 // Marking a bill's items, and how a ref that's typed in is trimmed.
 import tasks
 import server/scenarios
-import ../samples { hall_bill, road_bill }
+import ../samples { depot_bill, hall_bill, road_bill }
 import ./firm {
   add_tender, add_tender_with, column, hire, refusal, try_dry_run, try_fixing, try_marks,
   try_upload, with_server,
@@ -25,6 +25,24 @@ test "marks change just what they name, and are saved together or not at all" {
       try_marks(ed, road, `{"items":[{"ref":"P1","fixed":false},{"ref":"C1","ceiling":100}]}`)
     expect refusal(unsound) == "422 above_ceiling C1"
     expect ed.get("{road}/bill").body == before
+  })
+}
+
+test "a null doesn't free a fixed rate, but uploading the same file again does" {
+  with_server(() => {
+    ed = hire("ed", "estimator")
+    depot = add_tender_with(ed, depot_bill)
+    expect try_fixing(ed, depot, "A1").status() == 200
+    marks = `{"items":[{"ref":"A1","fixed":null,"floor":19000}]}`
+    expect try_marks(ed, depot, marks).int_at("revision") == 3
+    marked = ed.get("{depot}/bill")
+    expect marked.json_at("items.0.fixed") == "true"
+    expect marked.json_at("items.0.floor") == "19000.00"
+
+    expect try_upload(ed, depot, depot_bill).int_at("revision") == 4
+    replaced = ed.get("{depot}/bill")
+    expect replaced.json_at("items.0.fixed") == "false"
+    expect replaced.json_at("items.0.floor") == "null"
   })
 }
 
@@ -85,6 +103,22 @@ test "every route knows a ref or a section by the text that an upload accepted f
     expect try_dry_run(ed, tender, 1_046_300, [(typed, 996_500)], balancing: typed).status() == 201
     expect try_fixing(ed, tender, typed).status() == 200
     expect column(ed.get("{tender}/bill"), "items", "fixed") == "false true"
+  })
+}
+
+test "a mark and a balancing item each refuse an unknown or blank ref in their own way" {
+  with_server(() => {
+    ed = hire("ed", "estimator")
+    depot = add_tender_with(ed, depot_bill)
+    expect try_fixing(ed, depot, "Z9").body
+      == `{"error":"unknown_ref","message":"Z9: isn't in the bill","field":"Z9"}`
+    expect try_dry_run(ed, depot, 31_140, balancing: "Z9").body
+      == `{"error":"unknown_ref","message":"the bill has no item with that ref","field":"Z9"}`
+
+    for (ref, trimmed) in [("Z9", "Z9"), (" ", "")] {
+      expect refusal(try_fixing(ed, depot, ref)) == "422 unknown_ref {ref}"
+      expect refusal(try_dry_run(ed, depot, 31_140, balancing: ref)) == "422 unknown_ref {trimmed}"
+    }
   })
 }
 

@@ -1,5 +1,6 @@
 // Bills that have sections, and dry runs that give them their own targets.
 import server/scenarios { kill, start }
+import ../item { Item, Label }
 import ../money { Money }
 import ../samples { file_of, in_section, priced, road_bill, sectioned_bill }
 import ./firm {
@@ -106,6 +107,40 @@ test "a link moves if all of its items are in the rest" {
       expect column(ed.get(run_path(tender, made)), "lines", "rate")
         == "4500.00 5000.00 7.65 18.00 7.65 99.00"
     }
+  })
+}
+
+test "an item with no quantity follows its link in one part, and holds it across two" {
+  with_server(() => {
+    ed = hire("ed", "estimator")
+    tender = add_tender_with(ed, file_of([
+      in_section("E", Item { ..priced("Dig", 100_000, 8.50), link: "dig" }),
+      in_section("E", priced("Fill", 2500, 20)),
+      in_section("D", priced("Pipe", 100, 100)),
+      in_section("D", Item { ..priced("Spare", 0, 8.50), link: "dig" }),
+    ]))
+
+    whole = ed.get(add_dry_run(ed, tender, 819_000))
+    expect column(whole, "lines", "rate") == "7.65 18.00 90.00 7.65"
+    in_parts = ed.get(add_dry_run(ed, tender, 865_000, [("D", 10_000)]))
+    expect column(in_parts, "lines", "rate") == "8.50 2.00 100.00 8.50"
+    expect whole.json_at("remainder") == "0.00" and in_parts.json_at("remainder") == "0.00"
+  })
+}
+
+test "with every section named, their rounding adds up in the remainder" {
+  with_server(() => {
+    ed = hire("ed", "estimator")
+    names: List<Label> = ["A", "B", "C"]
+    items = names.map(name => in_section(name, priced(name, 1_000_000, 1)))
+    tender = add_tender_with(ed, file_of(items))
+    run = ed.get(add_dry_run(ed, tender, 2_988_000, [
+      ("A", 996_000),
+      ("B", 996_000),
+      ("C", 996_000),
+    ]))
+    expect column(run, "lines", "rate") == "1.00 1.00 1.00"
+    expect run.json_at("remainder") == "-12000.00"
   })
 }
 

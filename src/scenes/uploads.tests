@@ -39,6 +39,15 @@ test "an empty row is skipped wherever it stands, but is counted in a refusal's 
   })
 }
 
+test "a heading row is refused for its missing quantity" {
+  with_server(() => {
+    ed = hire("ed", "estimator")
+    refused = try_upload(ed, add_tender(ed), depot_bill.replace("B1,", "B,Earthworks,,,,,\nB1,"))
+    expect refused.status() == 400 and refused.text_at("field") == "quantity"
+    expect refused.text_at("message").contains("line 3")
+  })
+}
+
 test "only a sound and different bill makes a new revision" {
   with_server(() => {
     ed = hire("ed", "estimator")
