@@ -11,6 +11,7 @@ import ./links
 import ./marks { Mark }
 import ./money { Money }
 import ./parts
+import ./refusals
 import ./sections
 import ./state { database, State }
 import ./upload
@@ -25,10 +26,7 @@ pub fn add_routes(edit router: http.Router<Text>) {
 
 // Fails with a 422 whose field is the ref of the item at fault.
 pub fn checked(take items: List<Item>) -> Bill {
-  Bill(items) catch fault {
-    refusal = error.new(422, "{fault.kind.reason}", code: "{fault.kind}")
-    fail error.with_field(refusal, fault.ref)
-  }
+  Bill(items) catch fault { fail refusals.unsound_bill(fault) }
 }
 
 data BillSummary {
@@ -107,35 +105,28 @@ fn show(_: Pricer, request: Request, id: Str) -> Response {
 
 fn replace_bill(pricer: Pricer, request: Request, id: Str, file: http.Body) -> Response {
   bill = request.compute(() => Frozen.of(checked(upload.read_items(file.bytes))))
-  slip = request.compute(() => link_refusal(bill.items) else step_refusal(bill.items))
+  late_refusal = request.compute(() => upload_only_refusal(bill.items))
   database.write(request, pricer.caller, (state, _) => {
-    _ = state.open_tender(id)  // Every other refusal comes before a slip's.
-    if slip is some(refusal) { return http.json(422, json.encode(refusal)) }
+    _ = state.open_tender(id)  // An unknown or accepted tender is refused first.
+    if late_refusal is some(refusal) { fail refusal }
     save(edit state, id, bill)
   })
 }
 
-// This has the shape of any other refusal, but an error.Error's message can't quote the file.
-pub data Refusal is Json { error: Text, message: Text, field: Text }
-
-fn link_refusal(items: [Item]) -> Refusal? {
-  suspect = try links.first_suspect(items)
-  Refusal { error: "suspect_link", message: suspect.message(), field: suspect.ref }
+// These look like typing mistakes, so a new file is refused for them. They aren't among a Bill's
+// faults, since an earlier version saved bills that have them, and those must still be usable.
+fn upload_only_refusal(items: [Item]) -> error.Error? {
+  if links.first_suspect(items) is some(suspect) { return refusals.suspect_link(suspect) }
+  refusals.step_too_large(items[try find_rate_below_step(items)])
 }
 
-// This isn't one of a Bill's faults, since a saved bill that has such a step must still be usable.
-fn step_refusal(items: [Item]) -> Refusal? {
+fn find_rate_below_step(items: [Item]) -> Size? {
   // A bill passes just if no price would become nil by being rounded down to its step.
   claim (result is none) == every item in items {
     if item.rate > 0 { item.rate.units / item.step.units > 0 }
   }
 
-  item = try items.first_where(other => 0 < other.rate < other.step)
-  Refusal {
-    error: "step_too_large",
-    message: "{item.work.ref}: has a rate of {item.rate}, which is less than its step of {item.step}",
-    field: item.work.ref,
-  }
+  items.find_where(item => 0 < item.rate < item.step)
 }
 
 data Marks is Json { items: List<Mark> }
@@ -145,7 +136,7 @@ fn mark_items(pricer: Pricer, request: Request, id: Str, given: Marks) -> Respon
   trimmed = given.items.map(mark => mark.trimmed())
   database.write(request, pricer.caller, (state, _) => {
     items = marks.applied(state.items(id), trimmed) catch marks.UnknownRef(unknown) {
-      fail error.with_field(error.new(422, "isn't in the bill", code: "unknown_ref"), unknown.ref)
+      fail refusals.unknown_mark(unknown.ref)
     }
 
     save(edit state, id, checked(items))

@@ -1,5 +1,4 @@
 // The routes that try a target on a tender's bill. Their replies are internal, and show margins.
-import error
 import format { Flat }
 import json { Json }
 import server/http { Created, Reply, Request, Response }
@@ -13,6 +12,7 @@ import ./item { Item, Label, trimmed, Work }
 import ./money { Measure, Money, Rate }
 import ./parts
 import ./permitted
+import ./refusals
 import ./schedule { Schedule }
 import ./sections { SectionTarget }
 import ./state { database, DryRun, Signature, Tender }
@@ -142,31 +142,34 @@ data NewRun is Json {
   balancing_item: Text? = none,
 }
 
+// Reads the names in it as an upload does.
+fn NewRun.trimmed(self) -> NewRun {
+  NewRun {
+    target: @target,
+    section_targets: @section_targets.map(entry => entry.trimmed()),
+    balancing_item: @balancing_item.map(typed => copy trimmed(typed)),
+  }
+}
+
+// Fails with a 422 if the bill can't be priced as it's asked to be.
+fn price(take bill: Bill, take asked: NewRun) -> Outcome {
+  NewRun { target, section_targets, balancing_item } = take asked
+  try_target(bill, target, section_targets, balancing_item) catch failure {
+    fail match failure {
+      parts.FaultyTarget(faulty) => refusals.faulty_section(faulty)
+      adjust.OutOfRange(refused) => refusals.out_of_range(refused.range)
+      parts.NoBidWouldDo(_) => refusals.no_bid_would_do()
+      balance.UnknownRef(unknown) => refusals.unknown_balancing_item(unknown.ref)
+      balance.CannotBalance(refused) => refusals.cannot_balance(refused)
+    }
+  }
+}
+
 // The search runs before the change, so that it doesn't hold up other people's writes.
 fn create(pricer: Pricer, request: Request, id: Str, new: NewRun) -> Response {
   (revision, outcome) = database.read(request, state => {
-    named = new.section_targets.map(entry => entry.trimmed())
-    ref = new.balancing_item.map(typed => copy trimmed(typed))
-    (state.tender(id).revision, try_target(bills.checked(state.items(id)), new.target, named, ref))
-  }) catch failure {
-    fail match failure {
-      parts.FaultyTarget(faulty) => return refuse_section(faulty)
-      adjust.OutOfRange(refused) => out_of_range(refused.range)
-      parts.NoBidWouldDo(_) => error.new(
-        422,
-        "no bid of 15 digits would do for these section targets",
-        code: "out_of_range",
-      )
-      balance.UnknownRef(unknown) =>
-        return refuse("unknown_ref", "the bill has no item with that ref", unknown.ref)
-      balance.CannotBalance(refused) => return refuse(
-        "cannot_balance",
-        "{refused.ref}: can't take the remainder, since {refused.obstacle.reason}",
-        refused.ref,
-      )
-      error.Error(other) => other
-    }
-  }
+    (state.tender(id).revision, price(bills.checked(state.items(id)), new.trimmed()))
+  })
 
   database.write(request, pricer.caller, (state, tx) => {
     run = outcome.dry_run(revision, Signature.of(tx))
@@ -174,27 +177,6 @@ fn create(pricer: Pricer, request: Request, id: Str, new: NewRun) -> Response {
     state.add_dry_run(id, run_id, run, outcome.bill.items)
     Created(RunSummary.of(run_id, run, state.tender(id))).respond()
   })
-}
-
-fn out_of_range(range: PermittedRange) -> error.Error {
-  PermittedRange { lowest, highest } = range
-  error.new(422, "the target must be from {lowest} to {highest}", code: "out_of_range")
-}
-
-fn refuse_section(faulty: parts.FaultyTarget) -> Response {
-  (code, message) = match faulty.kind {
-    :unknown => ("unknown_section", "the bill has no section of that name")
-    :repeated => ("repeated_section", "{faulty.section}: has more than one target")
-    :out_of_range(range) =>
-      ("out_of_range", "{faulty.section}: {out_of_range(range).public_message()}")
-  }
-
-  refuse(code, message, faulty.section)
-}
-
-// An error.Error would leave out a `field` that's blank.
-fn refuse(code: Str, message: Str, field: Str) -> Response {
-  http.json(422, json.encode(bills.Refusal { error: code, message, field }))
 }
 
 data RunList is Json { dry_runs: List<RunSummary> }

@@ -46,12 +46,3 @@ spec fn is_suspect(items: [Item], i: Int) -> Bool {
     other.link is some(name) and name != link and name.lower_ascii() == link.lower_ascii()
   }
 }
-
-pub fn Suspect.message(self) -> Text {
-  fault = match @twin {
-    some(twin) => "differs only in case from \"{twin}\""
-    none => "no other item has"
-  }
-
-  "{@ref}: has the link \"{@link}\", which {fault}"
-}

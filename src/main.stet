@@ -13,7 +13,7 @@
 //   on `balance.add_remainder` and `dry_runs.try_target`, and `permitted.is_balancing`.
 // - A section is printed in two pieces, or an item outside any. See `sections.are_whole`.
 // - A slip in one item's link unlinks it in silence. See `links.first_suspect`.
-// - An upload has a step that would round its rate to nil. See `bills.step_refusal`.
+// - An upload has a step that would round its rate to nil. See `bills.find_rate_below_step`.
 // - An empty row changes the bill that's read. See `upload.blank_out_empty_rows`.
 // - A saved dry run doesn't suit its bill. See `State.rules` and `State.is_valid`.
 // - The client gets prices that no director accepted. See `State.rules` and
@@ -37,6 +37,7 @@ import ./accounts
 import ./bills
 import ./client_copy
 import ./dry_runs
+import ./refusals
 import ./state { database }
 import ./tenders
 
@@ -80,7 +81,7 @@ fn main() {
         port,
         http_config,
         sign_in,
-        http.coded_errors,
+        refusals.respond,
         add_routes,
         store: database.upkeep(),
       )
