@@ -8,7 +8,7 @@ import ./adjust
 import ./balance
 import ./bill { Bill, cost_of, PermittedRange, total_of }
 import ./bills
-import ./item { Item, Label, trimmed, Work }
+import ./item { Item, Label, Work }
 import ./money { Measure, Money, Rate }
 import ./parts
 import ./permitted
@@ -16,6 +16,7 @@ import ./refusals
 import ./schedule { Schedule }
 import ./sections { SectionTarget }
 import ./state { database, DryRun, Signature, Tender }
+import ./trimming
 
 // Enough to name every section of the largest bill, even if JSON escapes each byte of each name.
 const max_request_bytes = 32 << 20
@@ -138,16 +139,17 @@ fn Outcome.dry_run(self, revision: Int, take made: Signature) -> DryRun {
 data NewRun is Json {
   target: Money,
   section_targets: List<SectionTarget> = [],
-  // Not a Label, since a blank or overlong ref is unknown, not a 400.
-  balancing_item: Text? = none,
+  balancing_item: Text? = none,  // See `trimming.in_dry_run` for why this isn't a Label.
 }
 
-// Reads the names in it as an upload does.
 fn NewRun.trimmed(self) -> NewRun {
   NewRun {
     target: @target,
-    section_targets: @section_targets.map(entry => entry.trimmed()),
-    balancing_item: @balancing_item.map(typed => copy trimmed(typed)),
+    section_targets: @section_targets.map(entry => SectionTarget {
+      ..entry,
+      section: trimming.in_dry_run(entry.section),
+    }),
+    balancing_item: @balancing_item.map(ref => trimming.in_dry_run(ref)),
   }
 }
 

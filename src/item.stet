@@ -1,19 +1,10 @@
 // One item of a bill of quantities, and which rates it may be given.
 import json { Json }
-import unicode
 import ./money { Quantity, Rate, Step }
 
 pub type Label = Text where 1 <= it.size <= 100
 pub type Description = Text where it.size <= 10_000
 pub type Unit = Text where it.size <= 100
-
-// Pasted text often ends in a space that can't be seen, and labels that look alike have to match.
-pub fn trimmed(typed: Str) -> Str {
-  unicode.trim_where(typed, char => char.is_space() or unicode.is_default_ignorable(char))
-}
-
-// Returns none if what was typed is blank or too long.
-pub fn read_label(typed: Str) -> Label? { Label.of(trimmed(typed)) }
 
 // The part of an item that the client knows already. It's printed in their copy.
 pub data Work {

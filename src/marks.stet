@@ -1,18 +1,14 @@
 // An estimator's changes to how far the rates of an uploaded bill may move.
 import json { Json }
-import ./item { has_unique_refs, Item, Label, read_label }
+import ./item { has_unique_refs, Item }
 import ./money { Rate }
-
-// Only what's left after trimming is measured, unless that's nothing.
-pub type TypedRef = Text
-  where read_label(it) is not none or Label.of(it) is not none, "must have 1 to 100 bytes"
+import ./trimming { MarkRef }
 
 // A field that's left out stays as it is, and a null removes a floor or a ceiling.
-pub data Mark { ref: TypedRef, fixed: Bool? = none, floor: Rate?? = none, ceiling: Rate?? = none }
+pub data Mark { ref: MarkRef, fixed: Bool? = none, floor: Rate?? = none, ceiling: Rate?? = none }
 pub Mark is Json
 
-// Reads the ref as an upload does. A blank one is left, to be refused as unknown.
-pub fn Mark.trimmed(self) -> Mark { Mark { ..self, ref: read_label(@ref) else @ref } }
+pub fn Mark.trimmed(self) -> Mark { Mark { ..self, ref: trimming.in_mark(@ref) } }
 
 pub data UnknownRef { ref: Text }
 

@@ -1,16 +1,11 @@
 // The sections of a bill, and which items are in each.
 import json { Json }
-import ./item { Item, trimmed }
+import ./item { Item }
 import ./money { Money }
 import ./permitted
 
 pub data SectionTarget { section: Text, target: Money }
 pub SectionTarget is Json
-
-// Reads the name as an upload does.
-pub fn SectionTarget.trimmed(self) -> SectionTarget {
-  SectionTarget { ..self, section: trimmed(@section) }
-}
 
 // The positions of each section's items, with the sections in the bill's order.
 pub fn places_by_name(items: [Item]) -> Map<Text, List<Int>> {

@@ -1,8 +1,9 @@
 // Reads a bill of quantities from a CSV file.
 import csv
 import error
-import ./item { Description, Item, read_label, trimmed, Unit, Work }
+import ./item { Description, Item, Unit, Work }
 import ./money { Quantity, Rate, Step }
+import ./trimming { looks_blank, NameCell, RefCell, trimmed }
 
 pub const max_items = 50_000
 pub const max_bytes = 16 << 20
@@ -12,11 +13,6 @@ const max_columns = 1_000
 
 // A wrong file may be all one heading, so a refusal quotes just its start.
 const max_quoted_bytes = 100
-
-fn looks_blank(cell: Str) -> Bool { trimmed(cell).is_empty() }
-
-type RefCell = Text where read_label(it) is not none, "must be 1 to 100 bytes"
-type NameCell = Text where looks_blank(it) or read_label(it) is not none, "may have 100 bytes"
 
 data Row {
   ref: RefCell,
@@ -44,8 +40,14 @@ const row_options = csv.RecordOptions {
 fn Row.into_item(take self) -> Item {
   Row { ref, description, unit, quantity, rate, cost, floor, ceiling, step, fixed, link, section } =
     take self
-  label = read_label(ref) else panic("a RefCell has a label")
-  work = Work { ref: label, description, unit, quantity, section: read_label(section else "") }
+  work = Work {
+    ref: trimming.in_ref_cell(ref),
+    description,
+    unit,
+    quantity,
+    section: trimming.in_name_cell(section),
+  }
+
   Item {
     work,
     rate,
@@ -54,7 +56,7 @@ fn Row.into_item(take self) -> Item {
     ceiling,
     step: step else 0.01,
     is_fixed: fixed == true,
-    link: read_label(link else ""),
+    link: trimming.in_name_cell(link),
   }
 }
 
