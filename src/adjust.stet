@@ -6,7 +6,7 @@ import ./bill {
   steps_are_the_groups,
 }
 import ./group
-import ./item { are_linked, Item, Label }
+import ./item { Item, links_hold }
 import ./money { Money, Rate }
 import ./permitted
 import ./spread
@@ -35,19 +35,9 @@ pub fn to_target(bill: Bill, target: Money) -> List<Rate> {
   rates
 }
 
+// Each rate is one that its item allows, and linked items have the same one.
 pub spec fn keeps_rules(items: [Item], rates: [Rate]) -> Bool {
-  keeps_rules_with(items, rates, none)
-}
-
-// A balancing item is excused from its step, and from nothing else.
-pub spec fn keeps_rules_with(items: [Item], rates: [Rate], balancing_item: Label?) -> Bool {
   rates.size == items.size
-    and (every i, item in items {
-      item.allows(rates[i]) or (balancing_item == item.work.ref and item.allows_unrounded(rates[i]))
-    })
-    and every i, a in items {
-      every j, b in items {
-        if are_linked(a, b) { rates[i] == rates[j] }
-      }
-    }
+    and (every i, item in items { item.allows(rates[i]) })
+    and links_hold(items, rates)
 }

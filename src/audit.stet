@@ -1,12 +1,12 @@
 // A second look at rates that are about to be saved. It reads the items themselves, and not their
 // groups, so that it shares no mistake with the adjustment.
-import ./adjust { keeps_rules_with }
-import ./item { are_linked, Item, Label }
+import ./balance { keeps_rules_once_balanced }
+import ./item { Item, Label, links_hold }
 import ./money { Money, Rate }
 import ./permitted
 
 pub fn respects_items(items: [Item], rates: [Rate], balancing_item: Label?) -> Bool {
-  claim result == keeps_rules_with(items, rates, balancing_item)
+  claim result == keeps_rules_once_balanced(items, rates, balancing_item)
 
   rates.size == items.size
     and (every i, item in items { respects_item(item, rates[i], balancing_item) })
@@ -22,11 +22,7 @@ fn respects_item(item: Item, rate: Rate, balancing_item: Label?) -> Bool {
 
 fn keeps_links(items: [Item], rates: [Rate]) -> Bool {
   require rates.size == items.size
-  claim result == every i, a in items {
-    every j, b in items {
-      if are_linked(a, b) { rates[i] == rates[j] }
-    }
-  }
+  claim result == links_hold(items, rates)
 
   var first_with = Map<Text, Size>()
   for at, item in items {

@@ -1,6 +1,6 @@
 // Puts a priced bill's remainder on one lump sum, which is its balancing item.
-import ./adjust { keeps_rules, keeps_rules_with }
-import ./item { has_unique_refs, Item, Label }
+import ./adjust { keeps_rules }
+import ./item { has_unique_refs, Item, Label, links_hold }
 import ./money { Money, Rate }
 import ./permitted { may_balance, total_at }
 import ./sections { SectionTarget }
@@ -19,6 +19,19 @@ pub table Obstacle | reason: Literal {
 
 pub data UnknownRef { ref: Text }
 pub data CannotBalance { ref: Label, obstacle: Obstacle }
+
+// What `keeps_rules` asks, but that a balancing item is excused from its step.
+pub spec fn keeps_rules_once_balanced(
+  items: [Item],
+  rates: [Rate],
+  balancing_item: Label?,
+) -> Bool {
+  rates.size == items.size
+    and (every i, item in items {
+      item.allows(rates[i]) or (balancing_item == item.work.ref and item.allows_unrounded(rates[i]))
+    })
+    and links_hold(items, rates)
+}
 
 // Adds the remainder to the rate of the item that has this ref. Returns the ref as the bill has it.
 pub fn add_remainder(
@@ -47,7 +60,9 @@ pub fn add_remainder(
     total_at(items, rates) == total_at(items, old rates) + remainder.units
   }
 
-  claim if succeeds and keeps_rules(items, old rates) { keeps_rules_with(items, rates, result) }
+  claim if succeeds and keeps_rules(items, old rates) {
+    keeps_rules_once_balanced(items, rates, result)
+  }
 
   at = items.find_where(item => item.work.ref == ref) else fail UnknownRef { ref }
   (item, rate) = (items[at], rates[at] + remainder)

@@ -82,7 +82,7 @@ type Outcome {
   remainder: Money,
   margin: Money?,
 }
-  claim adjust.keeps_rules_with(@bill.items, @rates, @balancing_item)
+  claim balance.keeps_rules_once_balanced(@bill.items, @rates, @balancing_item)
   claim any unbalanced: List<Rate> {
     permitted.parts_are_adjusted(@bill.items, unbalanced, @target, @section_targets)
       and permitted.parts_keep_to_shares(@bill.items, unbalanced, @target, @section_targets)

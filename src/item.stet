@@ -47,6 +47,14 @@ pub spec fn Item.is_in(self, section: Text) -> Bool {
 
 pub spec fn are_linked(a: Item, b: Item) -> Bool { a.link is not none and a.link == b.link }
 
+pub spec fn links_hold(items: [Item], rates: [Rate]) -> Bool {
+  every i, a in items {
+    every j, b in items {
+      if are_linked(a, b) { rates[i] == rates[j] }
+    }
+  }
+}
+
 pub spec fn has_unique_refs(items: [Item]) -> Bool {
   every j, item in items {
     every i in 0..j { items[i].work.ref != item.work.ref }

@@ -3,8 +3,8 @@ import error
 import server/saved_state { Tx }
 import server/store
 import ./access
-import ./adjust
 import ./audit
+import ./balance
 import ./item { has_unique_refs, Item, Label }
 import ./money { Money, Rate }
 import ./permitted
@@ -46,7 +46,7 @@ pub data DryRun {
 
 // The dry run is a right answer for a bill that has these items.
 pub spec fn DryRun.prices(self, items: [Item]) -> Bool {
-  adjust.keeps_rules_with(items, @rates, @balancing_item)
+  balance.keeps_rules_once_balanced(items, @rates, @balancing_item)
     and (any unbalanced: List<Rate> { @comes_from(items, unbalanced) })
     and permitted.total_at(items, @rates) + @remainder.units == @target.units
 }
@@ -214,7 +214,7 @@ pub fn State.accepted_schedule(self, id: Str) -> Schedule {
       and sections.are_whole(items)
       and @tenders.row(id)?.accepted is some(acceptance)
       and @dry_runs.row((id, acceptance.dry_run)) is some(run)
-      and adjust.keeps_rules_with(items, rates, run.balancing_item)
+      and balance.keeps_rules_once_balanced(items, rates, run.balancing_item)
       and run.prices(items)
       and if run.balancing_item is not none { result.lines.sum(line => line.amount) == result.bid }
   }
