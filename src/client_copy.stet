@@ -6,11 +6,12 @@ import server/http { Request, Response }
 import server/sheets
 import server/verbs { Verbs }
 import ./access { Director }
+import ./dry_run { DryRun }
 import ./item { Item, Label, Work }
 import ./money { Money }
 import ./schedule { Line, Schedule }
 import ./sections { SectionTarget }
-import ./state { database, DryRun, State }
+import ./state { database, State }
 
 pub fn add_routes(edit router: http.Router<Text>) {
   router.read("GET /tenders/:id/client-copy", download)

@@ -8,6 +8,7 @@ import ./adjust
 import ./balance
 import ./bill { Bill, cost_of, PermittedRange, total_of }
 import ./bills
+import ./dry_run { DryRun }
 import ./item { Item, Label, Work }
 import ./money { Measure, Money, Rate }
 import ./parts
@@ -15,7 +16,8 @@ import ./permitted
 import ./refusals
 import ./schedule { Schedule }
 import ./sections { SectionTarget }
-import ./state { database, DryRun, Signature, Tender }
+import ./state { database }
+import ./tender { Signature, Tender }
 import ./trimming
 
 // Enough to name every section of the largest bill, even if JSON escapes each byte of each name.
@@ -49,6 +51,7 @@ RunSummary is Json { writes_null = true }
 
 fn RunSummary.of(id: Str, run: DryRun, tender: Tender) -> RunSummary {
   DryRun { revision, target, section_targets, balancing_item, remainder, margin, made, .. } = run
+
   status: Status = if tender.has_accepted(id) {
     :accepted
   } else if run.is_stale(tender) {

@@ -5,66 +5,13 @@ import server/store
 import ./access
 import ./audit
 import ./balance
+import ./dry_run { DryRun }
 import ./item { has_unique_refs, Item, Label }
 import ./money { Money, Rate }
 import ./permitted
 import ./schedule { Schedule }
 import ./sections { SectionTarget }
-
-pub type Title = Text where not it.is_blank() and it.size <= 200, "must have 1 to 200 bytes"
-
-// Who did something, and when. The name is copied, so that it outlasts their account.
-pub data Signature { by: Text, at: Moment }
-
-pub fn Signature.of(tx: Tx) -> Signature {
-  member = tx.members.get(tx.user_id) else panic("only a signed-in member signs anything")
-  Signature { by: member.name, at: tx.now }
-}
-
-pub data Acceptance { dry_run: Text, signed: Signature }
-
-// `revision` counts the changes to its bill, and is 0 until one is uploaded.
-pub data Tender {
-  title: Title,
-  created_at: Moment,
-  revision: Int = 0,
-  accepted: Acceptance? = none,
-}
-
-// A bid and any section targets, and the rate that they gave each item in one revision of the bill.
-// The rates and the remainder are those after any balancing.
-pub data DryRun {
-  revision: Int,
-  target: Money,
-  rates: List<Rate>,
-  remainder: Money,
-  margin: Money?,
-  made: Signature,
-  section_targets: List<SectionTarget> = [],
-  balancing_item: Label? = none,
-}
-
-// The dry run is a right answer for a bill that has these items.
-pub spec fn DryRun.prices(self, items: [Item]) -> Bool {
-  balance.keeps_rules_once_balanced(items, @rates, @balancing_item)
-    and (any unbalanced: List<Rate> { @comes_from(items, unbalanced) })
-    and permitted.total_at(items, @rates) + @remainder.units == @target.units
-}
-
-// These rates adjust each part to its target, and any balancing then makes them the dry run's.
-pub spec fn DryRun.comes_from(self, items: [Item], unbalanced: [Rate]) -> Bool {
-  permitted.parts_are_adjusted(items, unbalanced, @target, @section_targets)
-    and permitted.is_balancing(
-      items, unbalanced, @rates, @target, @section_targets, @balancing_item,
-    )
-}
-
-pub spec fn DryRun.keeps_to_shares(self, items: [Item]) -> Bool {
-  any unbalanced: List<Rate> {
-    @comes_from(items, unbalanced)
-      and permitted.parts_keep_to_shares(items, unbalanced, @target, @section_targets)
-  }
-}
+import ./tender { Acceptance, Signature, Tender }
 
 // A deleted tender that may still have dry runs, and when to remove the next few.
 pub data Clearance { due: Moment }
@@ -151,14 +98,12 @@ pub fn State.dry_run(self, id: Str, run_id: Str) -> DryRun {
   error.found(@dry_runs.get((id, run_id)))
 }
 
-pub fn DryRun.is_stale(self, tender: Tender) -> Bool { @revision != tender.revision }
-
 fn stale_dry_run() -> error.Error {
   error.conflict("the bill has changed, so make a new dry run", code: "stale_dry_run")
 }
 
-fn DryRun.check_current(self, tender: Tender) {
-  if @is_stale(tender) { fail stale_dry_run() }
+fn check_current(run: DryRun, tender: Tender) {
+  if run.is_stale(tender) { fail stale_dry_run() }
 }
 
 // `priced` is the bill that the dry run was worked out for. Fails if that has changed since.
@@ -166,7 +111,7 @@ pub fn State.add_dry_run(edit self, id: Str, run_id: Str, take run: DryRun, pric
   proved require run.prices(priced)
   claim if succeeds { @bills.row(id) is some(items) and run.prices(items) }
 
-  run.check_current(@tender(id))
+  check_current(run, @tender(id))
   if @bills.read(id, items => items.value == priced) != true { fail stale_dry_run() }
   @dry_runs.insert((id, run_id), run)
 }
@@ -177,12 +122,8 @@ pub fn State.schedule(self, id: Str, run_id: Str) -> Schedule {
   claim if succeeds and @is_valid() { @dry_runs.row((id, run_id))?.remainder == result.remainder }
 
   run = @dry_run(id, run_id)
-  run.check_current(@tender(id))
+  check_current(run, @tender(id))
   Schedule(@items(id), run.rates, run.target)
-}
-
-pub fn Tender.has_accepted(self, run_id: Str) -> Bool {
-  @accepted is some(accepted) and accepted.dry_run == run_id
 }
 
 // Accepting the same dry run again changes nothing.
@@ -193,7 +134,7 @@ pub fn State.accept(edit self, id: Str, run_id: Str, take signed: Signature) {
 
   if @tender(id).has_accepted(run_id) { return }
   tender = @open_tender(id)
-  @dry_run(id, run_id).check_current(tender)
+  check_current(@dry_run(id, run_id), tender)
   @tenders.put(id, Tender { ..tender, accepted: Acceptance { dry_run: run_id, signed } })
 }
 

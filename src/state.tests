@@ -1,7 +1,9 @@
 // These tests break each rule on purpose. The routes never do, so nothing else would notice if one
 // were weakened.
 import ./access { Role }
+import ./dry_run { DryRun }
 import ./samples { priced }
+import ./tender { Acceptance, Signature, Tender }
 
 const signed = Signature { by: "dora", at: Moment.epoch() }
 

@@ -5,7 +5,8 @@ import server/jobs
 import server/saved_state { Tx }
 import server/verbs { Verbs }
 import ./access { Director, Pricer }
-import ./state { Acceptance, database, Signature, State, Tender, Title }
+import ./state { database, State }
+import ./tender { Acceptance, Signature, Tender, Title }
 
 pub fn add_routes(edit router: http.Router<Text>) {
   router.write("POST /tenders", create)
@@ -20,6 +21,7 @@ pub fn add_routes(edit router: http.Router<Text>) {
 }
 
 data TenderView { id: Text, title: Text, created_at: Moment, revision: Int, accepted: Acceptance? }
+
 TenderView is Json { writes_null = true }
 
 fn TenderView.of(id: Str, tender: Tender) -> TenderView {

@@ -4,9 +4,11 @@ import server/rules
 import server/saved_state
 import server/scenarios
 import ../client
+import ../dry_run { DryRun }
 import ../main
 import ../samples { excavation, file_of, hall, priced, sectioned_bill, strip }
-import ../state { database, DryRun, Signature, Tender }
+import ../state { database }
+import ../tender { Signature, Tender }
 import ./firm { accept, add_dry_run, column, hire, try_dry_run, try_fixing, try_marks, try_upload }
 
 with scenarios
