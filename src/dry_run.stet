@@ -1,8 +1,11 @@
-// A dry run as it's saved, and what makes it right.
+// A dry run as it's saved, what makes it right, and how it's worked out.
 import ./balance
+import ./bill { Bill }
 import ./item { Item, Label }
 import ./money { Money, Rate }
+import ./parts
 import ./permitted
+import ./schedule { Schedule }
 import ./sections { SectionTarget }
 import ./tender { Signature, Tender }
 
@@ -42,3 +45,65 @@ pub spec fn DryRun.keeps_to_shares(self, items: [Item]) -> Bool {
 }
 
 pub fn DryRun.is_stale(self, tender: Tender) -> Bool { @revision != tender.revision }
+
+// A dry run that's yet to be saved, with the bill that it's for. The claim carries what's known of
+// it into the change that saves it. `run` is private, so that it can only be had by signing it.
+pub type Draft { pub readonly bill: Bill, run: DryRun }
+  claim @run.prices(@bill.items) and @run.keeps_to_shares(@bill.items)
+
+const unsigned = Signature { by: "", at: Moment.epoch() }
+
+pub fn Draft.signed(self, take made: Signature) -> DryRun {
+  claim result == DryRun { ..@run, made: old made }
+  claim result.prices(@bill.items) and result.keeps_to_shares(@bill.items)
+
+  DryRun { ..@run, made }
+}
+
+pub fn try_target(
+  take bill: Bill,
+  revision: Int,
+  target: Money,
+  take section_targets: List<SectionTarget>,
+  balancing_ref: Text?,
+) -> Draft {
+  claim if succeeds {
+    result.run.revision == revision
+      and result.run.target == target
+      and result.run.section_targets == old section_targets
+      and result.run.balancing_item == balancing_ref
+  }
+
+  // Every other item's rate is just what it would be without a balancing item, and so is every
+  // rate in a named section.
+  claim if succeeds {
+    without = parts.to_targets(old bill, target, old section_targets)
+    every i, item in (old bill).items {
+      if balancing_ref != item.work.ref or permitted.is_named(item, old section_targets) {
+        result.run.rates[i] == without[i]
+      }
+    }
+  }
+
+  var rates = parts.to_targets(bill, target, section_targets)
+  var remainder = Schedule(bill.items, rates, target).remainder
+  var balancing_item: Label? = none
+  if balancing_ref is some(ref) {
+    balancing_item = balance.add_remainder(bill.items, section_targets, ref, remainder, edit rates)
+    remainder = 0
+  }
+
+  margin = bill.cost().map(cost => target - cost)
+  run = DryRun {
+    revision,
+    target,
+    section_targets,
+    balancing_item,
+    rates,
+    remainder,
+    margin,
+    made: unsigned,
+  }
+
+  Draft { bill, run }
+}

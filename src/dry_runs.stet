@@ -8,7 +8,7 @@ import ./adjust
 import ./balance
 import ./bill { Bill, cost_of, PermittedRange, total_of }
 import ./bills
-import ./dry_run { DryRun }
+import ./dry_run { Draft, DryRun }
 import ./item { Item, Label, Work }
 import ./money { Measure, Money, Rate }
 import ./parts
@@ -74,71 +74,6 @@ fn RunSummary.of(id: Str, run: DryRun, tender: Tender) -> RunSummary {
   }
 }
 
-// A search's answer, with the bill that it was for. Its claims carry what's known of the answer
-// into the change that saves it.
-type Outcome {
-  bill: Bill,
-  target: Money,
-  section_targets: List<SectionTarget>,
-  balancing_item: Label?,
-  rates: List<Rate>,
-  remainder: Money,
-  margin: Money?,
-}
-  claim balance.keeps_rules_once_balanced(@bill.items, @rates, @balancing_item)
-  claim any unbalanced: List<Rate> {
-    permitted.parts_are_adjusted(@bill.items, unbalanced, @target, @section_targets)
-      and permitted.parts_keep_to_shares(@bill.items, unbalanced, @target, @section_targets)
-      and permitted.is_balancing(
-        @bill.items, unbalanced, @rates, @target, @section_targets, @balancing_item,
-      )
-  }
-  claim permitted.total_at(@bill.items, @rates) + @remainder.units == @target.units
-
-fn try_target(
-  take bill: Bill,
-  target: Money,
-  take section_targets: List<SectionTarget>,
-  balancing_ref: Text?,
-) -> Outcome {
-  claim if succeeds {
-    result.target == target
-      and result.section_targets == old section_targets
-      and result.balancing_item == balancing_ref
-  }
-
-  // Every other item's rate is just what it would be without a balancing item, and so is every
-  // rate in a named section.
-  claim if succeeds {
-    without = parts.to_targets(old bill, target, old section_targets)
-    every i, item in (old bill).items {
-      if balancing_ref != item.work.ref or permitted.is_named(item, old section_targets) {
-        result.rates[i] == without[i]
-      }
-    }
-  }
-
-  var rates = parts.to_targets(bill, target, section_targets)
-  var remainder = Schedule(bill.items, rates, target).remainder
-  var balancing_item: Label? = none
-  if balancing_ref is some(ref) {
-    balancing_item = balance.add_remainder(bill.items, section_targets, ref, remainder, edit rates)
-    remainder = 0
-  }
-
-  margin = bill.cost().map(cost => target - cost)
-  Outcome { bill, target, section_targets, balancing_item, rates, remainder, margin }
-}
-
-fn Outcome.dry_run(self, revision: Int, take made: Signature) -> DryRun {
-  claim result.prices(@bill.items) and result.target == @target
-  claim result.section_targets == @section_targets and result.balancing_item == @balancing_item
-  claim result.rates == @rates and result.keeps_to_shares(@bill.items)
-
-  Outcome { target, section_targets, balancing_item, rates, remainder, margin, .. } = self
-  DryRun { revision, target, section_targets, balancing_item, rates, remainder, margin, made }
-}
-
 data NewRun is Json {
   target: Money,
   section_targets: List<SectionTarget> = [],
@@ -157,9 +92,9 @@ fn NewRun.trimmed(self) -> NewRun {
 }
 
 // Fails with a 422 if the bill can't be priced as it's asked to be.
-fn price(take bill: Bill, take asked: NewRun) -> Outcome {
+fn price(take bill: Bill, revision: Int, take asked: NewRun) -> Draft {
   NewRun { target, section_targets, balancing_item } = take asked
-  try_target(bill, target, section_targets, balancing_item) catch failure {
+  dry_run.try_target(bill, revision, target, section_targets, balancing_item) catch failure {
     fail match failure {
       parts.FaultyTarget(faulty) => refusals.faulty_section(faulty)
       adjust.OutOfRange(refused) => refusals.out_of_range(refused.range)
@@ -172,14 +107,15 @@ fn price(take bill: Bill, take asked: NewRun) -> Outcome {
 
 // The search runs before the change, so that it doesn't hold up other people's writes.
 fn create(pricer: Pricer, request: Request, id: Str, new: NewRun) -> Response {
-  (revision, outcome) = database.read(request, state => {
-    (state.tender(id).revision, price(bills.checked(state.items(id)), new.trimmed()))
+  draft = database.read(request, state => {
+    revision = state.tender(id).revision
+    price(bills.checked(state.items(id)), revision, new.trimmed())
   })
 
   database.write(request, pricer.caller, (state, tx) => {
-    run = outcome.dry_run(revision, Signature.of(tx))
+    run = draft.signed(Signature.of(tx))
     run_id = tx.new_id()
-    state.add_dry_run(id, run_id, run, outcome.bill.items)
+    state.add_dry_run(id, run_id, run, draft.bill.items)
     Created(RunSummary.of(run_id, run, state.tender(id))).respond()
   })
 }

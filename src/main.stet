@@ -10,7 +10,7 @@
 // - A named section's rates depend on the bid or another section's target, or pricing in parts
 //   breaks a link. See the claims on `parts.to_targets`.
 // - Balancing leaves a remainder, moves another rate, or moves one that has to stay. See the claims
-//   on `balance.add_remainder` and `dry_runs.try_target`, and `permitted.is_balancing`.
+//   on `balance.add_remainder` and `dry_run.try_target`, and `permitted.is_balancing`.
 // - A section is printed in two pieces, or an item outside any. See `sections.are_whole`.
 // - A slip in one item's link unlinks it in silence. See `links.first_suspect`.
 // - An upload has a step that would round its rate to nil. See `bills.find_rate_below_step`.
