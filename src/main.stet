@@ -21,7 +21,7 @@
 // - The client sees a cost, a margin or a section target. Their copy is written from a Schedule,
 //   which has none. See `client_copy.reveals_nothing_internal`.
 // - A tender has too many dry runs to be deleted, or they're left behind. See `State.rules`,
-//   `State.is_valid` and the claims on `State.remove_tender`.
+//   `State.is_valid` and the claims on `deletion.remove_tender`.
 // - An admin who was replaced can still get in, or no admin is left. See `accounts.appoint_admin`.
 
 import cores
@@ -36,6 +36,7 @@ import ./access { Role }
 import ./accounts
 import ./bills
 import ./client_copy
+import ./deletion
 import ./dry_runs
 import ./refusals
 import ./state { database }
@@ -44,6 +45,7 @@ import ./tenders
 fn add_routes(edit router: http.Router<Text>) {
   accounts.add_routes(edit router)
   tenders.add_routes(edit router)
+  deletion.add_routes(edit router)
 
   // These go through a whole bill, and the largest takes longer than the default limit allows.
   router.with(http.Options { cpu: 10s }, group => {

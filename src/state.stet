@@ -5,6 +5,7 @@ import server/store
 import ./access
 import ./audit
 import ./balance
+import ./deletion { Clearance, ClearanceIndexes }
 import ./dry_run { DryRun }
 import ./item { has_unique_refs, Item, Label }
 import ./money { Money, Rate }
@@ -12,14 +13,6 @@ import ./permitted
 import ./schedule { Schedule }
 import ./sections { SectionTarget }
 import ./tender { Acceptance, Signature, Tender }
-
-// A deleted tender that may still have dry runs, and when to remove the next few.
-pub data Clearance { due: Moment }
-pub data ClearanceIndexes { due: store.Due }
-
-pub ClearanceIndexes is store.Indexes<Text, Clearance> {
-  fn add_keys(edit self, _id: Text, clearance: Clearance) { @due.add(clearance.due) }
-}
 
 // A bill or a clearance has its tender's id, and a dry run's key is its tender's id and then its
 // own.
@@ -34,9 +27,6 @@ pub type State {
 pub State is store.Tables
 
 pub const database = saved_state.Database<State>.new()
-
-// A change is stopped after about a second, and removing the largest dry run takes about 10 ms.
-const max_removed_runs = 10
 
 // What holds between changes. It's proved, and never tested as the server runs.
 spec fn State.is_valid(self) -> Bool {
@@ -173,39 +163,6 @@ pub fn State.reopen(edit self, id: Str) {
   @tenders.put(id, Tender { ..@tender(id), accepted: none })
 }
 
-// Its dry runs are left to `clear_some_runs`, since there may be too many for one change.
-pub fn State.remove_tender(edit self, id: Str, now: Moment) {
-  claim succeeds == ((old self).tenders.row(id) is some(tender) and tender.accepted is none)
-  claim if succeeds { @tenders.row(id) is none and @bills.row(id) is none }
-
-  _ = @open_tender(id)
-  @tenders.remove(id)
-  @bills.remove(id)
-  @clearances.put(id, Clearance { due: now })
-}
-
-// Removes a few of a deleted tender's dry runs, and leaves any others for a later change.
-pub fn State.clear_some_runs(edit self, id: Str, next_due: Moment) {
-  require not @tenders.has(id)
-  claim @dry_runs.size() >= (old self).dry_runs.size() - max_removed_runs
-  claim every key: (Text, Text) {
-    if key.0 != id { @dry_runs.row(key) == (old self).dry_runs.row(key) }
-  }
-
-  keys = @dry_runs.all().under(id).limit(max_removed_runs).keys()
-  for done, key in keys {
-    invariant @dry_runs.size() >= (old self).dry_runs.size() - done
-
-    @dry_runs.remove(key)
-  }
-
-  if @dry_runs.count_under(id) == 0 {
-    @clearances.remove(id)
-  } else {
-    @clearances.put(id, Clearance { due: next_due })
-  }
-}
-
 pub State is saved_state.Stored {
   keeps_members = true
 
@@ -238,7 +195,7 @@ pub State is saved_state.Stored {
     kept_final = tx.keeps_rule("a dry run stays as it is while its tender exists", final)
     proved require kept_final
 
-    brief = before.dry_runs.size() - dry_runs.size() <= max_removed_runs
+    brief = before.dry_runs.size() - dry_runs.size() <= deletion.max_removed_runs
     kept_brief = tx.keeps_rule("one change removes only a few dry runs", brief)
     proved require kept_brief
 

@@ -8,7 +8,7 @@ import ./tender { Acceptance, Signature, Tender }
 const signed = Signature { by: "dora", at: Moment.epoch() }
 
 // Two tenders with a dry run each, which is accepted in the one called "agreed".
-fn two_tenders() -> State {
+pub fn two_tenders() -> State {
   var state = State {}
   for id in ["open", "agreed"] {
     state.tenders.insert(id, Tender { title: "Ring road", created_at: Moment.epoch() })
@@ -170,13 +170,4 @@ test "a dry run that was worked out for other items is stale" {
     status: 409,
     ..,
   }
-}
-
-test "a deleted tender takes its own bill and dry runs with it" {
-  var state = two_tenders()
-  state.remove_tender("open", Moment.epoch())
-  state.clear_some_runs("open", Moment.epoch())
-  expect state.bills.all().keys() == ["agreed"]
-  expect state.dry_runs.all().keys() == [("agreed", "run")]
-  expect state.clearances.size() == 0
 }

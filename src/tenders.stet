@@ -1,23 +1,18 @@
-// The routes that add, list, accept and delete tenders.
+// The routes that add, list, show, accept and reopen tenders.
 import json { Json }
 import server/http { Created, Reply, Request, Response }
-import server/jobs
-import server/saved_state { Tx }
 import server/verbs { Verbs }
 import ./access { Director, Pricer }
-import ./state { database, State }
+import ./deletion
+import ./state { database }
 import ./tender { Acceptance, Signature, Tender, Title }
 
 pub fn add_routes(edit router: http.Router<Text>) {
   router.write("POST /tenders", create)
   router.read("GET /tenders", list)
   router.read("GET /tenders/:id", show)
-  router.write("DELETE /tenders/:id", delete)
   router.write("POST /tenders/:id/dry-runs/:run_id/accept", accept)
   router.write("POST /tenders/:id/reopen", reopen)
-  router.background(() => {
-    jobs.when_due(database, state => state.clearances.times(it => it.due), continue_clearing)
-  })
 }
 
 data TenderView { id: Text, title: Text, created_at: Moment, revision: Int, accepted: Acceptance? }
@@ -34,7 +29,7 @@ data NewTender is Json { title: Title }
 fn create(pricer: Pricer, request: Request, new: NewTender) -> Response {
   database.write(request, pricer.caller, (state, tx) => {
     id = tx.new_id()
-    if state.clearances.has(id) { panic("a deleted tender's id is never used again") }
+    deletion.check_not_being_cleared(state, id)
     tender = Tender { title: new.title, created_at: tx.now }
     state.tenders.insert(id, tender)
     Created(TenderView.of(id, tender)).respond()
@@ -57,20 +52,6 @@ fn list(_: Pricer, request: Request, paging: Paging) -> TenderPage {
 
 fn show(_: Pricer, request: Request, id: Str) -> TenderView {
   database.read(request, state => TenderView.of(id, state.tender(id)))
-}
-
-fn delete(pricer: Pricer, request: Request, id: Str) -> Response {
-  database.write(request, pricer.caller, (state, tx) => {
-    tx.allow_when_full()  // This adds a clearance, but it's how a full server gets room.
-    state.remove_tender(id, tx.now)
-    http.empty(204)
-  })
-}
-
-fn continue_clearing(edit state: State, edit tx: Tx, id: Str) {
-  clearance = state.clearances.get(id) else panic("a row that's due is there")
-  tx.allow_when_full()
-  state.clear_some_runs(id, clearance.due + 1ms)  // A step that keeps the same time isn't saved.
 }
 
 fn accept(director: Director, request: Request, id: Str, run_id: Str) -> Response {
