@@ -2,8 +2,9 @@
 // were weakened.
 import ./access { Role }
 import ./dry_run { DryRun }
+import ./item { Label }
+import ./money { Rate }
 import ./samples { priced }
-import ./tender { Acceptance, Signature, Tender }
 
 const signed = Signature { by: "dora", at: Moment.epoch() }
 
