@@ -203,11 +203,11 @@ fn misfit(item: Item, terms: Terms) -> FaultKind? {
   none
 }
 
-pub fn Bill.total(self) -> Money { total_of(@items) }
+pub fn Bill.total(self) -> Money { estimated_total(@items) }
 pub fn Bill.cost(self) -> Money? { cost_of(@items) }
 
 // The total at the estimator's own rates.
-pub fn total_of(items: [Item]) -> Money {
+pub fn estimated_total(items: [Item]) -> Money {
   money.from_cents(items.sum(item => money.cents(item.work.quantity, item.rate)))
 }
 

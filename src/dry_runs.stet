@@ -6,13 +6,12 @@ import server/verbs { Verbs }
 import ./access { Pricer }
 import ./adjust
 import ./balance
-import ./bill { Bill, cost_of, PermittedRange, total_of }
+import ./bill { Bill, cost_of, estimated_total }
 import ./bills
 import ./dry_run { Draft, DryRun }
 import ./item { Item, Label, Work }
-import ./money { Measure, Money, Rate }
+import ./money { Measure, Money }
 import ./parts
-import ./permitted
 import ./refusals
 import ./schedule { Schedule }
 import ./sections { SectionTarget }
@@ -152,7 +151,7 @@ fn section_views(items: [Item], schedule: Schedule) -> List<SectionView> {
     (own, total) = (places.map(at => items[at]), places.sum(at => schedule.lines[at].amount))
     SectionView {
       name,
-      old_total: total_of(own),
+      old_total: estimated_total(own),
       total,
       margin: cost_of(own).map(cost => total - cost),
     }

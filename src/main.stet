@@ -19,7 +19,8 @@
 // - The client gets prices that no director accepted. See `State.rules` and
 //   `State.accepted_schedule`.
 // - The client sees a cost, a margin or a section target. Their copy is written from a Schedule,
-//   which has none. See `client_copy.reveals_nothing_internal`.
+//   which has none. See `schedule.holds_nothing_internal` and
+//   `client_copy.reveals_nothing_internal`.
 // - A tender has too many dry runs to be deleted, or they're left behind. See `State.rules`,
 //   `State.is_valid` and the claims on `deletion.remove_tender`.
 // - An admin who was replaced can still get in, or no admin is left. See `accounts.appoint_admin`.

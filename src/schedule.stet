@@ -67,9 +67,10 @@ pub fn Schedule.sections(self) -> List<Section> {
   found
 }
 
-// Two bills for the same work print alike at the same rates, whatever their costs, limits and
-// earlier rates. This stops being provable if one of those is ever added to a Schedule.
-pub proof fn shows_nothing_internal(ours: [Item], other: [Item], rates: [Rate], bid: Money) {
+// Two bills for the same work have the same Schedule at the same rates, whatever their costs,
+// limits and earlier rates. `client_copy.reveals_nothing_internal` covers only what's printed. This
+// adds that a Schedule doesn't even hold one of those, for some later export to print.
+pub proof fn holds_nothing_internal(ours: [Item], other: [Item], rates: [Rate], bid: Money) {
   require ours.size == rates.size and other.size == rates.size
   require every i, item in ours { item.work == other[i].work }
   claim identical(Schedule(ours, rates, bid), Schedule(other, rates, bid))

@@ -172,7 +172,7 @@ fn Search.spread_over(edit self, members: [Int]) {
   }
 
   spec is_reachable = (old self).can_close_gap(members)
-  spec wanted = old @gap + total_of(old @groups, members, old @rates)
+  spec wanted = old @gap + members_total(old @groups, members, old @rates)
   claim @improves_on(old self)
   claim if is_reachable { 2 * magnitude(@gap) <= coarsest_step(@groups) }
   claim if is_reachable { no_factor_is_nearer(@groups, members, wanted, @gap) }
@@ -188,7 +188,7 @@ fn Search.spread_over(edit self, members: [Int]) {
 
     invariant trial.gap
       == @gap
-        + total_of(@groups, members[..done], @rates)
+        + members_total(@groups, members[..done], @rates)
         - scaled_total(@groups, members[..done], factor)
 
     trial.make(trial.move_to(at, scaled_rate(@groups[at], factor)))
@@ -238,13 +238,13 @@ fn Search.spread_over(edit self, members: [Int]) {
 // the factor rises, so this can bisect.
 fn Search.largest_factor_within_target(self, members: [Int]) -> i128 {
   proved require every at in members { 0 <= at < @groups.size }
-  spec wanted = @gap + total_of(@groups, members, @rates)
+  spec wanted = @gap + members_total(@groups, members, @rates)
   claim 0 <= result <= max_factor
   claim result == 0 or scaled_total(@groups, members, result) <= wanted
   claim result == max_factor or scaled_total(@groups, members, result + 1) > wanted
 
-  share = @gap + members.sum(at => @groups[at].cents_at(@rates[at]))
-  prove share == wanted
+  wanted_cents = @gap + members.sum(at => @groups[at].cents_at(@rates[at]))
+  prove wanted_cents == wanted
   var low: i128 = 0, high = max_factor
   while low < high {
     invariant 0 <= low <= high <= max_factor
@@ -254,7 +254,7 @@ fn Search.largest_factor_within_target(self, members: [Int]) -> i128 {
     middle = (low + high + 1) / 2
     total = members.sum(at => @groups[at].cents_at(scaled_rate(@groups[at], middle)))
     prove total == scaled_total(@groups, members, middle)
-    if total <= share { low = middle } else { high = middle - 1 }
+    if total <= wanted_cents { low = middle } else { high = middle - 1 }
   }
 
   low

@@ -26,7 +26,8 @@ proof fn unused_group_is_empty(items: [Item], group_of: [Size], at: Int, count: 
   if count > 0 { unused_group_is_empty(items, group_of, at, count - 1) }
 }
 
-spec fn share_of(items: [Item], group_of: [Size], at: Int, count: Int, rate: Rate) -> Int {
+// What those quantities come to at this rate, in cents.
+spec fn worth_in(items: [Item], group_of: [Size], at: Int, count: Int, rate: Rate) -> Int {
   group.worth(quantities_in(items, group_of, at, count), rate)
 }
 
@@ -34,7 +35,7 @@ proof fn adds_up_by_groups(items: [Item], group_of: [Size], rates: [Rate], count
   require 0 <= count <= items.size and group_of.size == items.size
   require every at in group_of { at < rates.size }
   decreases count
-  claim range_list(0, rates.size).sum(at => share_of(items, group_of, at, count, rates[at]))
+  claim range_list(0, rates.size).sum(at => worth_in(items, group_of, at, count, rates[at]))
     == range_list(0, count).sum(i => money.amount(items[i].work.quantity, rates[group_of[i]]))
 
   if count > 0 {
@@ -42,8 +43,8 @@ proof fn adds_up_by_groups(items: [Item], group_of: [Size], rates: [Rate], count
     sum_differs_at(
       range_list(0, rates.size),
       group_of[count - 1],
-      at => share_of(items, group_of, at, count, rates[at]),
-      at => share_of(items, group_of, at, count - 1, rates[at]),
+      at => worth_in(items, group_of, at, count, rates[at]),
+      at => worth_in(items, group_of, at, count - 1, rates[at]),
     )
   }
 }

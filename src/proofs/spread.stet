@@ -19,7 +19,8 @@ pub spec fn scaled_total(groups: [Group], members: [Int], factor: Int) -> Int {
   members.sum(at => if groups.get(at) is some(group) { scaled_worth(group, factor) } else { 0 })
 }
 
-spec fn total_of(groups: [Group], members: [Int], rates: [Rate]) -> Int {
+// What these groups come to at these rates, in cents.
+spec fn members_total(groups: [Group], members: [Int], rates: [Rate]) -> Int {
   members.sum(at => if 0 <= at < min(groups.size, rates.size) {
     worth(groups[at].quantities, rates[at])
   } else {
@@ -28,8 +29,8 @@ spec fn total_of(groups: [Group], members: [Int], rates: [Rate]) -> Int {
 }
 
 spec fn Search.can_close_gap(self, members: [Int]) -> Bool {
-  share = @gap + total_of(@groups, members, @rates)
-  scaled_total(@groups, members, 0) <= share <= scaled_total(@groups, members, max_factor)
+  wanted = @gap + members_total(@groups, members, @rates)
+  scaled_total(@groups, members, 0) <= wanted <= scaled_total(@groups, members, max_factor)
 }
 
 proof fn next_factor_adds_a_step_at_most(group: Group, factor: Int) {
@@ -92,7 +93,7 @@ proof fn factors_span_the_range(groups: [Group], members: [Int], rates: [Rate]) 
   claim scaled_total(groups, members, 0) == groups.sum(group => worth(group.quantities, group.low))
   claim scaled_total(groups, members, max_factor)
     == groups.sum(group => worth(group.quantities, group.high))
-  claim total_of(groups, members, rates) == total_at(groups, rates)
+  claim members_total(groups, members, rates) == total_at(groups, rates)
 
   prove every group in groups {
     scaled(group, 0) == group.low and scaled(group, max_factor) == group.high
