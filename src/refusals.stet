@@ -16,9 +16,9 @@ const body_name = "refusal"
 
 // An error.Error's own message can't quote what the caller sent, and a blank field would be left
 // out of its reply. So the whole body is attached to the error, for `respond` to send.
-fn refusal(code: Str, take message: Text, take field: Text? = none) -> error.Error {
+fn refusal(code: Literal, take message: Text, take field: Text? = none) -> error.Error {
   body = json.encode(Body { error: code, message, field })
-  error.with_attachment(error.new(422), body_name, body.into_bytes())
+  error.with_attachment(error.new(422, code: "{code}"), body_name, body.into_bytes())
 }
 
 // Makes the reply to any request that has failed.
@@ -32,7 +32,7 @@ pub fn respond(request: Request, failure: error.Error) -> Response {
 }
 
 // The field is an item's ref or a section's name, and the message starts with it.
-fn refusal_of(field: Str, code: Str, fault: Str) -> error.Error {
+fn refusal_of(field: Str, code: Literal, fault: Str) -> error.Error {
   refusal(code, "{field}: {fault}", field)
 }
 
