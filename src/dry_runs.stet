@@ -94,7 +94,7 @@ fn NewRun.trimmed(self) -> NewRun {
 fn price(take bill: Bill, revision: Int, take asked: NewRun) -> Draft {
   NewRun { target, section_targets, balancing_item } = take asked
   dry_run.try_target(bill, revision, target, section_targets, balancing_item) catch failure {
-    fail match failure {
+    fail match take failure {
       parts.FaultyTarget(faulty) => refusals.faulty_section(faulty)
       adjust.OutOfRange(refused) => refusals.out_of_range(refused.range)
       parts.NoBidWouldDo(_) => refusals.no_bid_would_do()

@@ -68,7 +68,7 @@ pub fn no_bid_would_do() -> error.Error {
   refusal("out_of_range", "no bid of 15 digits would do for these section targets")
 }
 
-pub fn faulty_section(faulty: parts.FaultyTarget) -> error.Error {
+pub fn faulty_section(take faulty: parts.FaultyTarget) -> error.Error {
   match faulty.kind {
     :unknown => refusal("unknown_section", "the bill has no section of that name", faulty.section)
     :repeated => refusal_of(faulty.section, "repeated_section", "has more than one target")
@@ -76,7 +76,7 @@ pub fn faulty_section(faulty: parts.FaultyTarget) -> error.Error {
   }
 }
 
-pub fn unknown_balancing_item(ref: Str) -> error.Error {
+pub fn unknown_balancing_item(take ref: Text) -> error.Error {
   refusal("unknown_ref", "the bill has no item with that ref", ref)
 }
 

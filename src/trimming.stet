@@ -32,7 +32,8 @@ pub type MarkRef = Text where 1 <= in_mark(it).size <= 100, "must have 1 to 100 
 // A blank ref is left as it was typed. So up to 100 bytes of spaces get a 422 that quotes them as
 // an unknown ref, and an empty ref or a longer blank one gets a 400.
 pub fn in_mark(typed: Str) -> Str {
-  if looks_blank(typed) { typed } else { trimmed(typed) }
+  ref = trimmed(typed)
+  if ref.is_empty() { typed } else { ref }
 }
 
 // There's no limit here. No bill has a blank or overlong name, so pricing refuses it as unknown.
