@@ -1,13 +1,17 @@
 # Tender price final adjustment
 
-An HTTP service that spreads a last-minute change in a construction bid across its unit rates. An estimator uploads the bill of quantities, marks the rates that can't move, and tries a new total as a dry run. A director accepts one, and exports a copy for the client.
+Hours before a construction bid is due, a firm's directors may choose a new total. This HTTP service spreads that change across the unit rates in the bill of quantities, while it respects fixed rates, floors, ceilings and rounding.
 
-## Running it
+An estimator uploads the bill, marks the rates that can't move, and tries the new total as a *dry run*, which leaves the bill as it was. A director accepts one dry run, and exports a copy for the client that has no costs or margins. A *tender* holds one bid's bill and its dry runs.
+
+## Pricing a bid
+
+Build the server and start it:
 
     stet build
     ADMIN_NAME=root ADMIN_PASSWORD='a long password' tmp/main
 
-It listens on `HOST`:`PORT` (127.0.0.1:8080), and saves its data in `DATA` (data/). In another shell:
+Then run this in another shell. The admin adds a director, who may also do all that an estimator does. She uploads a bill, fixes one rate, tries a bid of 26,000 and accepts it.
 
 ```sh
 api() { curl -sS -H "Authorization: Bearer $token" "127.0.0.1:8080$@"; }
@@ -33,7 +37,7 @@ api $run/accept -X POST
 api $tender/client-copy
 ```
 
-That takes the bid from 27,150.00 down to:
+The other replies are JSON, and the last command prints the client copy, in which the bid has come down from 27,150.00 to 26,000.00:
 
 ```csv
 ref,description,unit,quantity,rate,amount
@@ -47,21 +51,29 @@ P1,Provisional sum,sum,1.000,5000.00,5000.00
 ,Bid total,,,,26000.00
 ```
 
-## Replacing the admin
+The later examples carry on in the same shell.
 
-Restart the server with an `ADMIN_NAME` that no admin has had before, and that nobody has now:
+## Warnings for whoever prices a bid
 
-    ADMIN_NAME=root2 ADMIN_PASSWORD='a new long password' tmp/main
+**Read a dry run's lines before it's accepted.** Its summary shows neither that a rate has gone to nil nor how far a balancing item moved. Floors and ceilings are the way to prevent a rate that you couldn't send.
+- Once other rates reach their floors, a small cut can take a rate with no floor to nil. With 100,000 m3 at 10.00 that has a floor of 9.80, and one hall at 30,000.00, a bid of 980,000 prices the hall at 0.00.
+- A blank floor is 0, and not the item's cost, so a deep cut can price an item at a loss. With no floors or ceilings, a target with a digit too few or too many is priced too.
+- A rate that's scaled to just one step may be priced at nil, or doubled, since working down the remainder may always move a rate by a step.
+- A remainder can pass thousands, and even reach millions, if one quantity is huge. With 1,000,000 m3 at 1.00 and one gate at 500.00, a cent on the first rate is worth 10,000.00. A target of 996,500 prices the gate at 487.55, and leaves a remainder of -3,987.55. The remainders of several sections can add up, too.
+- A balancing item takes the whole remainder, however large, so give it a floor and a ceiling if it mustn't move far.
+- The same misspelling on two items makes a link of its own, so `dig`, `dig`, `dgi` and `dgi` is accepted as two links.
 
-That adds the new admin, removes every earlier one and ends their sessions, all in one change. Estimators, directors and tenders stay as they are.
+**Work can be lost.**
+- An upload replaces the whole bill, including the marks that anyone has made.
+- Any estimator can delete a reopened tender, along with the dry run that was sent to the client.
 
-**Then sign in as the new admin, and check the list of people** with `GET /people`. Anyone whom the old admin added is still there, and a director sees every cost. Remove those you don't know, and have the others change any password that the old admin chose.
-
-If the name has been used, the password is refused or the change can't be saved, the server still starts, but adds and removes nobody. A new `ADMIN_PASSWORD` alone changes nothing.
+**Look at the client copy as the client will.**
+- The rates themselves can give something away. A rate that's cut to its floor is printed at that floor, so a floor that's set at cost shows the client that number, unlabelled. A named section's total often equals its target, and a balancing item may be the one rate that isn't round.
+- The digits are exact, but Excel shows the `'` before a ref like `1.10`, reads one like `DEC1` as a date, and can hide cents from 100,000,000.00 up.
 
 ## The bill
 
-It's a comma-separated UTF-8 file of up to 50,000 items and 16 MiB, with these columns in any order. Any other column is refused, in case it's a misspelling. A row of up to 1,000 cells that are all blank is skipped, even above the header. Any other row needs a cell for each column. A refusal's line number counts every line of the file.
+It's a comma-separated UTF-8 file of up to 50,000 items and 16 MiB, with these columns in any order. Any other column is refused, in case it's a misspelling. A row of up to 1,000 cells that are all blank is skipped, even above the header. Any other row is an item, and needs a cell for each column, so a heading or a subtotal with no quantity or rate is refused. A refusal's line number counts every line of the file.
 
 | Column | Meaning | If blank or missing |
 |-|-|-|
@@ -80,18 +92,12 @@ A link that looks mistyped is refused: one that just one item has, or two that d
 
 A rate that's above nil but less than its step is refused too, since rounding could wipe it out. That's so even if the item is fixed or has no quantity. It's a 422 with the error `step_too_large`, whose `field` is the first such ref, and whose message gives the rate and the step.
 
-A blank floor is 0, and not the item's cost, so a deep cut can price an item at a loss. With no floors or ceilings, a target with a digit too few or too many is priced too. A rate that's cut to its floor is printed at that floor, so a floor that's set at cost shows the client that number, unlabelled.
-
 ## How a target is met
 
 1. The target has to be in the *permitted range*, which runs from the total with every movable rate at its floor to the total with each at its ceiling.
 2. Every movable rate is scaled by one factor, rounded to its step and held to its limits. That's its *share*. One that reaches a limit leaves the rest of the change to the others.
 3. What rounding leaves is spread again over the rates that are fine enough to take it. Last, single steps are tried, and then one rate a step up against another a step down. All of that together leaves a rate within its *allowance* of its share, which is 2% of the share, rounded down to whole steps, but at least one step. It may end on either side, even against the direction of the change, but never past a floor or a ceiling. Linked items have one share and one allowance.
 4. Whatever is still left is the *remainder*, which may be negative. No single step within a rate's allowance would make it smaller, though a combination of many might.
-
-Check a dry run for two things, with or without sections:
-- **A share of one step may be priced at nil, or doubled,** since an allowance is at least one step. A floor and a ceiling prevent that.
-- **A remainder can pass thousands,** and even reach millions, if one quantity is huge. With 1,000,000 m3 at 1.00 and one gate at 500.00, a cent on the first rate is worth 10,000.00. For a target of 996,500, the gate's share is 497.50 and its allowance 9.95, so it's priced at 487.55, and the remainder is -3,987.55.
 
 ## Sections
 
@@ -171,7 +177,7 @@ C1,Concrete,m3,40.000,99.00,3960.00
 ,Bid total,,,,31147.25
 ```
 
-A dry run always shows its `balancing_item`, or null, and its subtotal and its sections' totals and margins include the move. A remainder can be large, so give the item a floor and a ceiling if it mustn't move far.
+A dry run always shows its `balancing_item`, or null, and its subtotal and its sections' totals and margins include the move.
 
 After any other refusal, a ref that isn't in the bill gets a 422 with `unknown_ref`, and an item that can't take the remainder gets one with `cannot_balance` and the reason. The `field` is the trimmed ref. An item can't take it if:
 - Its quantity isn't exactly 1, or it's fixed, a credit, nil, linked to another item, or in a section that the dry run gives a target. These are refused even if nothing is left over.
@@ -182,7 +188,7 @@ After any other refusal, a ref that isn't in the bill gets a 422 with `unknown_r
 | Route | Who | What it does |
 |-|-|-|
 | `POST /login` | Anyone | Takes `name` and `password`, and returns a bearer `token` |
-| `POST /logout`, `PUT /me/password` | Signed in | The second takes `old_password` and `new_password` |
+| `POST /logout`, `PUT /me/password` | Signed in | The first ends that one session. The second takes `old_password` and `new_password` |
 | `GET`, `POST /people`, `DELETE /people/:id` | Admin | A person has a `name`, a `password` and a `role`, which is `estimator` or `director` |
 | `GET`, `POST /tenders` | Estimator, director | A tender has a `title`. The list takes `limit`, and `from`, which is the last page's `next` |
 | `GET`, `DELETE /tenders/:id` | Estimator, director | Shows what's accepted, or deletes the tender |
@@ -197,66 +203,69 @@ After any other refusal, a ref that isn't in the bill gets a 422 with `unknown_r
 
 A refusal looks like `{"error":"out_of_range","message":"the target must be from 24175.00 to 31000.00"}`. Its status is 400 for input that can't be read, 422 for a target or a bill that breaks a rule, and 409 if the tender is in the wrong state.
 
-Dry runs are kept until their tender is deleted, even stale ones. Each takes about 200 KB on the largest bill, so a server with 256 MB fails that bill's dry runs with a 500 after about 130 to 300, and may then be unable to open one. Section targets add to that, and the list of dry runs has them all, so it fails with a 507 once a tender's come to about 100 MB. That takes hundreds of dry runs that each name 5,000 sections, but only about 20 that name 50,000 by the longest names.
+## Running the server
 
-Any tender that isn't accepted can be deleted, however many dry runs it has. It's gone at once. Its dry runs are then freed in the background, ten at a time, and that carries on after a restart. If the server's memory is full, deleting may get a 500 and need another try or two. slow/delete.stet checks this on the built server, and says how to run it.
+The server listens on `HOST`:`PORT`, which is 127.0.0.1:8080 unless you set them. It saves its data in the folder that `DATA` names, or else in data/.
 
-The client copy's digits are exact, but Excel shows the `'` before a ref like `1.10`, reads one like `DEC1` as a date, and can hide cents from 100,000,000.00 up.
+Dry runs are kept until their tender is deleted, even stale ones. Any tender that isn't accepted can be deleted, however many dry runs it has. It's gone at once. Its dry runs are then freed in the background, ten at a time, and that carries on after a restart.
 
-## What's proved, and what's tested
+### Replacing the admin
 
-These are proved of every result. The range, the permitted rates and the remainder are judged by src/permitted.stet, which states the rules in terms of the items alone.
+Restart the server with an `ADMIN_NAME` that no admin has had before, and that nobody has now:
 
-**Uploading and marking a bill**
-- In a saved bill, every item has a section or none has, and each section's items are together. If an upload breaks that rule, the first item at fault is found. Which refusal it then gets is only tested.
-- The search for a suspect link finds the first item that has one, and nothing if none has. That the upload is then refused, and with what message, is only tested.
-- The check of an upload's steps passes exactly when no rate above nil is less than its step. That the upload is otherwise refused, and which item is named, is only tested.
-- Marks change just the fields that they name, and are refused if a ref isn't in the bill. Trimming the spaces around refs, links and section names is only tested.
+    ADMIN_NAME=root2 ADMIN_PASSWORD='a new long password' tmp/main
 
-**Adjusting a bill, or one part of it, before any balancing**
-- The permitted range runs from the lowest total that permitted rates can give to the highest, and stops at 15 digits. A target is refused exactly when it's outside that range.
-- An adjustment never changes a fixed rate, never passes a floor or a ceiling, and gives linked items the same rate. A rate that it changes is a multiple of its step, and isn't negative.
-- The rates miss the target by at most half of what the most valuable step is worth, among the rates that have room to move. A step's worth is rounded up to a cent on each of its lines.
-- No single step within a rate's allowance would come nearer, though several steps might. The search always ends.
-- No rate is further from its share than its allowance. The shares are the estimator's rates scaled by one factor, to within a trillionth, as far as their steps and limits allow, and no other factor brings the total nearer to the target. Which shares are taken when several sets fit that is only tested, against a model.
+That adds the new admin, removes every earlier one and ends their sessions, all in one change. Estimators, directors and tenders stay as they are.
 
-**Pricing by sections, before any balancing**
-- A part has just its own items, and one that's linked to an item outside the part counts as fixed. That they always make a sound bill is checked on every call, and tested.
-- Pricing is refused exactly when a section target is unknown, repeated or out of its range, or the bid less those targets is out of the rest's range, or the bid is above 9,999,999,999,999.99. Which fault is named, and the range in the message, are only tested.
-- Each named section is adjusted to its target as is said above. So is the rest, to the amount in its range that's nearest to the bid less the named sections' line amounts. The limit of half a step is for each part, and not for the bid's remainder, in which several parts' misses can add up.
-- A named section gets the rates that adjusting it alone would give, so they don't depend on the bid or on other section targets. With no section named, the rates are those of adjusting the whole bill.
-- Fixed rates, floors, ceilings and links hold across the whole bill, whichever sections are named.
+### Warnings for whoever runs the server
 
-**A balancing item**
-- The line amounts alone add up to the bid exactly, in the saved dry run and in the client copy.
-- Every other item's rate is just what it would be without one, and so is every rate in a named section.
-- Fixed rates, floors, ceilings and links still hold, and no rate becomes negative.
-- Balancing is refused exactly when the ref isn't in the bill or the item can't take the remainder, as listed above. Trimming the ref, the order of refusals and what the reply says are only tested.
+- **Stop the server before restoring its data,** or a write may be lost.
+- **The admin has to be trusted.** They can't see tenders, but they choose each person's first password, so they can add a director and sign in as them.
+- **Replacing the admin can fail while the server still starts.** If the name has been used, the password is refused or the change can't be saved, it adds and removes nobody. A new `ADMIN_PASSWORD` alone changes nothing. So sign in as the new admin to be sure.
+- **Anyone whom a replaced admin added is still there,** and a director sees every cost. Check the list with `GET /people`, remove those you don't know, and have the others change any password that the old admin chose.
+- **Dry runs can fill the memory.** Each takes about 200 KB on the largest bill, so a server with 256 MB fails that bill's dry runs with a 500 after about 130 to 300, and may then be unable to open one. Deleting a tender frees its dry runs, but on a full server it may get a 500 and need another try or two.
+- **The list of dry runs can grow too long to show.** It has all of their section targets, so it fails with a 507 once a tender's come to about 100 MB. That takes hundreds of dry runs that each name 5,000 sections, but only about 20 that name 50,000 by the longest names.
 
-**Saved data, for every route**
-- A dry run that isn't stale suits its tender's present bill: each part's target is in its range, its rates are permitted, and they come as near as is said above. Only a balancing item's rate has moved after that. The saved remainder is exactly what all the rates leave of the bid.
-- A new dry run's rates are within their allowances before any balancing. One that was saved before there were allowances keeps the rates that it had.
+## What's proved
+
+`stet prove` shows that these hold for every input. The range, the permitted rates and the remainder are judged by src/permitted.stet, which states the rules in terms of the items alone.
+
+**The rates**
+- The shares are the estimator's rates scaled by one factor, to within a trillionth, and no other factor comes nearer to their part's target. Before any balancing, each rate is within its allowance, and no single step within one would come nearer. The search always ends.
+- Before any balancing, a part misses the target that "Sections" gives it by at most half of what the most valuable step is worth, among the rates that have room to move. A step's worth is rounded up to a cent on each of its lines.
+- A fixed rate never changes, no rate passes its floor or its ceiling, and linked items have the same rate. A rate that moves isn't negative, and is a multiple of its step unless it's the balancing item's.
+- A named section's rates don't depend on the bid or on other section targets. A balancing item changes no rate but its own.
+- A permitted range runs from the lowest total that permitted rates can give to the highest. Pricing is refused exactly when a section target is unknown, repeated or out of its range, the bid less those targets is out of the rest's range, or the bid has over 15 digits. Balancing is refused exactly when the ref isn't in the bill or the item can't take the remainder, as listed above.
+
+**The client copy, before it's written as CSV**
+- There are prices to export exactly when a dry run is accepted, and they have its rates, target and remainder.
+- Each line's amount is its quantity times its rate, to the nearest cent. The amounts and the remainder add up to the bid, and with a balancing item the amounts alone do. Each section's total is the sum of its lines.
+- Except through the accepted rates, nothing in the copy or its refusal depends on a cost, a margin, a section target, which item was the balancing one, a limit or an earlier rate.
+
+**Bills**
+- In a saved bill, every item has a section or none has, and each section's items are together.
+- The checks of an upload find the first misplaced item and the first suspect link, and find nothing if there's none. The check of its steps passes exactly when no rate above nil is less than its step.
+- Marks change just the fields that they name, and are refused if a ref isn't in the bill.
+
+**Saved data, whichever route changes it**
+- A dry run that isn't stale is a right answer for its tender's present bill, and its remainder is exactly what its rates leave of the bid. Only a new one has to be within its allowances, since earlier versions had none.
 - No route edits a dry run, changes an accepted tender's bill, or accepts a dry run of an earlier revision of the bill.
-- Deleting a tender is refused exactly when it's unknown or accepted, unless the store fails. No change takes the number of dry runs down by more than ten, and any that outlast their tender are listed for removal. That they're then removed, and that ten can be removed in time, is only tested.
+- Deleting a tender is refused exactly when it's unknown or accepted, unless the store fails. No change takes the number of dry runs down by more than ten, and any that outlast their tender are listed for removal.
 
-**The client copy's figures, before they're written as CSV**
-- Each line's amount is its quantity times its rate, to the nearest cent, and the amounts and the remainder add up to the bid.
-- Each section's total is the sum of its lines, and those totals and the remainder add up to the bid.
-- There are prices to export exactly when a dry run is accepted. They have its rates, target and remainder, and so keep the bill's fixed rates, limits and links.
+The proofs trust the store to keep its rows, and start from an empty one, so data that an earlier version saved isn't checked again. They don't say that a request finishes in time, or without overflowing.
 
-**What the client can see**
-- Except through the accepted rates, nothing in the client copy or its refusal depends on a cost, a margin, a section target, which item was the balancing one, a limit or an earlier rate.
-- The rates themselves can give some of that away. A rate that's cut to its floor is printed at that floor, a named section's total often equals its target, and a balancing item may be the one rate that isn't round. That costs don't affect the rates is only tested, on drawn bills.
+## What's only tested
 
-**Where the proofs stop.** They trust the store to keep its rows, and start from an empty one, so data that an earlier version saved isn't checked again. They don't say that a request finishes in time, or without overflowing.
+Two rules aren't proved, but are checked as the server runs, as well as tested. Every change is checked to see that only a director accepts or reopens, and each part of a bill is checked to be a sound bill by itself.
 
-**Checked at every change, and tested:** that only a director accepts or reopens. A new dry run's fixed rates, limits, links and remainder are checked then too, as well as proved, and so is that a balancing item leaves no remainder.
+`stet test --scripts` covers the rest:
+- **Reading requests.** That covers the uploaded file, the trimming of refs, links and section names, and that a sound bill isn't refused.
+- **Refusals.** That covers their words, their order, which fault is named when there are several, and that an upload is refused for a fault that its checks found.
+- **The routes.** They accept valid requests, save the bill and the marks that were sent, use the bid, section targets, balancing item or dry run that was named, and show what was worked out. Drawn histories of a tender are compared with a model.
+- **Details of the pricing.** Which shares are taken when several sets fit is compared with a model. On drawn bills, costs don't affect the rates, and a search finishes within its share of a route's CPU limit.
+- **The internal figures.** These are a bill's total and cost, a dry run's margin, and the `sections` that are shown with either.
+- **Writing the CSV.** Drawn copies are read back, and their arithmetic is redone from the printed digits.
+- **Access.** That covers who may use each route, and that no reply to the admin or a stranger reveals a cost. A new admin shuts out the earlier ones, and there's always an admin, in drawn restarts that are compared with a model.
+- **Races and crashes.** That covers what survives them, and that a deleted tender's dry runs are all removed.
 
-**Only tested:**
-- Reading the uploaded file and the requests, and that a sound bill isn't refused.
-- Writing the CSV. Drawn copies are read back, and their arithmetic is redone from the printed digits.
-- That the routes accept valid requests, save the bill and the marks that were sent, use the bid, section targets, balancing item or dry run that was named, and show what was worked out. Drawn histories of a tender are compared with a model.
-- That a search finishes in time. Drawn bills get their share of a route's CPU limit.
-- A bill's total, its cost and a dry run's margin, and the `sections` that are shown with either.
-- That a new admin shuts out the earlier ones, and that there's always an admin. Drawn restarts are compared with a model.
-- Who may use each route, that no reply to the admin or a stranger reveals a cost, and what survives races and crashes. The admin can still add a director and sign in as them, so has to be trusted.
+Deleting in time, and from a server whose memory is full, is tested by slow/delete.stet. It has to be run by hand, and says how.
