@@ -15,7 +15,8 @@
 // - A slip in one item's link unlinks it in silence. See `links.first_suspect`.
 // - An upload has a step that would round its rate to nil. See `bills.find_rate_below_step`.
 // - An empty row changes the bill that's read. See `upload.blank_out_empty_rows`.
-// - A saved dry run doesn't suit its bill. See `State.rules` and `State.is_valid`.
+// - A saved dry run doesn't suit its bill. See `DryRun.prices`, and `State.rules` and
+//   `State.is_valid` in state_rules.stet.
 // - The client gets prices that no director accepted. See `State.rules` and
 //   `State.accepted_schedule`.
 // - The client sees a cost, a margin or a section target. Their copy is written from a Schedule,
